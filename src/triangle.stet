@@ -1,0 +1,118 @@
+// The nested triangles that cover the sky.
+//
+// The sky starts as the eight faces of an octahedron. Joining the midpoints of a flat face's sides
+// cuts it into four quarters, and so on down. Seen from the center, each is a spherical triangle
+// whose sides are great circles, and the planes of those have small integer coefficients.
+import ./sky { Point }
+
+pub type Face = Int where 0 <= it < 8
+
+// Quarters 0 to 2 each keep one of a triangle's corners, and quarter 3 is the one in the middle.
+pub type Quarter = Int where 0 <= it < 4
+
+// A triangle this deep is less than an arcsecond across. The limit keeps the arithmetic in range.
+const deepest = 20
+
+type Depth = Int where 0 <= it <= deepest
+type Coefficient = Int where -(2 << deepest) <= it <= 2 << deepest
+
+// A plane through the center of the sphere, given by the direction that's "above" it.
+data Plane { x: Coefficient, y: Coefficient, z: Coefficient }
+
+// The sum or the difference of two planes passes through the line where they cross.
+fn Plane.plus(self, other: Plane) -> Plane {
+  Plane { x: @x + other.x, y: @y + other.y, z: @z + other.z }
+}
+
+fn Plane.minus(self, other: Plane) -> Plane {
+  Plane { x: @x - other.x, y: @y - other.y, z: @z - other.z }
+}
+
+// Returns how far the point is above the plane, multiplied by the length of its coefficients.
+fn Plane.height(self, point: Point) -> i128 { @x * point.x + @y * point.y + @z * point.z }
+
+// Each split at most doubles a coefficient and adds one, since the sum of the three stays the same.
+spec fn fit_depth(a: Int, b: Int, c: Int, depth: Depth) -> Bool {
+  limit = 2 << depth
+  -1 <= a + b + c <= 1 and -limit < a < limit and -limit < b < limit and -limit < c < limit
+}
+
+// The points that are on or above the planes of three sides. `a` is the side opposite corner 0.
+// A point's heights above the three are in proportion to how near it is to each corner.
+pub type Triangle { a: Plane, b: Plane, c: Plane, depth: Depth }
+  claim fit_depth(@a.x, @b.x, @c.x, @depth)
+  claim fit_depth(@a.y, @b.y, @c.y, @depth)
+  claim fit_depth(@a.z, @b.z, @c.z, @depth)
+
+// A point on an edge is covered by the triangles on both sides. It's filed in just one of them,
+// which `face_of` and `quarter_of` choose.
+pub spec fn Triangle.covers(self, point: Point) -> Bool {
+  @a.height(point) >= 0 and @b.height(point) >= 0 and @c.height(point) >= 0
+}
+
+spec fn Triangle.covers_off_its_edges(self, point: Point) -> Bool {
+  @a.height(point) > 0 and @b.height(point) > 0 and @c.height(point) > 0
+}
+
+// The faces are numbered eastward from a right ascension of 0, the northern ones first.
+pub fn Triangle.face(face: Face) -> Triangle {
+  Triangle {
+    a: Plane { x: if face % 4 == 1 or face % 4 == 2 { -1 } else { 1 }, y: 0, z: 0 },
+    b: Plane { x: 0, y: if face % 4 >= 2 { -1 } else { 1 }, z: 0 },
+    c: Plane { x: 0, y: 0, z: if face >= 4 { -1 } else { 1 } },
+    depth: 0,
+  }
+}
+
+pub fn face_of(point: Point) -> Face {
+  claim Triangle.face(result).covers(point)
+
+  // Faces share only their edges.
+  claim every face: Face {
+    if Triangle.face(face).covers_off_its_edges(point) { face == result }
+  }
+
+  quadrant = match (point.x >= 0, point.y >= 0) {
+    (true, true) => 0
+    (false, true) => 1
+    (false, false) => 2
+    (true, false) => 3
+  }
+
+  if point.z >= 0 { quadrant } else { quadrant + 4 }
+}
+
+pub fn Triangle.can_split(self) -> Bool { @depth < deepest }
+
+pub fn Triangle.quarter(self, quarter: Quarter) -> Triangle {
+  require @can_split()
+  claim never panics
+
+  // No quarter reaches outside its triangle.
+  claim every point: Point {
+    if result.covers(point) { @covers(point) }
+  }
+
+  (a, b, c, depth) = (@a, @b, @c, @depth + 1)
+  match quarter {
+    0 => Triangle { a: a.minus(b).minus(c), b: b.plus(b), c: c.plus(c), depth }
+    1 => Triangle { a: a.plus(a), b: b.minus(a).minus(c), c: c.plus(c), depth }
+    2 => Triangle { a: a.plus(a), b: b.plus(b), c: c.minus(a).minus(b), depth }
+    else => Triangle { a: b.plus(c).minus(a), b: a.plus(c).minus(b), c: a.plus(b).minus(c), depth }
+  }
+}
+
+pub fn Triangle.quarter_of(self, point: Point) -> Quarter {
+  require @can_split()
+
+  // No point falls between the quarters.
+  claim if @covers(point) { @quarter(result).covers(point) }
+
+  // Quarters share only their edges.
+  claim every quarter: Quarter {
+    if @quarter(quarter).covers_off_its_edges(point) { quarter == result }
+  }
+
+  (a, b, c) = (@a.height(point), @b.height(point), @c.height(point))
+  if a >= b + c { 0 } else if b >= a + c { 1 } else if c >= a + b { 2 } else { 3 }
+}
