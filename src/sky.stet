@@ -54,7 +54,7 @@ fn Point.opposite(self) -> Point { Point { x: -@x, y: -@y, z: -@z } }
 
 fn square(n: Int) -> i128 { i128(n) * n }
 
-fn Point.squared_distance(self, other: Point) -> i128 {
+pub fn Point.squared_distance(self, other: Point) -> i128 {
   square(@x - other.x) + square(@y - other.y) + square(@z - other.z)
 }
 
@@ -69,11 +69,13 @@ pub fn Position.separation(self, other: Position) -> F64 {
 // Returns the straight distance between two points that are this angle apart.
 fn chord(angle: Degrees) -> Int { 2 * to_coordinate((F64(angle) / 2.0).to_radians().sin()) }
 
+pub type Chord = Int where 0 <= it <= 2 * sphere_radius
+
 // A chord's length hardly changes as it nears the far side of the sphere. So a circle that covers
 // more than half of the sky is described by the hole that it leaves.
 pub type Circle =
-  | around(center: Point, reach: Size)  // the points that are at most `reach` from the center
-  | outside(hole: Point, gap: Int)      // the points that are at least `gap` from the hole
+  | around(center: Point, reach: Chord)  // the points that are at most `reach` from the center
+  | outside(hole: Point, gap: Int)       // the points that are at least `gap` from the hole
 
 pub fn Circle.new(center: Position, radius: Radius) -> Circle {
   if radius <= 90 {

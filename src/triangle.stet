@@ -3,7 +3,7 @@
 // The sky starts as the eight faces of an octahedron. Joining the midpoints of a flat face's sides
 // cuts it into four quarters, and so on down. Seen from the center, each is a spherical triangle
 // whose sides are great circles, and the planes of those have small integer coefficients.
-import ./sky { Point }
+import ./sky { Chord, Circle, Point }
 
 pub type Face = Int where 0 <= it < 8
 
@@ -115,4 +115,68 @@ pub fn Triangle.quarter_of(self, point: Point) -> Quarter {
 
   (a, b, c) = (@a.height(point), @b.height(point), @c.height(point))
   if a >= b + c { 0 } else if b >= a + c { 1 } else if c >= a + b { 2 } else { 3 }
+}
+
+// Returns true if every point within `reach` of the center is below the plane.
+fn Plane.is_above(self, center: Point, reach: Chord) -> Bool {
+  claim every point: Point {
+    if result and center.squared_distance(point) <= reach * reach { @height(point) < 0 }
+  } by {
+    stays_below(self, center, reach, point)
+  }
+
+  height = @height(center)
+  height < 0 and height * height > i128(reach) * reach * @squared_length()
+}
+
+fn Plane.squared_length(self) -> Int { @x * @x + @y * @y + @z * @z }
+
+// Returns true only if no point of the triangle is in the circle. It may return false for a
+// triangle that's just outside, and always does for a circle whose radius is 60 degrees or more.
+pub fn Triangle.misses(self, circle: Circle) -> Bool {
+  claim if result {
+    every point: Point { not (@covers(point) and circle.contains(point)) }
+  }
+
+  :around(center, reach) = circle else return false
+
+  // The sum of two sides touches the triangle at a corner, and rules out a circle that's beyond it.
+  @a.is_above(center, reach)
+    or @b.is_above(center, reach)
+    or @c.is_above(center, reach)
+    or @a.plus(@b).is_above(center, reach)
+    or @a.plus(@c).is_above(center, reach)
+    or @b.plus(@c).is_above(center, reach)
+}
+
+// A point can't rise faster than it moves.
+proof fn stays_below(plane: Plane, center: Point, reach: Chord, point: Point) {
+  claim if plane.height(center) < 0
+      and plane.height(center) * plane.height(center) > reach * reach * plane.squared_length()
+      and center.squared_distance(point) <= reach * reach {
+    plane.height(point) < 0
+  }
+
+  (x, y, z) = (center.x - point.x, center.y - point.y, center.z - point.z)
+  cauchy_schwarz(plane.x, plane.y, plane.z, x, y, z)
+  rise = plane.height(point) - plane.height(center)
+  prove rise == -(plane.x * x + plane.y * y + plane.z * z)
+  prove center.squared_distance(point) == x * x + y * y + z * z
+  prove rise * rise <= plane.squared_length() * center.squared_distance(point)
+  product_grows(
+    plane.squared_length(),
+    center.squared_distance(point),
+    plane.squared_length(),
+    reach * reach,
+  )
+  product_grows(-plane.height(center), -plane.height(center), rise, rise)
+}
+
+proof fn cauchy_schwarz(a: Int, b: Int, c: Int, x: Int, y: Int, z: Int) {
+  claim (a * x + b * y + c * z) * (a * x + b * y + c * z)
+    <= (a * a + b * b + c * c) * (x * x + y * y + z * z)
+
+  prove (a * y - b * x) * (a * y - b * x) >= 0
+  prove (a * z - c * x) * (a * z - c * x) >= 0
+  prove (b * z - c * y) * (b * z - c * y) >= 0
 }
