@@ -1,0 +1,45 @@
+// Stars, their order of brightness, and the lines that they're written as.
+import bytes { Bytes }
+import ./sky { Declination, Degrees, Position, RightAscension }
+
+pub type StarNumber = Int where it >= 0, "can't be negative"
+
+// A lower magnitude is brighter.
+pub type Thousandths = Decimal(3)
+pub type Magnitude = Thousandths where -100 < it < 100, "has to be above -100 and below 100"
+
+pub data Star { number: StarNumber, position: Position, magnitude: Magnitude }
+pub Star is Bytes
+
+// The order of a search's answer.
+pub fn Star.outshines(self, other: Star) -> Bool {
+  @magnitude < other.magnitude or (@magnitude == other.magnitude and @number < other.number)
+}
+
+pub fn Star.text(self) -> Text { "{@number} {@position.ra} {@position.dec} {@magnitude}" }
+
+pub table LineProblem | message: Str {
+  not_four_fields     | "expected a star's number, right ascension, declination and magnitude"
+  bad_number          | "the number has to be an integer from 0 to 2^63 - 1"
+  bad_ra              | "the right ascension has to be at least 0 and less than 360, with up to 7 decimal places"
+  bad_dec             | "the declination has to be from -90 to 90, with up to 7 decimal places"
+  bad_magnitude       | "the magnitude has to be above -100 and below 100, with up to 3 decimal places"
+}
+
+// Reads what `Star.text` writes. The fields may have any white space around them.
+pub fn parse_star(line: Str) -> Star {
+  [number, ra, dec, magnitude] = line.words().list() else fail LineProblem.not_four_fields
+  Star {
+    number: parse_number(number) else fail LineProblem.bad_number,
+    position: Position {
+      ra: parse_ra(ra) else fail LineProblem.bad_ra,
+      dec: parse_dec(dec) else fail LineProblem.bad_dec,
+    },
+    magnitude: parse_magnitude(magnitude) else fail LineProblem.bad_magnitude,
+  }
+}
+
+fn parse_number(text: Str) -> StarNumber? { StarNumber.of(try text.to_int()) }
+fn parse_ra(text: Str) -> RightAscension? { RightAscension.of(try Degrees.read(text)) }
+fn parse_dec(text: Str) -> Declination? { Declination.of(try Degrees.read(text)) }
+fn parse_magnitude(text: Str) -> Magnitude? { Magnitude.of(try Thousandths.read(text)) }

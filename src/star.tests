@@ -1,0 +1,26 @@
+fn star(number: StarNumber, magnitude: Magnitude) -> Star {
+  Star { number, position: Position { ra: 0, dec: 0 }, magnitude }
+}
+
+test "a lower magnitude comes first, and then a lower number" {
+  expect star(9, -1.46).outshines(star(1, 0))
+  expect star(1, 5).outshines(star(2, 5))
+  expect not star(2, 5).outshines(star(1, 5))
+  expect not star(1, 5).outshines(star(1, 5))
+}
+
+test "a star reads back from its line" (written: Star) {
+  expect parse_star(written.text()) == written
+}
+
+test "fields may be spaced in any way, and leave out their zeros" {
+  expect parse_star(" 7\t101.25  -16 -1.46 ").text() == "7 101.2500000 -16.0000000 -1.460"
+}
+
+test "a line that's out of range is refused, and never rounded" {
+  expect parse_star(each("1 2 3", "1 2 3 4 5")) fails :not_four_fields
+  expect parse_star("{each("-1", "1.5", "9223372036854775808")} 0 0 0") fails :bad_number
+  expect parse_star("1 {each("360", "-0.0000001", "0.00000001", "nan")} 0 0") fails :bad_ra
+  expect parse_star("1 0 {each("90.0000001", "-91")} 0") fails :bad_dec
+  expect parse_star("1 0 0 {each("100", "-100", "0.0001")}") fails :bad_magnitude
+}
