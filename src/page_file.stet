@@ -1,0 +1,140 @@
+// A folder with a file of fixed-size pages, which changes only through a redo log.
+//
+// A change saves the new contents of all its pages as the log, and that's the moment it commits.
+// It then writes them in place, syncs them and removes the log. If it's interrupted, readers use
+// the log's pages in place of the file's, and the next writer redoes the change before its own.
+import bytes { Bytes }
+import crc
+import io
+
+pub const page_size = 4096
+
+// A page is a checksum, the size of its contents, the contents, and zeros.
+const checksum_size = 4
+const contents_start = checksum_size + 2
+
+// The limit is that of a position in a file.
+pub type PageNumber = Int where 0 <= it < 1 << 50
+pub type Contents = List<u8> where it.size <= page_size - contents_start
+
+pub type FolderProblem = no_catalog | has_catalog
+pub type Damage = log | page(PageNumber)
+
+// What the log holds, after its checksum. `old_size` is the size of the file before the change.
+data Change { old_size: Size, pages: Map<PageNumber, Contents> }
+Change is Bytes { is_saved = true }
+
+// The log couldn't be saved for certain. The change is there completely or not at all.
+pub data Unconfirmed { cause: io.Error }
+
+// It holds the folder's lock until it's dropped. Readers share that, and a writer has it alone.
+pub type PageFile { folder: Path, file: io.File, logged: Map<PageNumber, Contents>, _lock: io.Lock }
+
+fn pages_path(folder: Path) -> Path { "{folder}/pages" }
+fn log_path(folder: Path) -> Path { "{folder}/redo" }
+
+// Makes a file with one page.
+pub fn create(folder: Path, first_page: Contents) {
+  io.make_folders(folder)
+  _lock = io.lock("{folder}/")
+
+  // A log without its pages would be applied to the new ones.
+  if io.exists(pages_path(folder)) or io.exists(log_path(folder)) { fail FolderProblem.has_catalog }
+  io.save_new(pages_path(folder), seal_page(0, first_page))
+}
+
+pub fn PageFile.open_to_read(folder: Path) -> PageFile {
+  lock = lock_catalog(folder, shared: true)
+  file = io.open(pages_path(folder))
+  logged = if take read_log(folder) is some(change) { change.pages } else { Map() }
+  PageFile { folder, file, logged, _lock: lock }
+}
+
+pub fn PageFile.open_to_edit(folder: Path) -> PageFile {
+  claim before io.File.write_at(_, _, _) { save_log returned _ }
+  claim before io.File.resize(_, _) { save_log returned _ }
+  claim before io.remove(_, _) { io.File.sync returned _ }
+
+  lock = lock_catalog(folder, shared: false)
+  file = io.open_to_write(pages_path(folder), create: false)
+  if read_log(folder) is some(change) {
+    // Whoever saved the log may have been stopped before it was durable.
+    save_log(folder, change)
+
+    // After a failed sync, the blocks that it would have added can only be saved by adding them
+    // anew.
+    file.resize(change.old_size)
+    write_in_place(folder, file, change)
+  }
+
+  PageFile { folder, file, logged: Map(), _lock: lock }
+}
+
+fn lock_catalog(folder: Path, shared: Bool) -> io.Lock {
+  if not io.exists(pages_path(folder)) { fail FolderProblem.no_catalog }
+  io.lock("{folder}/", shared: shared)
+}
+
+pub fn PageFile.read(self, number: PageNumber) -> List<u8> {
+  if @logged.get(number) is some(contents) { return contents }
+
+  page = @file.read_exact(number * page_size, page_size) else fail Damage.page(number)
+  if page.load_le32(0) != page_checksum(number, page) { fail Damage.page(number) }
+  size = Int(page.load_le16(checksum_size))
+  page.slice(contents_start, contents_start + size) else fail Damage.page(number)
+}
+
+// Replaces or adds these pages, all or nothing. This closes the file, since a second change mustn't
+// replace a log that's still needed.
+pub fn PageFile.commit(take self, take pages: Map<PageNumber, Contents>) {
+  claim if succeeds { save_log returned _ }
+  claim before io.File.write_at(_, _, _) { save_log returned _ }
+  claim before io.remove(_, _) { io.File.sync returned _ }
+
+  change = Change { old_size: @file.size(), pages }
+  save_log(@folder, change) catch cause { fail Unconfirmed { cause } }
+  write_in_place(@folder, @file, change) catch e {
+    Log.line("skycat: the change is saved, but only in the redo log so far: {e}")
+  }
+}
+
+fn write_in_place(folder: Path, file: io.File, change: Change) {
+  for number in change.pages.keys().sorted() {
+    file.write_at(number * page_size, seal_page(number, change.pages[number]))
+  }
+
+  file.sync()
+
+  // If a power cut brings the log back, redoing it does no harm.
+  io.remove(log_path(folder), durable: false)
+}
+
+// It covers the page's number too, to catch a page that's in the wrong place.
+fn page_checksum(number: PageNumber, page: [u8]) -> u32 {
+  crc.crc32c(crc.crc32c(0, u64(number).le_bytes()), page[checksum_size..])
+}
+
+fn seal_page(number: PageNumber, contents: Contents) -> List<u8> {
+  var page = List.filled(page_size, u8(0))
+  page.store_le16(checksum_size, u16(contents.size))
+  page[contents_start..contents_start + contents.size].copy_from(contents)
+  page.store_le32(0, page_checksum(number, page))
+  page
+}
+
+fn save_log(folder: Path, change: Change) {
+  claim if succeeds { io.save(durable: true) returned _ }
+
+  var log = List.filled(checksum_size, u8(0))
+  bytes.encode_to(change, edit log)
+  log.store_le32(0, crc.crc32c(0, log[checksum_size..]))
+  io.save(log_path(folder), log)
+}
+
+// The log gets its name only once it's whole, so a bad one is damage, and never a torn write.
+fn read_log(folder: Path) -> Change? {
+  log = io.read(log_path(folder)) catch io.Error { reason: :missing, .. } { return none }
+  checksum = log.le32(0) else fail Damage.log
+  if checksum != crc.crc32c(0, log[checksum_size..]) { fail Damage.log }
+  bytes.try_decode<Change>(log[checksum_size..]) else fail Damage.log
+}

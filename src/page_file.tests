@@ -1,0 +1,86 @@
+import system { FakeDisk }
+
+with Fs, Disk, FileInfo, FileControl = FakeDisk.new()
+
+fn commit_texts(texts: [Str]) {
+  var pages = Map<PageNumber, Contents>()
+  for number, text in texts { pages[number] = copy text.bytes }
+  PageFile.open_to_edit("sky").commit(pages)
+}
+
+fn read_text(number: PageNumber) -> Text { PageFile.open_to_read("sky").read(number).utf8_lossy() }
+
+// Leaves a change in the log, with only its first page written in place.
+fn interrupt_a_change() {
+  create("sky", "old".bytes)
+  Fs.max_file_size = page_size
+  commit_texts(["new", "added"])
+  Fs.max_file_size = 1 << 30
+  expect Fs.files.has("sky/redo")
+}
+
+test "a commit replaces and adds pages, and leaves no log" {
+  create("sky", "old".bytes)
+  expect read_text(0) == "old"
+
+  longest = "x".repeat(page_size - contents_start)
+  commit_texts(["new", longest])
+  expect read_text(0) == "new" and read_text(1) == longest
+  expect Fs.files.keys() == ["sky/pages"]
+}
+
+test "a catalog is never made by accident, or made over another" {
+  expect PageFile.open_to_edit("sky") fails FolderProblem.no_catalog
+  create("sky", "old".bytes)
+  expect create("sky", "new".bytes) fails FolderProblem.has_catalog
+  expect read_text(0) == "old"
+}
+
+test "a reader sees a change that's only in the log, and a writer redoes it" {
+  interrupt_a_change()
+  expect read_text(1) == "added" and Fs.files.has("sky/redo")
+
+  _ = PageFile.open_to_edit("sky")
+  expect read_text(1) == "added" and not Fs.files.has("sky/redo")
+}
+
+test "a power cut leaves all of a change or none of it" {
+  create("sky", "old".bytes)
+  Disk.power_loss_after = each(0..12)
+  was_confirmed = {
+    commit_texts(["new", "added"])
+    true
+  } catch _ {
+    false
+  }
+
+  Disk.restart(each(0..10))
+
+  if was_confirmed or read_text(0) != "old" {
+    expect read_text(0) == "new" and read_text(1) == "added"
+  }
+}
+
+test "a changed byte in a page is noticed" (at: u16, flipped: u8) {
+  create("sky", "old".bytes)
+  Fs.files["sky/pages"][Int(at) % page_size] ^= max(flipped, 1)
+  expect read_text(0) fails Damage.page(0)
+}
+
+test "a page that's missing or in the wrong place is noticed" {
+  create("sky", "old".bytes)
+  expect read_text(1) fails Damage.page(1)
+  Fs.files["sky/pages"] = Fs.files["sky/pages"] + Fs.files["sky/pages"]
+  expect read_text(1) fails Damage.page(1)
+}
+
+test "a damaged log is reported, and isn't applied" (at: u8, is_cut: Bool) {
+  interrupt_a_change()
+  var log = Fs.files["sky/redo"]
+  index = Int(at) % log.size
+  if is_cut { log.truncate(index) } else { log[index] ^= 1 }
+  Fs.files["sky/redo"] = log
+
+  expect read_text(0) fails Damage.log
+  expect PageFile.open_to_edit("sky") fails Damage.log
+}
