@@ -1,0 +1,17 @@
+import ./page_file { Contents }
+import ./sky { Position }
+
+const longest_star = Star {
+  number: Int.max_value(),
+  position: Position { ra: 359.9999999, dec: -90 },
+  magnitude: -99.999,
+}
+
+test "the largest header and nodes fit in a page" {
+  page = (1 << 50) - 1
+  link: Link? = Link { page, count: 1 << 56, brightest: longest_star }
+  header = Header { ..Header(max_capacity), page_count: page, faces: [link; 8], index: link }
+  expect Contents.of(bytes.encode(header)) is not none
+  expect Contents.of(bytes.encode(Node.branch([link; 4]))) is not none
+  expect Contents.of(bytes.encode(Node.leaf(List.filled(max_capacity, longest_star)))) is not none
+}
