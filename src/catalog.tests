@@ -1,0 +1,72 @@
+import system { FakeDisk }
+import ./page { Link }
+import ./samples { Label, Sample, SmallCapacity }
+import ./star { parse_star }
+
+with Fs, Disk, FileInfo, FileControl = FakeDisk.new()
+
+fn add_lines(lines: [Str]) {
+  change("sky", (edit catalog) => for line in lines { catalog.add(parse_star(line)) })
+}
+
+fn first_face() -> Link {
+  open("sky").pager.header.faces[0] else panic("the face has stars")
+}
+
+test "a full page splits in place, and its branch remembers each quarter's brightest" {
+  pager.create("sky", 3)
+  add_lines(["1 5 5 9", "2 6 5 8", "3 85 5 7"])
+  before = first_face()
+  expect open("sky").pager.read(before) is :leaf(_)
+
+  add_lines(["4 45 85 7"])
+  after = first_face()
+  expect after == Link { page: before.page, count: 4, brightest: parse_star("3 85 5 7") }
+  expect open("sky").pager.read(after) is :branch(links)
+    and links.map(link => link?.brightest.number) == [2, 3, 4, none]
+}
+
+test "far more stars than a page holds can share one position" {
+  pager.create("sky", 2)
+  stars = List.filled_by(100, number => parse_star("{number} 45 0 5"))
+  change("sky", (edit catalog) => for star in stars { catalog.add(star) })
+  expect open("sky").list() == stars
+}
+
+test "a change that's refused partway saves nothing" {
+  pager.create("sky", 2)
+  expect add_lines(["1 5 5 9", "2 6 5 8", "1 85 5 7"]) fails Refusal.number_taken(1)
+  expect open("sky").list().is_empty()
+}
+
+type Step = add(Sample) | get(Label)
+
+// Takes a step in both the catalog and a plain list.
+fn take_step(edit catalog: Catalog, edit model: List<Star>, step: Step) {
+  match step {
+    :add(sample) => {
+      star = sample.star()
+      if model.any(other => other.number == star.number) {
+        expect catalog.add(star) fails Refusal.number_taken(_)
+      } else {
+        catalog.add(star)
+        model.push(star)
+      }
+    }
+    :get(label) => match model.first_where(star => star.number == label.number()) {
+      some(star) => { expect catalog.get(label.number()) == star }
+      none => {
+        expect catalog.get(label.number()) fails Refusal.no_such_star(_)
+      }
+    }
+  }
+}
+
+test "a catalog agrees with a plain list" (capacity: SmallCapacity, changes: List<List<Step>>) {
+  pager.create("sky", capacity)
+  var model = List<Star>()
+  for steps in changes {
+    change("sky", (edit catalog) => for step in steps { take_step(edit catalog, edit model, step) })
+    expect open("sky").list() == model.sorted_by(star => star.number)
+  }
+}

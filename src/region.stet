@@ -1,0 +1,39 @@
+// The part of the sky, or of the star numbers, that a node of a tree stands for.
+import ./sky { Point }
+import ./star { Star, StarNumber }
+import ./triangle { Face, Quarter, Triangle }
+
+// A region of numbers is split by their next digit in base 4, starting from the last. The index is
+// made of these. So is whatever lies below the deepest triangles, which lets any number of stars
+// share one position.
+pub type Region = triangle(Triangle) | numbers(digits_used: Size)
+
+pub const all_numbers = Region.numbers(0)
+
+pub fn Region.face(face: Face) -> Region { :triangle(Triangle.face(face)) }
+
+pub fn Region.quarter(self, quarter: Quarter) -> Region {
+  match self {
+    :triangle(whole) if whole.can_split() => :triangle(whole.quarter(quarter))
+    :triangle(_) => :numbers(1)
+    :numbers(digits_used) => :numbers(digits_used + 1)
+  }
+}
+
+// What decides where a star is filed. It saves working out the point at every level.
+pub data Address { number: StarNumber, point: Point }
+
+pub fn Address.of(star: Star) -> Address {
+  Address { number: star.number, point: star.position.point() }
+}
+
+pub fn Region.quarter_of(self, address: Address) -> Quarter {
+  match self {
+    :triangle(whole) if whole.can_split() => whole.quarter_of(address.point)
+    :triangle(_) => digit_of(address.number, 0)
+    :numbers(digits_used) => digit_of(address.number, digits_used)
+  }
+}
+
+// Two numbers differ within 32 digits, so no region that needs a 33rd is ever split.
+pub fn digit_of(number: StarNumber, place: Size) -> Quarter { (number >> (2 * place)) % 4 }

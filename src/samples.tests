@@ -1,0 +1,43 @@
+// Generated stars and positions that often collide, and lie where the triangles meet.
+import ./sky { Degrees, Position }
+import ./star { Star, Thousandths }
+
+pub type SmallCapacity = Int where 1 <= it <= 5
+
+type Steps = Int where -2 <= it <= 2
+type Meridian = Int where 0 <= it < 8
+type Parallel = Int where -2 <= it <= 2
+
+pub type Spot =
+  | anywhere(Position)
+  | on_grid(Meridian, Parallel)  // every 45 degrees: the poles, the corners and the first edges
+  | near_grid(Meridian, Parallel, east: Steps, north: Steps)
+
+pub fn Spot.position(self) -> Position {
+  match self {
+    :anywhere(position) => position
+    :on_grid(meridian, parallel) => Spot.near_grid(meridian, parallel, 0, 0).position()
+    :near_grid(meridian, parallel, east, north) => Position {
+      ra: (Degrees(360 + 45 * meridian) + Degrees.units(east)) % 360,
+      dec: (Degrees(45 * parallel) + Degrees.units(north)).clamp(-90, 90),
+    }
+  }
+}
+
+// A high number has the same last 28 digits as all the others, so it takes many splits to part
+// them.
+type Few = Int where 0 <= it < 24
+pub type Label = low(Few) | high(Few)
+
+pub fn Label.number(self) -> Int {
+  match self {
+    :low(n) => n
+    :high(n) => Int.max_value() - (n << 57)
+  }
+}
+
+pub data Sample { label: Label, spot: Spot, magnitude: Steps }
+
+pub fn Sample.star(self) -> Star {
+  Star { number: @label.number(), position: @spot.position(), magnitude: Thousandths(@magnitude) }
+}
