@@ -1,18 +1,52 @@
-// The command line.
+// The command line. No command holds a catalog's lock while it reads its input or prints, so a slow
+// pipe can't hold up another operator.
 import cli
+import io
 import random
+import system
+import ./catalog { Refusal }
 import ./invent
+import ./page { Capacity, max_capacity }
+import ./page_file { Damage, FolderProblem, Unconfirmed }
+import ./pager
+import ./sky { Declination, Position, RightAscension }
+import ./star { Magnitude, Star, StarNumber }
 
 // Keeps a catalog of stars in a folder, and finds the brightest ones near a target.
 // Angles are in degrees, and a lower magnitude is brighter.
 type Command =
-  | invent(count: Size, Invent)  // print made-up stars
+  | create(dir: cli.File, Create)  // make an empty catalog
+  // add a star
+  | add(
+    dir: cli.File,
+    number: StarNumber,
+    ra: RightAscension,
+    dec: Declination,
+    magnitude: Magnitude,
+  )
+  | show(dir: cli.File, number: StarNumber)  // print a star
+  | list(dir: cli.File)                      // print every star, in order of number
+  | invent(count: Size, Invent)              // print made-up stars
+
+data Create {
+  capacity: Capacity = max_capacity,  // the most stars in a page
+}
 
 data Invent {
   seed: Int = 1,  // the same seed gives the same stars
 }
 
 Command is cli.Cli
+
+fn print_list(folder: Path) {
+  stars = catalog.open(folder).list()
+  for star in stars { Console.print(star.text()) }
+}
+
+fn print_star(folder: Path, number: StarNumber) {
+  star = catalog.open(folder).get(number)
+  Console.print(star.text())
+}
 
 fn print_invented(count: Size, options: Invent) {
   var rng = random.new(options.seed)
@@ -21,12 +55,42 @@ fn print_invented(count: Size, options: Invent) {
 
 fn run(command: Command) {
   match command {
+    :create(dir, options) => pager.create(dir.path(), options.capacity)
+    :add(dir, number, ra, dec, magnitude) => {
+      star = Star { number, position: Position { ra, dec }, magnitude }
+      catalog.change(dir.path(), (edit stars) => stars.add(star))
+    }
+    :show(dir, number) => print_star(dir.path(), number)
+    :list(dir) => print_list(dir.path())
     :invent(count, options) => print_invented(count, options)
   }
 }
 
+table Exit    | code: u8 {
+  refused     | 1
+  unusable    | 2  // As for a bad command line, the work couldn't begin or a file couldn't be read.
+  damaged     | 3
+  unconfirmed | 4
+}
+
+fn report(exit: Exit, message: Str) -> u8 {
+  io.report(exit.code, "skycat: {system.unquoted_line(message)}")
+}
+
 fn main() -> u8 {
   command = cli.read<Command>("skycat") catch e { return cli.report(e) }
-  run(command)
+  run(command) catch e {
+    return match e {
+      Refusal(:number_taken(number)) => report(:refused, "there's already a star {number}")
+      Refusal(:no_such_star(number)) => report(:refused, "there's no star {number}")
+      FolderProblem(:has_catalog) => report(:refused, "that folder already has a catalog")
+      FolderProblem(:no_catalog) => report(:unusable, "that folder has no catalog")
+      io.Error(cause) => report(:unusable, "{cause}")
+      Damage(:log) => report(:damaged, "the redo log is damaged")
+      Damage(:page(page)) => report(:damaged, "page {page} is damaged")
+      Unconfirmed(failure) => report(:unconfirmed, "the change may not be saved: {failure.cause}")
+    }
+  }
+
   0
 }

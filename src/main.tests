@@ -1,5 +1,8 @@
 // These tests run the real main on a simulated machine.
-import server/scenarios { CommandResult, run_command }
+import server/scenarios {
+  CommandResult, check_all_or_nothing, check_concurrent, read_file_bytes, run_command,
+  set_disk_fault, write_file,
+}
 
 fn with_tool(scene: fn()) { scenarios.run(main, autostart: false, scene) }
 
@@ -10,6 +13,66 @@ fn output_of(arguments: Str) -> Text {
   result.stdout
 }
 
+fn failure(exit_code: Int, message: Str) -> CommandResult {
+  CommandResult { exit_code, stderr: "skycat: {message}\n" }
+}
+
+// Runs a test on a catalog whose first page is full, with stars 1 and 2.
+fn with_catalog(scene: fn()) {
+  with_tool(() => {
+    for command in ["create sky --capacity 2", "add sky 2 10 -20.5 7", "add sky 1 80 -5 -1.46"] {
+      expect output_of(command) == ""
+    }
+
+    scene()
+  })
+}
+
+const star_1 = "1 80.0000000 -5.0000000 -1.460\n"
+const star_2 = "2 10.0000000 -20.5000000 7.000\n"
+
+test "stars are added, shown and listed" with scenarios {
+  with_catalog(() => {
+    expect output_of("show sky 2") == star_2
+    expect output_of("list sky") == star_1 + star_2
+  })
+}
+
+test "a refused command says why, and changes nothing" with scenarios {
+  with_catalog(() => {
+    before = read_file_bytes("sky/pages")
+    expect run_command("add sky 1 0 0 0") == failure(1, "there's already a star 1")
+    expect run_command("show sky 3") == failure(1, "there's no star 3")
+    expect run_command("create sky") == failure(1, "that folder already has a catalog")
+    expect run_command("add skies 3 0 0 0") == failure(2, "that folder has no catalog")
+    for star in ["-3 0 0 0", "3 360 0 0", "3 0 -90.1 0", "3 0.00000001 0 0", "3 0 0 100"] {
+      expect run_command("add sky {star}").exit_code == 2
+    }
+
+    expect read_file_bytes("sky/pages") == before
+  })
+}
+
+test "damage is reported" with scenarios {
+  with_catalog(() => {
+    var pages = read_file_bytes("sky/pages") else panic("the catalog was created")
+    pages[page_file.page_size + 20] ^= 1
+    write_file("sky/pages", pages)
+    expect run_command("list sky") == failure(3, "page 1 is damaged")
+
+    write_file("sky/redo", "")
+    expect run_command("show sky 1") == failure(3, "the redo log is damaged")
+  })
+}
+
+test "a change on a full disk isn't confirmed" with scenarios {
+  with_catalog(() => {
+    set_disk_fault(:full)
+    expect run_command("add sky 3 0 0 0").exit_code == 4
+    expect output_of("list sky") == star_1 + star_2
+  })
+}
+
 test "a seed always invents the same stars" with scenarios {
   with_tool(() => {
     expect output_of("invent 3").lines().size == 3
@@ -17,4 +80,27 @@ test "a seed always invents the same stars" with scenarios {
     expect output_of("invent 3 --seed 7") != output_of("invent 3 --seed 8")
     expect output_of("invent 0") == ""
   })
+}
+
+const reads: List<Text> = ["list sky", "show sky 3"]
+
+test "whatever fails, a catalog is created or it isn't" with scenarios {
+  with_tool(() => check_all_or_nothing("create sky", reads: reads))
+}
+
+test "whatever fails, a split happens completely or not at all" with scenarios {
+  with_catalog(() => check_all_or_nothing("add sky 3 45 -80 5", reads: reads))
+}
+
+table Concurrent | arguments: Str {
+  add            | "add sky 3 45 -80 5"
+  add_another    | "add sky 4 45 -81 5"
+  list           | "list sky"
+}
+
+test "two commands at once act as if one ran after the other" (
+  first: Concurrent,
+  second: Concurrent,
+) with scenarios {
+  with_catalog(() => check_concurrent(first.arguments, second.arguments, reads: reads))
 }
