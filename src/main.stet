@@ -9,7 +9,9 @@ import ./invent
 import ./page { Capacity, max_capacity }
 import ./page_file { Damage, FolderProblem, Unconfirmed }
 import ./pager
-import ./sky { Declination, Position, RightAscension }
+import ./search { Effort }
+import ./shortlist { Limit }
+import ./sky { Circle, Declination, Position, Radius, RightAscension }
 import ./star { Magnitude, Star, StarNumber }
 
 // Keeps a catalog of stars in a folder, and finds the brightest ones near a target.
@@ -24,6 +26,8 @@ type Command =
     dec: Declination,
     magnitude: Magnitude,
   )
+  // print the brightest stars in a circle, each with its distance from the center
+  | search(dir: cli.File, ra: RightAscension, dec: Declination, radius: Radius, Search)
   | show(dir: cli.File, number: StarNumber)  // print a star
   | list(dir: cli.File)                      // print every star, in order of number
   | invent(count: Size, Invent)              // print made-up stars
@@ -32,11 +36,31 @@ data Create {
   capacity: Capacity = max_capacity,  // the most stars in a page
 }
 
+data Search {
+  count: Limit = 5,  // the most stars to print
+  explain: Bool,     // say how many pages were read, and why others weren't
+}
+
 data Invent {
   seed: Int = 1,  // the same seed gives the same stars
 }
 
 Command is cli.Cli
+Search is cli.Cli { count as "-n --count" }
+
+fn print_search(folder: Path, center: Position, radius: Radius, options: Search) {
+  answer = search.brightest_in(catalog.open(folder).pager, Circle(center, radius), options.count)
+  for star in answer.stars {
+    Console.print("{star.text()} {center.separation(star.position).to_fixed(7)}")
+  }
+
+  if options.explain {
+    Effort { pages_read, skipped_outside, skipped_faint } = answer.effort
+    Log.line(
+      "pages read: {pages_read}, skipped as outside: {skipped_outside}, as too faint: {skipped_faint}"
+    )
+  }
+}
 
 fn print_list(folder: Path) {
   stars = catalog.open(folder).list()
@@ -60,6 +84,8 @@ fn run(command: Command) {
       star = Star { number, position: Position { ra, dec }, magnitude }
       catalog.change(dir.path(), (edit stars) => stars.add(star))
     }
+    :search(dir, ra, dec, radius, options) =>
+      print_search(dir.path(), Position { ra, dec }, radius, options)
     :show(dir, number) => print_star(dir.path(), number)
     :list(dir) => print_list(dir.path())
     :invent(count, options) => print_invented(count, options)

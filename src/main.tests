@@ -38,6 +38,20 @@ test "stars are added, shown and listed" with scenarios {
   })
 }
 
+test "a search prints the brightest stars in its circle, and their distances" with scenarios {
+  with_catalog(() => {
+    expect output_of("search sky 0 -90 85")
+      == "1 80.0000000 -5.0000000 -1.460 85.0000000\n2 10.0000000 -20.5000000 7.000 69.5000000\n"
+    expect output_of("search sky 0 -90 85 -n 1") == "1 80.0000000 -5.0000000 -1.460 85.0000000\n"
+    expect output_of("search sky 10 -20 0.5") == "2 10.0000000 -20.5000000 7.000 0.5000000\n"
+    expect run_command("search sky 200 50 1 --explain")
+      == CommandResult { stderr: "pages read: 0, skipped as outside: 1, as too faint: 0\n" }
+    for rest in ["-1", "180.1", "1 -n 0"] {
+      expect run_command("search sky 0 0 {rest}").exit_code == 2
+    }
+  })
+}
+
 test "a refused command says why, and changes nothing" with scenarios {
   with_catalog(() => {
     before = read_file_bytes("sky/pages")
@@ -82,7 +96,7 @@ test "a seed always invents the same stars" with scenarios {
   })
 }
 
-const reads: List<Text> = ["list sky", "show sky 3"]
+const reads: List<Text> = ["list sky", "show sky 3", "search sky 0 -90 90 -n 2"]
 
 test "whatever fails, a catalog is created or it isn't" with scenarios {
   with_tool(() => check_all_or_nothing("create sky", reads: reads))
