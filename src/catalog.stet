@@ -42,3 +42,17 @@ pub fn Catalog.add(edit self, star: Star) {
   @pager.header.faces[face] = tree.add(edit @pager, faces[face], Region.face(face), star, address)
   @pager.header.index = tree.add(edit @pager, index, all_numbers, star, address)
 }
+
+pub fn Catalog.remove(edit self, number: StarNumber) {
+  address = Address.of(@get(number))
+  face = face_of(address.point)
+  Header { faces, index, .. } = @pager.header
+  @pager.header.faces[face] = tree.remove(edit @pager, faces[face], Region.face(face), address)
+  @pager.header.index = tree.remove(edit @pager, index, all_numbers, address)
+}
+
+// Replaces the star that has this one's number.
+pub fn Catalog.correct(edit self, star: Star) {
+  @remove(star.number)
+  @add(star)
+}

@@ -26,6 +26,28 @@ test "a full page splits in place, and its branch remembers each quarter's brigh
     and links.map(link => link?.brightest.number) == [2, 3, 4, none]
 }
 
+fn remove_numbers(numbers: [Int]) {
+  change("sky", (edit catalog) => for number in numbers { catalog.remove(number) })
+}
+
+test "a branch rejoins in place once it's half empty, and its pages are used again" {
+  pager.create("sky", 4)
+  add_lines(["1 5 5 9", "2 6 5 8", "3 85 5 7", "4 45 85 7", "5 45 35 6"])
+  page_count = open("sky").pager.header.page_count
+  page = first_face().page
+
+  remove_numbers([5, 3])
+  expect first_face().brightest.number == 4 and open("sky").pager.read(first_face()) is :branch(_)
+  remove_numbers([4])
+  expect first_face() == Link { page, count: 2, brightest: parse_star("2 6 5 8") }
+  expect open("sky").pager.read(first_face()) is :leaf(_)
+
+  remove_numbers([1, 2])
+  expect open("sky").pager.header.faces[0] is none and open("sky").pager.header.index is none
+  add_lines(["1 5 5 9", "2 6 5 8", "3 85 5 7", "4 45 85 7", "5 45 35 6"])
+  expect open("sky").pager.header.page_count == page_count
+}
+
 test "far more stars than a page holds can share one position" {
   pager.create("sky", 2)
   stars = List.filled_by(100, number => parse_star("{number} 45 0 5"))
@@ -39,7 +61,7 @@ test "a change that's refused partway saves nothing" {
   expect open("sky").list().is_empty()
 }
 
-type Step = add(Sample) | get(Label)
+type Step = add(Sample) | correct(Sample) | remove(Label) | get(Label)
 
 // Takes a step in both the catalog and a plain list.
 fn take_step(edit catalog: Catalog, edit model: List<Star>, step: Step) {
@@ -51,6 +73,24 @@ fn take_step(edit catalog: Catalog, edit model: List<Star>, step: Step) {
       } else {
         catalog.add(star)
         model.push(star)
+      }
+    }
+    :correct(sample) => match model.find_where(star => star.number == sample.label.number()) {
+      some(at) => {
+        catalog.correct(sample.star())
+        model[at] = sample.star()
+      }
+      none => {
+        expect catalog.correct(sample.star()) fails Refusal.no_such_star(_)
+      }
+    }
+    :remove(label) => match model.find_where(star => star.number == label.number()) {
+      some(at) => {
+        catalog.remove(label.number())
+        _ = model.remove(at)
+      }
+      none => {
+        expect catalog.remove(label.number()) fails Refusal.no_such_star(_)
       }
     }
     :get(label) => match model.first_where(star => star.number == label.number()) {

@@ -14,10 +14,15 @@ pub data Link { page: PageNumber, count: Size, brightest: Star }
 pub type Node = leaf(stars: List<Star>) | branch(links: [Link?; 4])
 pub Node is Bytes { is_saved = true }
 
+// The pages that a removal has freed form a list, and are used again before the file grows.
+pub data FreePage { next: PageNumber? }
+pub FreePage is Bytes { is_saved = true }
+
 // Every star is kept twice: under its face of the sky, and in an index that finds it by its number.
 pub data Header {
   capacity: Capacity,  // A leaf splits when it has more stars than this.
   page_count: PageNumber,
+  first_free: PageNumber?,
   faces: [Link?; 8],
   index: Link?,
 }
@@ -25,7 +30,7 @@ pub data Header {
 pub Header is Bytes { is_saved = true }
 
 pub fn Header.new(capacity: Capacity) -> Header {
-  Header { capacity, page_count: 1, faces: [none; 8], index: none }
+  Header { capacity, page_count: 1, first_free: none, faces: [none; 8], index: none }
 }
 
 pub fn Node.count(self) -> Int {

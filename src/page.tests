@@ -10,7 +10,14 @@ const longest_star = Star {
 test "the largest header and nodes fit in a page" {
   page = (1 << 50) - 1
   link: Link? = Link { page, count: 1 << 56, brightest: longest_star }
-  header = Header { ..Header(max_capacity), page_count: page, faces: [link; 8], index: link }
+  header = Header {
+    capacity: max_capacity,
+    page_count: page,
+    first_free: page,
+    faces: [link; 8],
+    index: link,
+  }
+
   expect Contents.of(bytes.encode(header)) is not none
   expect Contents.of(bytes.encode(Node.branch([link; 4]))) is not none
   expect Contents.of(bytes.encode(Node.leaf(List.filled(max_capacity, longest_star)))) is not none
