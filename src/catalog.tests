@@ -1,4 +1,7 @@
+import random
 import system { FakeDisk }
+import ./audit
+import ./invent { invent_star }
 import ./page { Link }
 import ./samples { Label, Sample, SmallCapacity }
 import ./star { parse_star }
@@ -53,6 +56,11 @@ test "far more stars than a page holds can share one position" {
   stars = List.filled_by(100, number => parse_star("{number} 45 0 5"))
   change("sky", (edit catalog) => for star in stars { catalog.add(star) })
   expect open("sky").list() == stars
+  expect audit.check(open("sky").pager).stars == 100
+
+  remove_numbers(stars.map(star => star.number))
+  summary = audit.check(open("sky").pager)
+  expect summary.stars == 0 and summary.free_pages == summary.pages - 1
 }
 
 test "a change that's refused partway saves nothing" {
@@ -108,5 +116,25 @@ test "a catalog agrees with a plain list" (capacity: SmallCapacity, changes: Lis
   for steps in changes {
     change("sky", (edit catalog) => for step in steps { take_step(edit catalog, edit model, step) })
     expect open("sky").list() == model.sorted_by(star => star.number)
+    expect audit.check(open("sky").pager).stars == model.size
+  }
+}
+
+test "a sky that fills, shifts and empties always passes its audit" {
+  pager.create("sky", 6)
+  var rng = random.new(3), stars = List.filled_by(600, number => invent_star(edit rng, number))
+  change("sky", (edit catalog) => for star in stars { catalog.add(star) })
+  while not stars.is_empty() {
+    rng.shuffle(edit stars)
+    change("sky", (edit catalog) => {
+      for gone in stars.split_off(stars.size * 2 / 3) { catalog.remove(gone.number) }
+      for at in 0..stars.size by 4 {
+        stars[at] = invent_star(edit rng, stars[at].number)
+        catalog.correct(stars[at])
+      }
+    })
+
+    expect open("sky").list() == stars.sorted_by(star => star.number)
+    expect audit.check(open("sky").pager).stars == stars.size
   }
 }

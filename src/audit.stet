@@ -1,0 +1,97 @@
+// Reads a whole catalog, and checks that it's laid out as searches and changes expect.
+import ./page { Link }
+import ./page_file { Damage, PageNumber }
+import ./pager { Pager }
+import ./region { Address, Region, all_numbers }
+import ./star { Star }
+import ./tree { LostStar }
+import ./triangle { Quarter, face_of }
+
+pub data Summary { stars: Size, pages: Size, free_pages: Size }
+
+// A branch on the way down to a node, and the quarter of it that the node is in.
+data Turn { region: Region, quarter: Quarter }
+
+// Fails at the first fault. Reading a page checks its checksum, and its link's count and brightest
+// star, so those aren't checked again here.
+pub fn check(pager: Pager) -> Summary {
+  var seen = Set.of<PageNumber>([0]), filed = List<Star>()
+  for face, tree in pager.header.faces {
+    stars = check_tree(pager, tree, Region.face(face), [], edit seen)
+    if stars.first_where(star => face_of(star.position.point()) != face) is some(star) {
+      fail LostStar { number: star.number }
+    }
+
+    filed.append(stars)
+  }
+
+  count = filed.size
+  check_same_stars(filed, check_tree(pager, pager.header.index, all_numbers, [], edit seen))
+
+  var free_pages = 0, next = pager.header.first_free
+  while next is some(page) {
+    mark_seen(pager, page, edit seen)
+    next = pager.read_free(page).next
+    free_pages += 1
+  }
+
+  for page in 0..pager.header.page_count {
+    if not seen.has(page) { fail Damage.page(page) }
+  }
+
+  Summary { stars: count, pages: pager.header.page_count, free_pages }
+}
+
+fn mark_seen(pager: Pager, page: PageNumber, edit seen: Set<PageNumber>) {
+  if page >= pager.header.page_count or seen.has(page) { fail Damage.page(page) }
+  seen.add(page)
+}
+
+// Returns the tree's stars.
+fn check_tree(
+  pager: Pager,
+  tree: Link?,
+  region: Region,
+  turns: [Turn],
+  edit seen: Set<PageNumber>,
+) -> List<Star> {
+  link = tree else return []
+  mark_seen(pager, link.page, edit seen)
+  match take pager.read(link) {
+    :leaf(stars) => {
+      if stars.size > pager.header.capacity { fail Damage.page(link.page) }
+      for star in stars { check_place(star, turns) }
+      stars
+    }
+    :branch(links) => {
+      if 2 * link.count <= pager.header.capacity { fail Damage.page(link.page) }
+      var stars = List<Star>()
+      for quarter, below in links {
+        turn = Turn { region, quarter }
+        stars.append(check_tree(pager, below, region.quarter(quarter), turns + [turn], edit seen))
+      }
+
+      stars
+    }
+  }
+}
+
+fn check_place(star: Star, turns: [Turn]) {
+  address = Address.of(star)
+  if turns.any(turn => turn.region.quarter_of(address) != turn.quarter) {
+    fail LostStar { number: star.number }
+  }
+}
+
+// Each number has to be in the triangles once and in the index once, with the same details.
+fn check_same_stars(take filed: List<Star>, take indexed: List<Star>) {
+  filed.sort_by_int(star => star.number)
+  indexed.sort_by_int(star => star.number)
+  for at, star in filed {
+    is_repeat = at > 0 and filed[at - 1].number == star.number
+    other = indexed.get(at) else fail LostStar { number: star.number }
+    if is_repeat or other != star { fail LostStar { number: min(star.number, other.number) } }
+  }
+
+  if indexed.get(filed.size) is some(extra) { fail LostStar { number: extra.number } }
+}
