@@ -4,6 +4,7 @@ import cli
 import io
 import random
 import system
+import ./audit { Summary }
 import ./catalog { Refusal }
 import ./invent
 import ./page { Capacity, max_capacity }
@@ -13,6 +14,7 @@ import ./search { Effort }
 import ./shortlist { Limit }
 import ./sky { Circle, Declination, Position, Radius, RightAscension }
 import ./star { Magnitude, Star, StarNumber }
+import ./tree { LostStar }
 
 // Keeps a catalog of stars in a folder, and finds the brightest ones near a target.
 // Angles are in degrees, and a lower magnitude is brighter.
@@ -26,15 +28,28 @@ type Command =
     dec: Declination,
     magnitude: Magnitude,
   )
+  | correct(dir: cli.File, number: StarNumber, Correction)  // change a star's position or magnitude
+  | remove(dir: cli.File, numbers: Numbers)                 // remove all of these stars, or none
   // print the brightest stars in a circle, each with its distance from the center
   | search(dir: cli.File, ra: RightAscension, dec: Declination, radius: Radius, Search)
   | show(dir: cli.File, number: StarNumber)  // print a star
   | list(dir: cli.File)                      // print every star, in order of number
+  | check(dir: cli.File)                     // read every page, and look for damage
   | invent(count: Size, Invent)              // print made-up stars
 
 data Create {
   capacity: Capacity = max_capacity,  // the most stars in a page
 }
+
+data Correction {
+  ra: RightAscension?,    // the new right ascension
+  dec: Declination?,      // the new declination
+  magnitude: Magnitude?,  // the new magnitude
+}
+  where ra is not none or dec is not none or magnitude is not none,
+    "give --ra, --dec or --magnitude"
+
+type Numbers = List<StarNumber> where it.size > 0
 
 data Search {
   count: Limit = 5,  // the most stars to print
@@ -47,6 +62,14 @@ data Invent {
 
 Command is cli.Cli
 Search is cli.Cli { count as "-n --count" }
+
+fn Correction.applied_to(self, star: Star) -> Star {
+  Star {
+    number: star.number,
+    position: Position { ra: @ra else star.position.ra, dec: @dec else star.position.dec },
+    magnitude: @magnitude else star.magnitude,
+  }
+}
 
 fn print_search(folder: Path, center: Position, radius: Radius, options: Search) {
   answer = search.brightest_in(catalog.open(folder).pager, Circle(center, radius), options.count)
@@ -72,6 +95,13 @@ fn print_star(folder: Path, number: StarNumber) {
   Console.print(star.text())
 }
 
+fn print_check(folder: Path) {
+  Summary { stars, pages, free_pages } = audit.check(catalog.open(folder).pager)
+  Console.print(
+    "sound: {stars.with_noun("star", "stars")}, {pages.with_noun("page", "pages")}, {free_pages.with_commas()} free"
+  )
+}
+
 fn print_invented(count: Size, options: Invent) {
   var rng = random.new(options.seed)
   for number in 1..=count { Console.print(invent.invent_star(edit rng, number).text()) }
@@ -84,10 +114,17 @@ fn run(command: Command) {
       star = Star { number, position: Position { ra, dec }, magnitude }
       catalog.change(dir.path(), (edit stars) => stars.add(star))
     }
+    :correct(dir, number, correction) => catalog.change(dir.path(), (edit stars) => {
+      stars.correct(correction.applied_to(stars.get(number)))
+    })
+    :remove(dir, numbers) => catalog.change(dir.path(), (edit stars) => {
+      for number in numbers { stars.remove(number) }
+    })
     :search(dir, ra, dec, radius, options) =>
       print_search(dir.path(), Position { ra, dec }, radius, options)
     :show(dir, number) => print_star(dir.path(), number)
     :list(dir) => print_list(dir.path())
+    :check(dir) => print_check(dir.path())
     :invent(count, options) => print_invented(count, options)
   }
 }
@@ -114,6 +151,7 @@ fn main() -> u8 {
       io.Error(cause) => report(:unusable, "{cause}")
       Damage(:log) => report(:damaged, "the redo log is damaged")
       Damage(:page(page)) => report(:damaged, "page {page} is damaged")
+      LostStar(star) => report(:damaged, "the catalog is damaged: star {star.number} is misfiled")
       Unconfirmed(failure) => report(:unconfirmed, "the change may not be saved: {failure.cause}")
     }
   }

@@ -52,11 +52,32 @@ test "a search prints the brightest stars in its circle, and their distances" wi
   })
 }
 
+test "a correction changes just what it names, and searches see it" with scenarios {
+  with_catalog(() => {
+    expect output_of("correct sky 2 --magnitude -2") == ""
+    expect output_of("search sky 0 -90 90 -n 1").starts_with("2 10.0000000 -20.5000000 -2.000")
+    expect output_of("correct sky 2 --dec 90") + output_of("correct sky 2 --ra 200") == ""
+    expect output_of("search sky 0 -90 90 -n 1").starts_with("1 ")
+    expect output_of("search sky 0 90 0") == "2 200.0000000 90.0000000 -2.000 0.0000000\n"
+  })
+}
+
+test "removing stars frees their pages" with scenarios {
+  with_catalog(() => {
+    expect output_of("check sky") == "sound: 2 stars, 3 pages, 0 free\n"
+    expect output_of("remove sky 2 1") + output_of("list sky") == ""
+    expect output_of("check sky") == "sound: 0 stars, 3 pages, 2 free\n"
+  })
+}
+
 test "a refused command says why, and changes nothing" with scenarios {
   with_catalog(() => {
     before = read_file_bytes("sky/pages")
     expect run_command("add sky 1 0 0 0") == failure(1, "there's already a star 1")
     expect run_command("show sky 3") == failure(1, "there's no star 3")
+    expect run_command("correct sky 3 --ra 1") == failure(1, "there's no star 3")
+    expect run_command("remove sky 1 3") == failure(1, "there's no star 3")
+    expect run_command("correct sky 1").exit_code == 2
     expect run_command("create sky") == failure(1, "that folder already has a catalog")
     expect run_command("add skies 3 0 0 0") == failure(2, "that folder has no catalog")
     for star in ["-3 0 0 0", "3 360 0 0", "3 0 -90.1 0", "3 0.00000001 0 0", "3 0 0 100"] {
@@ -73,6 +94,9 @@ test "damage is reported" with scenarios {
     pages[page_file.page_size + 20] ^= 1
     write_file("sky/pages", pages)
     expect run_command("list sky") == failure(3, "page 1 is damaged")
+    for command in ["check sky", "search sky 0 0 180", "remove sky 1"] {
+      expect run_command(command) == failure(3, "page 1 is damaged")
+    }
 
     write_file("sky/redo", "")
     expect run_command("show sky 1") == failure(3, "the redo log is damaged")
@@ -96,7 +120,7 @@ test "a seed always invents the same stars" with scenarios {
   })
 }
 
-const reads: List<Text> = ["list sky", "show sky 3", "search sky 0 -90 90 -n 2"]
+const reads: List<Text> = ["list sky", "show sky 3", "search sky 0 -90 90 -n 2", "check sky"]
 
 test "whatever fails, a catalog is created or it isn't" with scenarios {
   with_tool(() => check_all_or_nothing("create sky", reads: reads))
@@ -106,9 +130,24 @@ test "whatever fails, a split happens completely or not at all" with scenarios {
   with_catalog(() => check_all_or_nothing("add sky 3 45 -80 5", reads: reads))
 }
 
+test "whatever fails, a corrected star is in its old place or its new one" with scenarios {
+  with_catalog(() => check_all_or_nothing("correct sky 1 --dec 60 --magnitude 9", reads: reads))
+}
+
+test "whatever fails, a rejoin happens completely or not at all" with scenarios {
+  with_catalog(() => {
+    expect output_of("add sky 3 45 -80 5") == ""
+    check_all_or_nothing("remove sky 3 1", reads: reads)
+  })
+}
+
 table Concurrent | arguments: Str {
   add            | "add sky 3 45 -80 5"
   add_another    | "add sky 4 45 -81 5"
+  move           | "correct sky 1 --dec 60"
+  dim            | "correct sky 1 --magnitude 9"
+  remove         | "remove sky 1"
+  search         | "search sky 0 0 180"
   list           | "list sky"
 }
 
