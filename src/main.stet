@@ -7,6 +7,7 @@ import system
 import ./audit { Summary }
 import ./catalog { Refusal }
 import ./invent
+import ./outline
 import ./page { Capacity, max_capacity }
 import ./page_file { Damage, FolderProblem, Unconfirmed }
 import ./pager
@@ -33,9 +34,10 @@ type Command =
   // print the brightest stars in a circle, each with its distance from the center
   | search(dir: cli.File, ra: RightAscension, dec: Declination, radius: Radius, Search)
   | show(dir: cli.File, number: StarNumber)  // print a star
-  | list(dir: cli.File)                      // print every star, in order of number
-  | check(dir: cli.File)                     // read every page, and look for damage
-  | invent(count: Size, Invent)              // print made-up stars
+  | list(dir: cli.File)  // print every star, in order of number
+  | triangles(dir: cli.File)  // print each triangle, its count and its brightest star
+  | check(dir: cli.File)  // read every page, and look for damage
+  | invent(count: Size, Invent)  // print made-up stars
 
 data Create {
   capacity: Capacity = max_capacity,  // the most stars in a page
@@ -95,6 +97,14 @@ fn print_star(folder: Path, number: StarNumber) {
   Console.print(star.text())
 }
 
+fn print_triangles(folder: Path) {
+  entries = outline.outline(catalog.open(folder).pager)
+  for entry in entries {
+    kind = if entry.is_split { "branch" } else { "leaf" }
+    Console.print("{entry.name} {kind} {entry.link.count} {entry.link.brightest.text()}")
+  }
+}
+
 fn print_check(folder: Path) {
   Summary { stars, pages, free_pages } = audit.check(catalog.open(folder).pager)
   Console.print(
@@ -124,6 +134,7 @@ fn run(command: Command) {
       print_search(dir.path(), Position { ra, dec }, radius, options)
     :show(dir, number) => print_star(dir.path(), number)
     :list(dir) => print_list(dir.path())
+    :triangles(dir) => print_triangles(dir.path())
     :check(dir) => print_check(dir.path())
     :invent(count, options) => print_invented(count, options)
   }

@@ -70,6 +70,25 @@ test "removing stars frees their pages" with scenarios {
   })
 }
 
+test "the triangles show a split and a rejoin" with scenarios {
+  with_catalog(() => {
+    expect output_of("triangles sky") == "S0 leaf 2 {star_1}"
+    expect output_of("add sky 3 11 -20 8") == ""
+    expect output_of("triangles sky")
+      == "S0 branch 3 {star_1}S00 leaf 2 {star_2}S01 leaf 1 {star_1}"
+    expect output_of("remove sky 1 3") == ""
+    expect output_of("triangles sky") == "S0 leaf 1 {star_2}"
+  })
+}
+
+test "stars that share a position are all in one of the deepest triangles" with scenarios {
+  with_catalog(() => {
+    for number in 3..6 { expect output_of("add sky {number} {number} 90 1") == "" }
+    expect output_of("triangles sky").lines().filter(line => line.contains("leaf"))
+      == ["N0{"2".repeat(20)} leaf 3 3 3.0000000 90.0000000 1.000", "S0 leaf 2 {star_1.trim()}"]
+  })
+}
+
 test "a refused command says why, and changes nothing" with scenarios {
   with_catalog(() => {
     before = read_file_bytes("sky/pages")
