@@ -14,7 +14,7 @@ import ./pager
 import ./search { Effort }
 import ./shortlist { Limit }
 import ./sky { Circle, Declination, Position, Radius, RightAscension }
-import ./star { Magnitude, Star, StarNumber }
+import ./star { BadLine, Magnitude, Star, StarNumber, read_stars }
 import ./tree { LostStar }
 
 // Keeps a catalog of stars in a folder, and finds the brightest ones near a target.
@@ -29,6 +29,7 @@ type Command =
     dec: Declination,
     magnitude: Magnitude,
   )
+  | load(dir: cli.File, file: cli.FileOrDash)               // add all of a file's stars, or none
   | correct(dir: cli.File, number: StarNumber, Correction)  // change a star's position or magnitude
   | remove(dir: cli.File, numbers: Numbers)                 // remove all of these stars, or none
   // print the brightest stars in a circle, each with its distance from the center
@@ -124,6 +125,10 @@ fn run(command: Command) {
       star = Star { number, position: Position { ra, dec }, magnitude }
       catalog.change(dir.path(), (edit stars) => stars.add(star))
     }
+    :load(dir, file) => {
+      loaded = read_stars(io.reader_or_stdin(file.path()))
+      catalog.change(dir.path(), (edit stars) => for star in loaded { stars.add(star) })
+    }
     :correct(dir, number, correction) => catalog.change(dir.path(), (edit stars) => {
       stars.correct(correction.applied_to(stars.get(number)))
     })
@@ -157,6 +162,7 @@ fn main() -> u8 {
     return match e {
       Refusal(:number_taken(number)) => report(:refused, "there's already a star {number}")
       Refusal(:no_such_star(number)) => report(:refused, "there's no star {number}")
+      BadLine(bad) => report(:refused, "line {bad.line_number}: {bad.problem.message}")
       FolderProblem(:has_catalog) => report(:refused, "that folder already has a catalog")
       FolderProblem(:no_catalog) => report(:unusable, "that folder has no catalog")
       io.Error(cause) => report(:unusable, "{cause}")

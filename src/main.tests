@@ -89,6 +89,31 @@ test "stars that share a position are all in one of the deepest triangles" with 
   })
 }
 
+test "a file of stars is loaded, and a list can be loaded elsewhere" with scenarios {
+  with_catalog(() => {
+    write_file("more", "# number ra dec magnitude\r\n\r\n4\t0 90 3.5\r\n 3 359.9999999 0 12")
+    expect output_of("load sky more") == ""
+    listed = output_of("list sky")
+    expect listed
+      == "{star_1}{star_2}3 359.9999999 0.0000000 12.000\n4 0.0000000 90.0000000 3.500\n"
+
+    expect output_of("create copy") == ""
+    expect run_command("load copy -", input: listed) == CommandResult {}
+    expect output_of("list copy") == listed
+  })
+}
+
+test "one bad line keeps a whole file out" with scenarios {
+  with_catalog(() => {
+    expect run_command("load sky -", input: "3 0 0 0\n\n4 0 91 0\n")
+      == failure(1, "line 3: the declination has to be from -90 to 90, with up to 7 decimal places")
+    expect run_command("load sky -", input: "3 0 0 0\n3 1 1 1\n")
+      == failure(1, "there's already a star 3")
+    expect run_command("load sky missing") == failure(2, "\"missing\": no such file or folder")
+    expect output_of("list sky") == star_1 + star_2
+  })
+}
+
 test "a refused command says why, and changes nothing" with scenarios {
   with_catalog(() => {
     before = read_file_bytes("sky/pages")
@@ -158,6 +183,16 @@ test "whatever fails, a rejoin happens completely or not at all" with scenarios 
     expect output_of("add sky 3 45 -80 5") == ""
     check_all_or_nothing("remove sky 3 1", reads: reads)
   })
+}
+
+test "whatever fails, all of a file is loaded or none of it" with scenarios {
+  with_catalog(
+    () => check_all_or_nothing(
+      "load sky -",
+      input: output_of("invent 6").lines()[2..].join("\n"),
+      reads: reads,
+    )
+  )
 }
 
 table Concurrent | arguments: Str {

@@ -1,5 +1,6 @@
 // Stars, their order of brightness, and the lines that they're written as.
 import bytes { Bytes }
+import io
 import ./sky { Declination, Degrees, Position, RightAscension }
 
 pub type StarNumber = Int where it >= 0, "can't be negative"
@@ -37,6 +38,21 @@ pub fn parse_star(line: Str) -> Star {
     },
     magnitude: parse_magnitude(magnitude) else fail LineProblem.bad_magnitude,
   }
+}
+
+pub data BadLine { line_number: Size, problem: LineProblem }
+
+// Reads a star from each line, except those that are blank or begin with #.
+pub fn read_stars(take input: io.Reader) -> List<Star> {
+  var stars = List<Star>(), line_number = 0
+  input.each_line(line => {
+    line_number += 1
+    text = line.utf8_lossy()
+    if text.is_blank() or text.trim_start().starts_with("#") { return }
+    stars.push(parse_star(text) catch problem { fail BadLine { line_number, problem } })
+  })
+
+  stars
 }
 
 fn parse_number(text: Str) -> StarNumber? { StarNumber.of(try text.to_int()) }
