@@ -1,6 +1,30 @@
 #!/bin/sh
-# Runs the built program, $PROGRAM, in an empty folder.
+# Runs the built program, $PROGRAM, on a real disk, with operators who overlap and who are killed.
 set -eu
 
 "$PROGRAM" --help | grep -q usage
-test "$("$PROGRAM" invent 1000 | wc -l)" -eq 1000
+
+# Four operators add stars at once, while a fifth audits the catalog.
+"$PROGRAM" create shared --capacity 3
+"$PROGRAM" invent 100 > stars
+operators=
+for operator in 0 1 2 3; do
+  awk "NR % 4 == $operator" stars | xargs -L 1 "$PROGRAM" add shared &
+  operators="$operators $!"
+done
+for _ in $(seq 20); do "$PROGRAM" check shared > /dev/null; done
+for operator in $operators; do wait "$operator"; done
+"$PROGRAM" list shared | diff stars -
+
+# A load that's killed as soon as its log appears is already whole, and the next change finishes it.
+"$PROGRAM" create killed
+"$PROGRAM" invent 100000 > stars
+"$PROGRAM" load killed stars &
+loader=$!
+while [ ! -e killed/redo ] && [ "$(wc -c < killed/pages)" -eq 4096 ] && kill -0 "$loader"; do :; done
+kill -KILL "$loader" 2> /dev/null || true
+wait "$loader" || true
+"$PROGRAM" list killed | diff stars -
+"$PROGRAM" remove killed 1
+test ! -e killed/redo
+"$PROGRAM" check killed | grep -q '^sound: 99,999 stars'
