@@ -6,13 +6,22 @@ import ./triangle { Face, Quarter, Triangle }
 // A region of numbers is split by their next digit in base 4, starting from the last. The index is
 // made of these. So is whatever lies below the deepest triangles, which lets any number of stars
 // share one position.
-pub type Region = triangle(Triangle) | numbers(digits_used: Size)
+pub type Region = triangle(Triangle) | numbers(digits_used: DigitCount)
+
+const number_digits = 32
+pub type DigitCount = Int where 0 <= it <= number_digits
 
 pub const all_numbers = Region.numbers(0)
 
 pub fn Region.face(face: Face) -> Region { :triangle(Triangle.face(face)) }
 
+// A region that has used every digit has room for only one star, so it's never full.
+pub fn Region.can_split(self) -> Bool { self != :numbers(number_digits) }
+
 pub fn Region.quarter(self, quarter: Quarter) -> Region {
+  require @can_split()
+  claim never panics
+
   match self {
     :triangle(whole) if whole.can_split() => :triangle(whole.quarter(quarter))
     :triangle(_) => :numbers(1)
@@ -35,5 +44,4 @@ pub fn Region.quarter_of(self, address: Address) -> Quarter {
   }
 }
 
-// Two numbers differ within 32 digits, so no region that needs a 33rd is ever split.
-pub fn digit_of(number: StarNumber, place: Size) -> Quarter { (number >> (2 * place)) % 4 }
+pub fn digit_of(number: StarNumber, place: DigitCount) -> Quarter { (number >> (2 * place)) % 4 }

@@ -2,7 +2,8 @@
 //
 // Triangles are visited in order of their brightest stars, so the answer fills up with bright stars
 // early, and the triangles that are left can be skipped unread.
-import ./page { Link }
+import ./page { Link, Node }
+import ./page_file { PageNumber }
 import ./pager { Pager }
 import ./region { Region }
 import ./shortlist { Limit, Shortlist }
@@ -41,14 +42,58 @@ fn Visit.skip_reason(self, circle: Circle, best: Shortlist) -> SkipReason? {
 }
 
 pub fn brightest_in(pager: Pager, circle: Circle, limit: Limit) -> Answer {
-  var waiting = Heap<Visit>(), best = Shortlist(limit), effort = Effort {}
-  for face, tree in pager.header.faces {
-    if tree is some(link) {
-      waiting.push(Visit { link, region: Region.face(face) }, is_brighter)
+  claim if succeeds { result.stars.size <= limit }
+  claim if succeeds {
+    every star in result.stars { circle.contains(star.position.point()) }
+  }
+
+  claim if succeeds {
+    every i in 1..result.stars.size { not result.stars[i].outshines(result.stars[i - 1]) }
+  }
+
+  // A star in the circle that's properly filed is left out only if the answer is full of brighter
+  // ones.
+  // `nodes` stands for whatever the pages hold, and `trail` for the way down to the star.
+  claim every nodes: Map<PageNumber, Node> {
+    every trail: List<Visit> {
+      every star: Star {
+        if star.position.point() returns point {
+          if succeeds
+              and reads_agree(nodes)
+              and starts_at_a_face(pager.header.faces, trail)
+              and is_trail(nodes, trail, star, point)
+              and circle.contains(point) {
+            result.stars.has(star)
+              or (result.stars.size == limit
+                and every other in result.stars { not star.outshines(other) })
+          }
+        }
+      }
     }
   }
 
-  while waiting.pop(is_brighter) is some(visit) {
+  var waiting = face_visits(pager.header.faces), best = Shortlist(limit), effort = Effort {}
+  while not waiting.is_empty() {
+    invariant best.limit == limit
+    invariant every star in best.kept.items() { circle.contains(star.position.point()) }
+
+    // Until the star has been dealt with, some part of its trail is waiting.
+    invariant every nodes: Map<PageNumber, Node> {
+      every trail: List<Visit> {
+        every star: Star {
+          if star.position.point() returns point {
+            if reads_agree(nodes)
+                and starts_at_a_face(pager.header.faces, trail)
+                and is_trail(nodes, trail, star, point)
+                and circle.contains(point) {
+              is_settled(best, star) or meets(waiting, trail)
+            }
+          }
+        }
+      }
+    }
+
+    visit = next_visit(edit waiting)
     match visit.skip_reason(circle, best) {
       some(:outside) => effort.skipped_outside += 1
       some(:faint) => effort.skipped_faint += 1
@@ -56,10 +101,7 @@ pub fn brightest_in(pager: Pager, circle: Circle, limit: Limit) -> Answer {
         effort.pages_read += 1
         match pager.read(visit.link) {
           :leaf(stars) => consider(edit best, circle, stars)
-          :branch(links) => for quarter, tree in links {
-            link = tree else continue
-            waiting.push(Visit { link, region: visit.region.quarter(quarter) }, is_brighter)
-          }
+          :branch(links) => add_quarters(edit waiting, visit.region, links)
         }
       }
     }
@@ -68,8 +110,129 @@ pub fn brightest_in(pager: Pager, circle: Circle, limit: Limit) -> Answer {
   Answer { stars: best.ranked(), effort }
 }
 
+fn next_visit(edit waiting: Heap<Visit>) -> Visit {
+  require waiting.size > 0
+  claim every visit in (old waiting).items() { visit == result or waiting.items().has(visit) }
+
+  waiting.pop(is_brighter) else panic("it isn't empty")
+}
+
+fn face_visits(faces: [Link?; 8]) -> Heap<Visit> {
+  claim every face in 0..8 {
+    if faces[face] is some(link) {
+      result.items().has(Visit { link, region: Region.face(face) })
+    }
+  }
+
+  var waiting = Heap<Visit>()
+  for face, tree in faces {
+    invariant every done in 0..face {
+      if faces[done] is some(link) {
+        waiting.items().has(Visit { link, region: Region.face(done) })
+      }
+    }
+
+    if tree is some(link) {
+      waiting.push(Visit { link, region: Region.face(face) }, is_brighter)
+    }
+  }
+
+  waiting
+}
+
+fn add_quarters(edit waiting: Heap<Visit>, region: Region, links: [Link?; 4]) {
+  require region.can_split()
+  claim every visit in (old waiting).items() { waiting.items().has(visit) }
+  claim every quarter in 0..4 {
+    if links[quarter] is some(link) {
+      waiting.items().has(Visit { link, region: region.quarter(quarter) })
+    }
+  }
+
+  for quarter, tree in links {
+    invariant every visit in (old waiting).items() { waiting.items().has(visit) }
+    invariant every done in 0..quarter {
+      if links[done] is some(link) {
+        waiting.items().has(Visit { link, region: region.quarter(done) })
+      }
+    }
+
+    if tree is some(link) {
+      waiting.push(Visit { link, region: region.quarter(quarter) }, is_brighter)
+    }
+  }
+}
+
 fn consider(edit best: Shortlist, circle: Circle, stars: [Star]) {
-  for star in stars {
+  claim best.limit == old best.limit
+  claim every star in best.kept.items() {
+    (old best).kept.items().has(star)
+      or (stars.has(star) and circle.contains(star.position.point()))
+  }
+
+  claim every star: Star {
+    if is_settled(old best, star) { is_settled(best, star) }
+  }
+
+  claim every star in stars {
+    if circle.contains(star.position.point()) { is_settled(best, star) }
+  }
+
+  for at, star in stars {
+    invariant best.limit == old best.limit
+    invariant every kept in best.kept.items() {
+      (old best).kept.items().has(kept)
+        or (stars.has(kept) and circle.contains(kept.position.point()))
+    }
+
+    invariant every other: Star {
+      if is_settled(old best, other) { is_settled(best, other) }
+    }
+
+    invariant every done in stars[..at] {
+      if circle.contains(done.position.point()) { is_settled(best, done) }
+    }
+
     if best.wants(star) and circle.contains(star.position.point()) { best.add(star) }
   }
+}
+
+// Every page that has been read held what `nodes` says.
+spec fn reads_agree(nodes: Map<PageNumber, Node>) -> Bool {
+  every Pager.read(_, link) returned node { nodes.get(link.page) == node }
+}
+
+// The node has the star, or one of its quarters is on the trail.
+spec fn leads_on(visit: Visit, node: Node, trail: [Visit], star: Star) -> Bool {
+  match node {
+    :leaf(stars) => stars.has(star)
+    :branch(links) => visit.region.can_split() and any quarter in 0..4 {
+      links[quarter] is some(link)
+        and trail.has(Visit { link, region: visit.region.quarter(quarter) })
+    }
+  }
+}
+
+// The trail is a way down to the star, and each triangle and link on it allows for that star.
+spec fn is_trail(nodes: Map<PageNumber, Node>, trail: [Visit], star: Star, point: Point) -> Bool {
+  every visit in trail {
+    visit.may_hold(star, point)
+      and nodes.get(visit.link.page) is some(node)
+      and leads_on(visit, node, trail, star)
+  }
+}
+
+spec fn starts_at_a_face(faces: [Link?], trail: [Visit]) -> Bool {
+  any face in 0..min(faces.size, 8) {
+    faces[face] is some(link) and trail.has(Visit { link, region: Region.face(face) })
+  }
+}
+
+// The star is on the shortlist, or wouldn't improve it.
+spec fn is_settled(best: Shortlist, star: Star) -> Bool {
+  best.kept.items().has(star) or not best.is_improved_by(star)
+}
+
+spec fn meets(waiting: Heap<Visit>, trail: [Visit]) -> Bool {
+  any visit in waiting.items() { trail.has(visit) }
 }
