@@ -51,7 +51,11 @@ pub fn PageFile.open_to_read(folder: Path) -> PageFile {
 }
 
 pub fn PageFile.open_to_edit(folder: Path) -> PageFile {
-  claim before io.File.write_at(_, _, _) { save_log returned _ }
+  claim before write_in_place(_, _, written) {
+    last save_log(_, logged) returned _ and identical(logged, written)
+  }
+
+  claim before io.File.write_at(_, _, _) { save_log returned _ and io.File.sync never called }
   claim before io.File.resize(_, _) { save_log returned _ }
   claim before io.remove(_, _) { io.File.sync returned _ }
 
@@ -88,7 +92,11 @@ pub fn PageFile.read(self, number: PageNumber) -> List<u8> {
 // replace a log that's still needed.
 pub fn PageFile.commit(take self, take pages: Map<PageNumber, Contents>) {
   claim if succeeds { save_log returned _ }
-  claim before io.File.write_at(_, _, _) { save_log returned _ }
+  claim before write_in_place(_, _, written) {
+    last save_log(_, logged) returned _ and identical(logged, written)
+  }
+
+  claim before io.File.write_at(_, _, _) { save_log returned _ and io.File.sync never called }
   claim before io.remove(_, _) { io.File.sync returned _ }
 
   change = Change { old_size: @file.size(), pages }

@@ -61,6 +61,19 @@ test "a power cut leaves all of a change or none of it" {
   }
 }
 
+test "a change whose pages fail to sync is redone for good" {
+  create("sky", "old".bytes)
+  Fs.syncs_before_failure = 2  // The log takes two.
+  commit_texts(["new", "added"])
+  expect Fs.files.has("sky/redo")
+
+  Fs.syncs_before_failure = none
+  _ = PageFile.open_to_edit("sky")
+  io.sync("sky")
+  Disk.restart(each(0..10))
+  expect read_text(0) == "new" and read_text(1) == "added" and not Fs.files.has("sky/redo")
+}
+
 test "a changed byte in a page is noticed" (at: u16, flipped: u8) {
   create("sky", "old".bytes)
   Fs.files["sky/pages"][Int(at) % page_size] ^= max(flipped, 1)
