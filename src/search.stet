@@ -52,8 +52,7 @@ pub fn brightest_in(pager: Pager, circle: Circle, limit: Limit) -> Answer {
   }
 
   // A star in the circle that's properly filed is left out only if the answer is full of brighter
-  // ones.
-  // `nodes` stands for whatever the pages hold, and `trail` for the way down to the star.
+  // ones. `nodes` stands for whatever the pages hold, and `trail` for the way down to the star.
   claim every nodes: Map<PageNumber, Node> {
     every trail: List<Visit> {
       every star: Star {
@@ -74,9 +73,6 @@ pub fn brightest_in(pager: Pager, circle: Circle, limit: Limit) -> Answer {
 
   var waiting = face_visits(pager.header.faces), best = Shortlist(limit), effort = Effort {}
   while not waiting.is_empty() {
-    invariant best.limit == limit
-    invariant every star in best.kept.items() { circle.contains(star.position.point()) }
-
     // Until the star has been dealt with, some part of its trail is waiting.
     invariant every nodes: Map<PageNumber, Node> {
       every trail: List<Visit> {
@@ -126,12 +122,6 @@ fn face_visits(faces: [Link?; 8]) -> Heap<Visit> {
 
   var waiting = Heap<Visit>()
   for face, tree in faces {
-    invariant every done in 0..face {
-      if faces[done] is some(link) {
-        waiting.items().has(Visit { link, region: Region.face(done) })
-      }
-    }
-
     if tree is some(link) {
       waiting.push(Visit { link, region: Region.face(face) }, is_brighter)
     }
@@ -150,7 +140,6 @@ fn add_quarters(edit waiting: Heap<Visit>, region: Region, links: [Link?; 4]) {
   }
 
   for quarter, tree in links {
-    invariant every visit in (old waiting).items() { waiting.items().has(visit) }
     invariant every done in 0..quarter {
       if links[done] is some(link) {
         waiting.items().has(Visit { link, region: region.quarter(done) })
@@ -179,14 +168,9 @@ fn consider(edit best: Shortlist, circle: Circle, stars: [Star]) {
   }
 
   for at, star in stars {
-    invariant best.limit == old best.limit
     invariant every kept in best.kept.items() {
       (old best).kept.items().has(kept)
         or (stars.has(kept) and circle.contains(kept.position.point()))
-    }
-
-    invariant every other: Star {
-      if is_settled(old best, other) { is_settled(best, other) }
     }
 
     invariant every done in stars[..at] {

@@ -23,7 +23,6 @@ pub spec fn Shortlist.is_improved_by(self, star: Star) -> Bool {
 pub fn Shortlist.wants(self, star: Star) -> Bool {
   claim result == @is_improved_by(star)
 
-  proof heap_root_is_minimum(@kept.items(), is_fainter)
   @kept.size < @limit or (@kept.peek() is some(faintest) and star.outshines(faintest))
 }
 

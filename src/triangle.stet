@@ -160,9 +160,6 @@ proof fn stays_below(plane: Plane, center: Point, reach: Chord, point: Point) {
   (x, y, z) = (center.x - point.x, center.y - point.y, center.z - point.z)
   cauchy_schwarz(plane.x, plane.y, plane.z, x, y, z)
   rise = plane.height(point) - plane.height(center)
-  prove rise == -(plane.x * x + plane.y * y + plane.z * z)
-  prove center.squared_distance(point) == x * x + y * y + z * z
-  prove rise * rise <= plane.squared_length() * center.squared_distance(point)
   product_grows(
     plane.squared_length(),
     center.squared_distance(point),
@@ -176,7 +173,8 @@ proof fn cauchy_schwarz(a: Int, b: Int, c: Int, x: Int, y: Int, z: Int) {
   claim (a * x + b * y + c * z) * (a * x + b * y + c * z)
     <= (a * a + b * b + c * c) * (x * x + y * y + z * z)
 
+  // The two sides differ by the sum of these squares.
   prove (a * y - b * x) * (a * y - b * x) >= 0
-  prove (a * z - c * x) * (a * z - c * x) >= 0
-  prove (b * z - c * y) * (b * z - c * y) >= 0
+    and (a * z - c * x) * (a * z - c * x) >= 0
+    and (b * z - c * y) * (b * z - c * y) >= 0
 }
