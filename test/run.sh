@@ -28,3 +28,14 @@ wait "$loader" || true
 "$PROGRAM" remove killed 1
 test ! -e killed/redo
 "$PROGRAM" check killed | grep -q '^sound: 99,999 stars'
+
+# A reader whose output is stuck in a pipe doesn't hold up a writer.
+"$PROGRAM" create wide --capacity 4
+head -20000 stars | "$PROGRAM" load wide -
+for reader in 'list wide' 'triangles wide' 'search wide 0 0 180 -n 20000'; do
+  "$PROGRAM" $reader | {
+    read -r _
+    timeout 20 "$PROGRAM" correct wide 1 --magnitude 3
+    cat > /dev/null
+  }
+done
