@@ -20,3 +20,23 @@
    happened completely or not at all, and one that was refused changed nothing.
 6. Operators who work at the same time never lose each other's changes, or see half of one.
 7. If a page that my answer needs is damaged, I'm told so, and not given a wrong answer.
+
+## Other rules
+- A star's number is from 0 to 2^63 - 1, and can't be corrected. It's free again once it's removed.
+- A right ascension is at least 0 and less than 360, a declination is from -90 to 90, a radius is from
+  0 to 180, and a magnitude is above -100 and below 100.
+- So that rounding never drops a star on the rim, a circle may take in one that's up to about a
+  millionth of an arcsecond beyond it.
+- A star on an edge goes to the lowest-numbered quarter that touches it. Between faces, a coordinate
+  of 0 counts as positive, so the equator belongs to the north, and the poles to N0 and S0.
+- A circle with a radius of 60 degrees or more skips triangles only for being too faint, so it may read
+  the whole catalog if it holds few stars.
+- `load` skips blank lines and those that begin with `#`. It never replaces a star.
+- `remove` refuses a number that's given twice.
+- A change is held in memory until it commits, and needs room on the disk for its log, even if it only
+  removes stars. `list` and `check` hold every star in memory.
+- If the log is saved but the pages can't be written, the command warns and succeeds. Later changes
+  fail until the pages can be written.
+- A command waits for as long as another one holds the catalog's lock.
+- Freed pages are used again, but the file never shrinks.
+- Damage is reported, and never repaired.
