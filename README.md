@@ -72,8 +72,9 @@ change is there completely or not at all: look before you repeat it.
   on a million stars against a separate scan in Python.
 - Turning degrees into points and circles, which the proofs take as given. It's compared with spherical
   trigonometry, and tried on the rim and one last decimal place beyond it.
-- That a change is all or nothing through a kill, a power cut or a failing disk at each file operation,
-  and that commands which overlap act as if they took turns.
+- The comparison of two stars by magnitude and then number, which the proofs also take as given.
+- That the log's bytes read back, that a change is all or nothing through a kill, a power cut or a
+  failing disk at each file operation, and that commands which overlap act as if they took turns.
 - Reading and printing stars, and that a full page fits in 4 KB.
 
 Each time that a page is read from disk, its checksum is checked, and a node's count and brightest star
