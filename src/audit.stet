@@ -12,8 +12,8 @@ pub data Summary { stars: Size, pages: Size, free_pages: Size }
 // A branch on the way down to a node, and the quarter of it that the node is in.
 data Turn { region: Region, quarter: Quarter }
 
-// Fails at the first fault. Reading a page checks its checksum, and its link's count and brightest
-// star, so those aren't checked again here.
+// Fails at the first fault. Reading a page checks its checksum, and its link's stamp, count and
+// brightest star, so those aren't checked again here.
 pub fn check(pager: Pager) -> Summary {
   var seen = Set.of<PageNumber>([0]), filed = List<Star>()
   for face, tree in pager.header.faces {
@@ -28,10 +28,11 @@ pub fn check(pager: Pager) -> Summary {
   count = filed.size
   check_same_stars(filed, check_tree(pager, pager.header.index, all_numbers, [], edit seen))
 
-  var free_pages = 0, next = pager.header.first_free
+  var free_pages = 0, next = pager.header.first_free, stamp = pager.header.first_free_stamp
   while next is some(page) {
     mark_seen(pager, page, edit seen)
-    next = pager.read_free(page).next
+    free = pager.read_free(page, stamp)
+    (next, stamp) = (free.next, free.next_stamp)
     free_pages += 1
   }
 

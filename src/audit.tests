@@ -34,6 +34,7 @@ test "a star in the wrong face or quarter is found" {
     top = pages.header.faces[0] else panic("the face has stars")
     :branch(links) = pages.read(top) else panic("the face has split")
     pages.write(top.page, :branch([links[1], links[0], links[2], links[3]]))
+    pages.header.faces[0] = Link { ..top, stamp: pages.stamp }
   }) fails LostStar { .. }
 }
 

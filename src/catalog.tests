@@ -24,7 +24,7 @@ test "a full page splits in place, and its branch remembers each quarter's brigh
 
   add_lines(["4 45 85 7"])
   after = first_face()
-  expect after == Link { page: before.page, count: 4, brightest: parse_star("3 85 5 7") }
+  expect after == Link { page: before.page, stamp: 2, count: 4, brightest: parse_star("3 85 5 7") }
   expect open("sky").pager.read(after) is :branch(links)
     and links.map(link => link?.brightest.number) == [2, 3, 4, none]
 }
@@ -42,7 +42,7 @@ test "a branch rejoins in place once it's half empty, and its pages are used aga
   remove_numbers([5, 3])
   expect first_face().brightest.number == 4 and open("sky").pager.read(first_face()) is :branch(_)
   remove_numbers([4])
-  expect first_face() == Link { page, count: 2, brightest: parse_star("2 6 5 8") }
+  expect first_face() == Link { page, stamp: 3, count: 2, brightest: parse_star("2 6 5 8") }
   expect open("sky").pager.read(first_face()) is :leaf(_)
 
   remove_numbers([1, 2])

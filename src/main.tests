@@ -134,7 +134,7 @@ test "a refused command says why, and changes nothing" with scenarios {
 
 test "damage is reported" with scenarios {
   with_catalog(() => {
-    var pages = read_file_bytes("sky/pages") else panic("the catalog was created")
+    var pages = saved_pages()
     pages[page_file.page_size + 20] ^= 1
     write_file("sky/pages", pages)
     expect run_command("list sky") == failure(3, "page 1 is damaged")
@@ -144,6 +144,49 @@ test "damage is reported" with scenarios {
 
     write_file("sky/redo", "")
     expect run_command("show sky 1") == failure(3, "the redo log is damaged")
+  })
+}
+
+fn saved_pages() -> List<u8> {
+  read_file_bytes("sky/pages") else panic("the catalog was created")
+}
+
+// Puts a page back as it was, as if the disk had lost the writes to it since then.
+fn restore_page(page: Int, earlier: [u8]) {
+  (start, end) = (page * page_file.page_size, (page + 1) * page_file.page_size)
+  var pages = saved_pages()
+  pages[start..end].copy_from(earlier[start..end])
+  write_file("sky/pages", pages)
+}
+
+test "an out-of-date page is reported, though its count and brightest star are right"
+    with scenarios {
+  with_tool(() => {
+    expect output_of("create sky") == ""
+    write_file("stars", "1 10 10 5\n2 10.1 10 9\n3 10.2 10 10\n")
+    expect output_of("load sky stars") == ""
+    earlier = saved_pages()
+    expect output_of("correct sky 3 --magnitude 6") == ""
+    restore_page(1, earlier)
+    for command in ["search sky 10 10 1 -n 2", "list sky", "add sky 4 10 10 1", "check sky"] {
+      expect run_command(command) == failure(3, "page 1 is damaged")
+    }
+  })
+}
+
+// The first release saved this, with a capacity of 2, after stars 1 to 4 were loaded and 4 removed.
+const unstamped_pages: [u8] = embed "golden/unstamped.pages"
+
+test "a catalog from before there were stamps is read, changed and protected" with scenarios {
+  with_catalog(() => {
+    write_file("sky/pages", unstamped_pages)
+    expect output_of("check sky") == "sound: 3 stars, 11 pages, 2 free\n"
+    expect output_of("add sky 4 200 -10 6") + output_of("correct sky 1 --magnitude 8.5") == ""
+    expect output_of("check sky") == "sound: 4 stars, 11 pages, 0 free\n"
+    expect output_of("search sky 5 5 1") == "1 5.0000000 5.0000000 8.500 0.0000000\n"
+
+    restore_page(1, unstamped_pages)
+    expect run_command("search sky 5 5 1") == failure(3, "page 1 is damaged")
   })
 }
 

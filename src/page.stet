@@ -1,6 +1,6 @@
 // What the pages hold. Page 0 is the header, and every other one is a node of a tree, or free.
 import bytes { Bytes }
-import ./page_file { PageNumber }
+import ./page_file { PageNumber, Stamp }
 import ./star { Star }
 
 // This many stars fit in a page, however long their numbers are.
@@ -8,14 +8,14 @@ pub const max_capacity = 144
 pub type Capacity = Int where 1 <= it <= max_capacity
 
 // What a branch remembers about the stars below one of its quarters. A quarter with no stars has
-// no link and no page.
-pub data Link { page: PageNumber, count: Size, brightest: Star }
+// no link and no page. Whatever leads to a page also has the stamp that the page should have.
+pub data Link { page: PageNumber, stamp: Stamp = 0, count: Size, brightest: Star }
 
 pub type Node = leaf(stars: List<Star>) | branch(links: [Link?; 4])
 pub Node is Bytes { is_saved = true }
 
 // The pages that a removal has freed form a list, and are used again before the file grows.
-pub data FreePage { next: PageNumber? }
+pub data FreePage { next: PageNumber?, next_stamp: Stamp = 0 }
 pub FreePage is Bytes { is_saved = true }
 
 // Every star is kept twice: under its face of the sky, and in an index that finds it by its number.
@@ -23,6 +23,7 @@ pub data Header {
   capacity: Capacity,  // A leaf splits when it has more stars than this.
   page_count: PageNumber,
   first_free: PageNumber?,
+  first_free_stamp: Stamp = 0,
   faces: [Link?; 8],
   index: Link?,
 }

@@ -9,11 +9,12 @@ const longest_star = Star {
 
 test "the largest header and nodes fit in a page" {
   page = (1 << 50) - 1
-  link: Link? = Link { page, count: 1 << 56, brightest: longest_star }
+  link: Link? = Link { page, stamp: 1 << 56, count: 1 << 56, brightest: longest_star }
   header = Header {
     capacity: max_capacity,
     page_count: page,
     first_free: page,
+    first_free_stamp: 1 << 56,
     faces: [link; 8],
     index: link,
   }

@@ -9,26 +9,34 @@ import io
 
 pub const page_size = 4096
 
-// A page is a checksum, the size of its contents, the contents, and zeros.
+// A page is a checksum, the size of its contents, the contents, zeros and a stamp.
 const checksum_size = 4
 const contents_start = checksum_size + 2
+const stamp_start = page_size - 8
+const max_contents_size = stamp_start - contents_start
 
 // The limit is that of a position in a file.
 pub type PageNumber = Int where 0 <= it < 1 << 50
-pub type Contents = List<u8> where it.size <= page_size - contents_start
+pub type Contents = List<u8> where it.size <= max_contents_size
+
+// The number of the change that wrote a page. A page whose last write was lost still has a good
+// checksum, but its stamp gives it away. Whatever was saved before there were stamps has 0.
+pub type Stamp = Size
+
+pub data Page { stamp: Stamp, contents: List<u8> }
 
 pub type FolderProblem = no_catalog | has_catalog
 pub type Damage = log | page(PageNumber)
 
 // What the log holds, after its checksum. `old_size` is the size of the file before the change.
-data Change { old_size: Size, pages: Map<PageNumber, Contents> }
+data Change { old_size: Size, pages: Map<PageNumber, List<u8>>, stamp: Stamp = 0 }
 Change is Bytes { is_saved = true }
 
 // The log couldn't be saved for certain. The change is there completely or not at all.
 pub data Unconfirmed { cause: io.Error }
 
 // It holds the folder's lock until it's dropped. Readers share that, and a writer has it alone.
-pub type PageFile { folder: Path, file: io.File, logged: Map<PageNumber, Contents>, _lock: io.Lock }
+pub type PageFile { folder: Path, file: io.File, logged: Change?, _lock: io.Lock }
 
 fn pages_path(folder: Path) -> Path { "{folder}/pages" }
 fn log_path(folder: Path) -> Path { "{folder}/redo" }
@@ -40,14 +48,13 @@ pub fn create(folder: Path, first_page: Contents) {
 
   // A log without its pages would be applied to the new ones.
   if io.exists(pages_path(folder)) or io.exists(log_path(folder)) { fail FolderProblem.has_catalog }
-  io.save_new(pages_path(folder), seal_page(0, first_page))
+  io.save_new(pages_path(folder), seal_page(0, 0, first_page))
 }
 
 pub fn PageFile.open_to_read(folder: Path) -> PageFile {
   lock = lock_catalog(folder, shared: true)
   file = io.open(pages_path(folder))
-  logged = if take read_log(folder) is some(change) { change.pages } else { Map() }
-  PageFile { folder, file, logged, _lock: lock }
+  PageFile { folder, file, logged: read_log(folder), _lock: lock }
 }
 
 pub fn PageFile.open_to_edit(folder: Path) -> PageFile {
@@ -71,7 +78,7 @@ pub fn PageFile.open_to_edit(folder: Path) -> PageFile {
     write_in_place(folder, file, change)
   }
 
-  PageFile { folder, file, logged: Map(), _lock: lock }
+  PageFile { folder, file, logged: none, _lock: lock }
 }
 
 fn lock_catalog(folder: Path, shared: Bool) -> io.Lock {
@@ -79,18 +86,24 @@ fn lock_catalog(folder: Path, shared: Bool) -> io.Lock {
   io.lock("{folder}/", shared: shared)
 }
 
-pub fn PageFile.read(self, number: PageNumber) -> List<u8> {
-  if @logged.get(number) is some(contents) { return contents }
+pub fn PageFile.read(self, number: PageNumber) -> Page {
+  if @logged is some(change) and change.pages.get(number) is some(contents) {
+    return Page { stamp: change.stamp, contents }
+  }
 
   page = @file.read_exact(number * page_size, page_size) else fail Damage.page(number)
   if page.load_le32(0) != page_checksum(number, page) { fail Damage.page(number) }
   size = Int(page.load_le16(checksum_size))
-  page.slice(contents_start, contents_start + size) else fail Damage.page(number)
+  Page {
+    stamp: Stamp.of(page.load_le64(stamp_start)) else fail Damage.page(number),
+    contents: page.slice(contents_start, contents_start + size) else fail Damage.page(number),
+  }
 }
 
 // Replaces or adds these pages, all or nothing. This closes the file, since a second change mustn't
 // replace a log that's still needed.
-pub fn PageFile.commit(take self, take pages: Map<PageNumber, Contents>) {
+pub fn PageFile.commit(take self, stamp: Stamp, take pages: Map<PageNumber, List<u8>>) {
+  require every _, contents in pages { contents.size <= max_contents_size }
   claim if succeeds { save_log returned _ }
   claim before write_in_place(_, _, written) {
     last save_log(_, logged) returned _ and identical(logged, written)
@@ -99,7 +112,7 @@ pub fn PageFile.commit(take self, take pages: Map<PageNumber, Contents>) {
   claim before io.File.write_at(_, _, _) { save_log returned _ and io.File.sync never called }
   claim before io.remove(_, _) { io.File.sync returned _ }
 
-  change = Change { old_size: @file.size(), pages }
+  change = Change { old_size: @file.size(), pages, stamp }
   save_log(@folder, change) catch cause { fail Unconfirmed { cause } }
   write_in_place(@folder, @file, change) catch e {
     Log.line("skycat: the change is saved, but only in the redo log so far: {e}")
@@ -108,7 +121,7 @@ pub fn PageFile.commit(take self, take pages: Map<PageNumber, Contents>) {
 
 fn write_in_place(folder: Path, file: io.File, change: Change) {
   for number in change.pages.keys().sorted() {
-    file.write_at(number * page_size, seal_page(number, change.pages[number]))
+    file.write_at(number * page_size, seal_page(number, change.stamp, change.pages[number]))
   }
 
   file.sync()
@@ -122,10 +135,11 @@ fn page_checksum(number: PageNumber, page: [u8]) -> u32 {
   crc.crc32c(crc.crc32c(0, u64(number).le_bytes()), page[checksum_size..])
 }
 
-fn seal_page(number: PageNumber, contents: Contents) -> List<u8> {
+fn seal_page(number: PageNumber, stamp: Stamp, contents: Contents) -> List<u8> {
   var page = List.filled(page_size, u8(0))
   page.store_le16(checksum_size, u16(contents.size))
   page[contents_start..contents_start + contents.size].copy_from(contents)
+  page.store_le64(stamp_start, u64(stamp))
   page.store_le32(0, page_checksum(number, page))
   page
 }

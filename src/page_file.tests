@@ -3,12 +3,16 @@ import system { FakeDisk }
 with Fs, Disk, FileInfo, FileControl = FakeDisk.new()
 
 fn commit_texts(texts: [Str]) {
-  var pages = Map<PageNumber, Contents>()
+  var pages = Map<PageNumber, List<u8>>()
   for number, text in texts { pages[number] = copy text.bytes }
-  PageFile.open_to_edit("sky").commit(pages)
+  PageFile.open_to_edit("sky").commit(7, pages)
 }
 
-fn read_text(number: PageNumber) -> Text { PageFile.open_to_read("sky").read(number).utf8_lossy() }
+fn read_text(number: PageNumber) -> Text {
+  PageFile.open_to_read("sky").read(number).contents.utf8_lossy()
+}
+
+fn read_stamp(number: PageNumber) -> Stamp { PageFile.open_to_read("sky").read(number).stamp }
 
 // Leaves a change in the log, with only its first page written in place.
 fn interrupt_a_change() {
@@ -23,9 +27,9 @@ test "a commit replaces and adds pages, and leaves no log" {
   create("sky", "old".bytes)
   expect read_text(0) == "old"
 
-  longest = "x".repeat(page_size - contents_start)
+  longest = "x".repeat(max_contents_size)
   commit_texts(["new", longest])
-  expect read_text(0) == "new" and read_text(1) == longest
+  expect read_text(0) == "new" and read_text(1) == longest and read_stamp(1) == 7
   expect Fs.files.keys() == ["sky/pages"]
 }
 
@@ -38,10 +42,10 @@ test "a catalog is never made by accident, or made over another" {
 
 test "a reader sees a change that's only in the log, and a writer redoes it" {
   interrupt_a_change()
-  expect read_text(1) == "added" and Fs.files.has("sky/redo")
+  expect read_text(1) == "added" and read_stamp(1) == 7 and Fs.files.has("sky/redo")
 
   _ = PageFile.open_to_edit("sky")
-  expect read_text(1) == "added" and not Fs.files.has("sky/redo")
+  expect read_text(1) == "added" and read_stamp(1) == 7 and not Fs.files.has("sky/redo")
 }
 
 test "a power cut leaves all of a change or none of it" {

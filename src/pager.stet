@@ -1,12 +1,13 @@
 // A catalog's pages, with any changes that haven't been committed yet.
 import bytes
 import ./page { Capacity, FreePage, Header, Link, Node }
-import ./page_file { Contents, Damage, PageFile, PageNumber }
+import ./page_file { Damage, PageFile, PageNumber, Stamp }
 
 // Changes stay in memory until `commit`, so dropping a Pager undoes them.
 pub type Pager {
   file: PageFile,
   pub header: Header,
+  pub readonly stamp: Stamp,  // Every page that this change writes gets it.
   changed: Map<PageNumber, Node>,
   freed: Map<PageNumber, FreePage>,
 }
@@ -16,15 +17,22 @@ pub fn create(folder: Path, capacity: Capacity) {
 }
 
 pub fn Pager.new(take file: PageFile) -> Pager {
-  header = bytes.try_decode<Header>(file.read(0)) else fail Damage.page(0)
-  Pager { file, header, changed: Map(), freed: Map() }
+  first = file.read(0)
+  header = bytes.try_decode<Header>(first.contents) else fail Damage.page(0)
+  Pager { file, header, stamp: first.stamp + 1, changed: Map(), freed: Map() }
+}
+
+// Returns what the file has for a page, unless that's out of date.
+fn Pager.read_saved(self, page: PageNumber, stamp: Stamp) -> List<u8> {
+  saved = @file.read(page)
+  if saved.stamp != stamp { fail Damage.page(page) }
+  saved.contents
 }
 
 pub fn Pager.read(self, link: Link) -> Node {
   if @changed.get(link.page) is some(node) { return node }
 
-  // An out-of-date page has a good checksum, but seldom agrees with its link.
-  node = bytes.try_decode<Node>(@file.read(link.page)) else fail Damage.page(link.page)
+  node = bytes.try_decode<Node>(@read_saved(link.page, link.stamp)) else fail Damage.page(link.page)
   if node.count() != link.count or node.brightest() != link.brightest {
     fail Damage.page(link.page)
   }
@@ -39,21 +47,24 @@ pub fn Pager.take_out(edit self, link: Link) -> Node {
 
 pub fn Pager.write(edit self, page: PageNumber, take node: Node) { @changed[page] = node }
 
-pub fn Pager.read_free(self, page: PageNumber) -> FreePage {
+pub fn Pager.read_free(self, page: PageNumber, stamp: Stamp) -> FreePage {
   if @freed.get(page) is some(free) { return free }
-  bytes.try_decode<FreePage>(@file.read(page)) else fail Damage.page(page)
+  bytes.try_decode<FreePage>(@read_saved(page, stamp)) else fail Damage.page(page)
 }
 
 pub fn Pager.free(edit self, page: PageNumber) {
   @changed.swap_remove(page)
-  @freed[page] = FreePage { next: @header.first_free }
+  @freed[page] = FreePage { next: @header.first_free, next_stamp: @header.first_free_stamp }
   @header.first_free = page
+  @header.first_free_stamp = @stamp
 }
 
 // The caller has to write the page.
 pub fn Pager.allocate(edit self) -> PageNumber {
   if @header.first_free is some(page) {
-    @header.first_free = @read_free(page).next
+    FreePage { next, next_stamp } = @read_free(page, @header.first_free_stamp)
+    @header.first_free = next
+    @header.first_free_stamp = next_stamp
     @freed.swap_remove(page)
     return page
   }
@@ -63,9 +74,9 @@ pub fn Pager.allocate(edit self) -> PageNumber {
 }
 
 pub fn Pager.commit(take self) {
-  var pages = Map<PageNumber, Contents>()
+  var pages = Map<PageNumber, List<u8>>()
   pages[0] = bytes.encode(@header)
   for page, free in @freed { pages[page] = bytes.encode(free) }
   for (page, node) in take (take @changed).into_list() { pages[page] = bytes.encode(node) }
-  (take @file).commit(pages)
+  (take @file).commit(@stamp, pages)
 }

@@ -7,7 +7,7 @@ fn open() -> Pager { Pager(PageFile.open_to_edit("sky")) }
 
 // Writes a new leaf with one star.
 fn add_leaf(edit pager: Pager, line: Str) -> Link {
-  link = Link { page: pager.allocate(), count: 1, brightest: parse_star(line) }
+  link = Link { page: pager.allocate(), stamp: pager.stamp, count: 1, brightest: parse_star(line) }
   pager.write(link.page, :leaf([link.brightest]))
   link
 }
@@ -32,6 +32,7 @@ test "a page that disagrees with its link is damaged" {
   link = add_leaf(edit pager, "1 10 20 3")
   pager.commit()
 
+  expect open().read(Link { ..link, stamp: each(0, 2) }) fails Damage.page(1)
   expect open().read(Link { ..link, count: 2 }) fails Damage.page(1)
   expect open().read(Link { ..link, brightest: parse_star("1 10 20 4") }) fails Damage.page(1)
 }

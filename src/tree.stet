@@ -30,7 +30,7 @@ pub fn add(edit pager: Pager, tree: Link?, region: Region, star: Star, address: 
 
   pager.write(link.page, node)
   brightest = if star.outshines(link.brightest) { star } else { link.brightest }
-  Link { page: link.page, count: link.count + 1, brightest }
+  Link { page: link.page, stamp: pager.stamp, count: link.count + 1, brightest }
 }
 
 // The tree has to have the star.
@@ -93,7 +93,7 @@ fn file_stars(edit pager: Pager, page: PageNumber, region: Region, take stars: L
 
 fn write_node(edit pager: Pager, page: PageNumber, take node: Node) -> Link {
   brightest = node.brightest() else panic("an empty node is never written")
-  link = Link { page, count: node.count(), brightest }
+  link = Link { page, stamp: pager.stamp, count: node.count(), brightest }
   pager.write(page, node)
   link
 }
