@@ -54,7 +54,7 @@ pub fn create(folder: Path, first_page: Contents) {
 pub fn PageFile.open_to_read(folder: Path) -> PageFile {
   lock = lock_catalog(folder, shared: true)
   file = io.open(pages_path(folder))
-  PageFile { folder, file, logged: read_log(folder), _lock: lock }
+  PageFile { folder, file, logged: read_log(folder, file), _lock: lock }
 }
 
 pub fn PageFile.open_to_edit(folder: Path) -> PageFile {
@@ -68,7 +68,7 @@ pub fn PageFile.open_to_edit(folder: Path) -> PageFile {
 
   lock = lock_catalog(folder, shared: false)
   file = io.open_to_write(pages_path(folder), create: false)
-  if read_log(folder) is some(change) {
+  if read_log(folder, file) is some(change) {
     // Whoever saved the log may have been stopped before it was durable.
     save_log(folder, change)
 
@@ -86,12 +86,18 @@ fn lock_catalog(folder: Path, shared: Bool) -> io.Lock {
   io.lock("{folder}/", shared: shared)
 }
 
+pub fn PageFile.has(self, number: PageNumber) -> Bool { number * page_size < @file.size() }
+
 pub fn PageFile.read(self, number: PageNumber) -> Page {
   if @logged is some(change) and change.pages.get(number) is some(contents) {
     return Page { stamp: change.stamp, contents }
   }
 
-  page = @file.read_exact(number * page_size, page_size) else fail Damage.page(number)
+  read_in_place(@file, number)
+}
+
+fn read_in_place(file: io.File, number: PageNumber) -> Page {
+  page = file.read_exact(number * page_size, page_size) else fail Damage.page(number)
   if page.load_le32(0) != page_checksum(number, page) { fail Damage.page(number) }
   size = Int(page.load_le16(checksum_size))
   Page {
@@ -154,9 +160,15 @@ fn save_log(folder: Path, change: Change) {
 }
 
 // The log gets its name only once it's whole, so a bad one is damage, and never a torn write.
-fn read_log(folder: Path) -> Change? {
+fn read_log(folder: Path, file: io.File) -> Change? {
   log = io.read(log_path(folder)) catch io.Error { reason: :missing, .. } { return none }
   checksum = log.le32(0) else fail Damage.log
   if checksum != crc.crc32c(0, log[checksum_size..]) { fail Damage.log }
-  bytes.try_decode<Change>(log[checksum_size..]) else fail Damage.log
+  change = bytes.try_decode<Change>(log[checksum_size..]) else fail Damage.log
+
+  // Redoing an out-of-date log would undo the changes since. A first page that can't be read may
+  // just be torn, which is what the log is for.
+  first = read_in_place(file, 0) catch Damage(_) { return change }
+  if first.stamp > change.stamp { fail Damage.log }
+  change
 }

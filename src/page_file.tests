@@ -101,3 +101,24 @@ test "a damaged log is reported, and isn't applied" (at: u8, is_cut: Bool) {
   expect read_text(0) fails Damage.log
   expect PageFile.open_to_edit("sky") fails Damage.log
 }
+
+test "a log that's older than the pages is reported, and isn't applied" {
+  interrupt_a_change()
+  old_log = copy Fs.files["sky/redo"]
+  PageFile.open_to_edit("sky").commit(8, Map.of_pairs([(0, copy "newer".bytes)]))
+  latest = copy Fs.files["sky/pages"]
+  Fs.files["sky/redo"] = old_log
+
+  expect read_text(0) fails Damage.log
+  expect PageFile.open_to_edit("sky") fails Damage.log
+  expect Fs.files["sky/pages"] == latest
+}
+
+test "a log is redone over a first page that's torn" {
+  interrupt_a_change()
+  Fs.files["sky/pages"][page_size - 8] = 255
+  expect read_text(0) == "new"
+
+  _ = PageFile.open_to_edit("sky")
+  expect read_text(0) == "new" and not Fs.files.has("sky/redo")
+}

@@ -19,12 +19,26 @@ pub fn create(folder: Path, capacity: Capacity) {
 pub fn Pager.new(take file: PageFile) -> Pager {
   first = file.read(0)
   header = bytes.try_decode<Header>(first.contents) else fail Damage.page(0)
-  Pager { file, header, stamp: first.stamp + 1, changed: Map(), freed: Map() }
+  pager = Pager { file, header, stamp: first.stamp + 1, changed: Map(), freed: Map() }
+  pager.check_header()
+  pager
+}
+
+// Nothing links to the header, so this looks for signs of a later change. Whatever changes a star
+// writes the top of the index. If there's no index, it takes the first free page, or adds a page.
+fn Pager.check_header(self) {
+  if @file.has(@header.page_count) { fail Damage.page(0) }
+  if @header.index is some(top) {
+    _ = @read_saved(top.page, top.stamp)
+  } else if @header.first_free is some(page) {
+    _ = @read_saved(page, @header.first_free_stamp)
+  }
 }
 
 // Returns what the file has for a page, unless that's out of date.
 fn Pager.read_saved(self, page: PageNumber, stamp: Stamp) -> List<u8> {
   saved = @file.read(page)
+  if saved.stamp >= @stamp { fail Damage.page(0) }  // It's newer than the header.
   if saved.stamp != stamp { fail Damage.page(page) }
   saved.contents
 }

@@ -1,0 +1,90 @@
+// A disk may lose a write, and leave a page as it was, with a good checksum.
+import random
+import system { FakeDisk }
+import ./audit
+import ./catalog
+import ./invent { invent_star }
+import ./page_file { Damage, page_size }
+import ./pager
+import ./search
+import ./sky { Circle, Position }
+import ./star { Star }
+
+with Fs, Disk, FileInfo, FileControl = FakeDisk.new()
+
+// Adds, corrects or removes one of 12 stars.
+fn change_a_star(edit rng: random.Rng, edit model: Map<Int, Star>) {
+  star = invent_star(edit rng, rng.below(12))
+  if not model.has(star.number) {
+    catalog.change("sky", (edit stars) => stars.add(star))
+    model[star.number] = star
+  } else if rng.below(2) == 0 {
+    model[star.number].magnitude = star.magnitude
+    catalog.change("sky", (edit stars) => stars.correct(model[star.number]))
+  } else {
+    catalog.change("sky", (edit stars) => stars.remove(star.number))
+    model.swap_remove(star.number)
+  }
+}
+
+fn expect_right_answers(model: [Star]) {
+  stars = catalog.open("sky")
+  whole_sky = Circle(Position { ra: 0, dec: 0 }, 180)
+  answer = search.brightest_in(stars.pager, whole_sky, 3)
+  expect answer.stars == model.sorted_by(star => (star.magnitude, star.number)).first_items(3)
+  listed = stars.list()
+  expect listed == model.sorted_by(star => star.number)
+  for star in model {
+    found = stars.get(star.number)
+    expect found == star
+  }
+}
+
+fn audit_catalog() -> audit.Summary { audit.check(catalog.open("sky").pager) }
+
+// Puts back each earlier version of each page, one at a time.
+fn try_stale_pages(history: [List<u8>], model: [Star]) {
+  latest = copy Fs.files["sky/pages"]
+  var tried = Set<List<u8>>()
+  for earlier in history {
+    for page in 0..earlier.size / page_size {
+      (start, end) = (page * page_size, (page + 1) * page_size)
+      if earlier[start..end] == latest[start..end] or tried.has(earlier[start..end]) { continue }
+      tried.add(earlier[start..end])
+      Fs.files["sky/pages"] = concat([latest[..start], earlier[start..end], latest[end..]])
+
+      expect_right_answers(model) catch Damage(damage) { expect damage == :page(page) }
+
+      expect audit_catalog() fails Damage.page(found) and found == page
+    }
+  }
+
+  Fs.files["sky/pages"] = latest
+}
+
+test "whichever page is out of date, it's named, and no answer is wrong" {
+  pager.create("sky", 2)
+  var rng = random.new(each(1..=3)), model = Map<Int, Star>(), history = List<List<u8>>()
+  for _ in 0..30 {
+    history.push(Fs.files["sky/pages"])
+    change_a_star(edit rng, edit model)
+  }
+
+  try_stale_pages(history, model.values())
+}
+
+// An empty catalog's header leads a search to no page at all.
+test "a header is out of date, though it says that there are no stars" {
+  pager.create("sky", 2)
+  var rng = random.new(1)
+  star = invent_star(edit rng, 1)
+  has_free_pages = each(false, true)
+  if has_free_pages {
+    catalog.change("sky", (edit stars) => stars.add(star))
+    catalog.change("sky", (edit stars) => stars.remove(1))
+  }
+
+  earlier = copy Fs.files["sky/pages"]
+  catalog.change("sky", (edit stars) => stars.add(star))
+  try_stale_pages([earlier], [star])
+}
