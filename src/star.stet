@@ -14,7 +14,17 @@ pub Star is Bytes
 
 // The order of a search's answer.
 pub fn Star.outshines(self, other: Star) -> Bool {
+  // The lower magnitude comes first, and a tie goes to the lower number.
+  claim result == ((@magnitude, @number) < (other.magnitude, other.number))
+
   @magnitude < other.magnitude or (@magnitude == other.magnitude and @number < other.number)
+}
+
+// Stars with different numbers can be ranked in exactly one way, wherever they are.
+pub proof fn ranking_is_settled(a: Star, b: Star, c: Star) {
+  claim not (a.outshines(b) and b.outshines(a))
+  claim if a.number != b.number { a.outshines(b) or b.outshines(a) }
+  claim if a.outshines(b) and b.outshines(c) { a.outshines(c) }
 }
 
 pub fn Star.text(self) -> Text { "{@number} {@position.ra} {@position.dec} {@magnitude}" }
