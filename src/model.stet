@@ -10,6 +10,10 @@ pub spec data Pages { slots: SpecMap<PageNumber, Slot> }
 
 pub spec fn Pages.at(self, page: PageNumber) -> Slot? { @slots.get(page) }
 
+pub spec fn Pages.node_at(self, page: PageNumber) -> Node? {
+  if @at(page) is some(:stored(node)) { node } else { none }
+}
+
 pub spec fn Pages.with_slot(self, page: PageNumber, slot: Slot) -> Pages {
   Pages { slots: @slots.with_entry(page, slot) }
 }

@@ -18,9 +18,19 @@ pub fn Region.face(face: Face) -> Region { :triangle(Triangle.face(face)) }
 // A region that has used every digit has room for only one star, so it's never full.
 pub fn Region.can_split(self) -> Bool { self != :numbers(number_digits) }
 
+pub spec fn Region.levels_below(self) -> Int {
+  claim result >= 0
+
+  match self {
+    :triangle(whole) => whole.levels_below() + number_digits
+    :numbers(digits_used) => number_digits - digits_used
+  }
+}
+
 pub fn Region.quarter(self, quarter: Quarter) -> Region {
   require @can_split()
   claim never panics
+  claim result.levels_below() == @levels_below() - 1
 
   match self {
     :triangle(whole) if whole.can_split() => :triangle(whole.quarter(quarter))
@@ -36,7 +46,19 @@ pub fn Address.of(star: Star) -> Address {
   Address { number: star.number, point: star.position.point() }
 }
 
+// Proofs can't follow the trigonometry, so to them this is none if it panics.
+pub fn known_address(star: Star) -> Address? { Address.of(star) }
+
+// The star belongs in this quarter of the region.
+pub spec fn Region.files_in(self, quarter: Int, star: Star) -> Bool {
+  opaque
+  @can_split() and known_address(star) is some(address) and @quarter_of(address) == quarter
+}
+
 pub fn Region.quarter_of(self, address: Address) -> Quarter {
+  require @can_split()
+  claim never panics
+
   match self {
     :triangle(whole) if whole.can_split() => whole.quarter_of(address.point)
     :triangle(_) => digit_of(address.number, 0)

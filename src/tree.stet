@@ -2,10 +2,12 @@
 //
 // A function that changes a tree takes the link to it, or none if it's empty, and returns the link
 // that replaces that one.
+import ./layout { Job, is_tree, stars_in, stars_under, sums_up }
+import ./lemmas
 import ./page { Capacity, Link, Node }
 import ./page_file { PageNumber }
-import ./pager { Pager }
-import ./region { Address, Region, digit_of }
+import ./pager { Pager, reads_are_true }
+import ./region { Address, Region, digit_of, known_address }
 import ./star { Star, StarNumber }
 
 // A star isn't where it should be filed, so the catalog is damaged.
@@ -13,28 +15,67 @@ pub data LostStar { number: StarNumber }
 
 // The tree mustn't have a star with this number already.
 pub fn add(edit pager: Pager, tree: Link?, region: Region, star: Star, address: Address) -> Link {
-  link = tree else return file_stars(edit pager, pager.allocate(), region, [star])
-  var node = pager.take_out(link)
+  spec job = Job.on(old pager.pages, tree, region)
+  spec had = stars_in(old pager.pages, tree, region)
+  spec was_sound = (old pager).is_in_order() and is_tree(old pager.pages, tree, region)
+  proved require known_address(star) == address
+
+  // The tree gains this star and no other, stays sound, and disturbs no other tree.
+  claim if succeeds and was_sound and reads_are_true() {
+    pager.is_in_order()
+      and job.is_done(pager.pages, result)
+      and is_permutation(stars_in(pager.pages, result, region), had + [star])
+  }
+
+  link = tree else return plant(edit pager, region, [star])
+  var node = take_out(edit pager, link, region)
+  spec taken = pager.pages
   match edit node {
     :leaf(stars) => {
+      spec was = stars
       stars.push(star)
       if stars.size > pager.header.capacity {
-        return file_stars(edit pager, link.page, region, stars)
+        proof if was_sound and reads_are_true() {
+          lemmas.swapped(job, taken, link.page, :leaf(was), :leaf([]))
+        }
+
+        return file_stars(edit pager, link.page, region, stars, proof_only(job))
+      }
+
+      proof if was_sound and reads_are_true() {
+        lemmas.swapped(job, taken, link.page, :leaf(was), :leaf(stars))
       }
     }
     :branch(links) => {
       quarter = region.quarter_of(address)
+      spec was = links
+      proof if was_sound and reads_are_true() {
+        lemmas.quarter_is_tree(job, taken, link.page, links, quarter)
+      }
+
       links[quarter] = add(edit pager, links[quarter], region.quarter(quarter), star, address)
+      proof if was_sound and reads_are_true() {
+        lemmas.quarter_replaced(job, link.page, quarter, taken, was, pager.pages, links, [], [star])
+      }
     }
   }
 
-  pager.write(link.page, node)
+  prove if was_sound and reads_are_true() {
+    pager.is_in_order()
+      and job.has_draft(pager.pages, link.page, node)
+      and is_permutation(stars_under(pager.pages, node, region), had + [star])
+  }
+
   brightest = if star.outshines(link.brightest) { star } else { link.brightest }
-  Link { page: link.page, stamp: pager.stamp, count: link.count + 1, brightest }
+  grown = Link { page: link.page, stamp: pager.stamp, count: link.count + 1, brightest }
+  proof if was_sound and reads_are_true() { lemmas.written(job, pager.pages, grown, node) }
+  pager.write(link.page, node)
+  grown
 }
 
 // The tree has to have the star.
 pub fn remove(edit pager: Pager, tree: Link?, region: Region, address: Address) -> Link? {
+  spec job = Job.on(pager.pages, tree, region)
   link = tree else fail LostStar { number: address.number }
   var node = pager.take_out(link)
   match edit node {
@@ -57,10 +98,10 @@ pub fn remove(edit pager: Pager, tree: Link?, region: Region, address: Address) 
   if node is :branch(links) and is_sparse(node.count(), pager.header.capacity) {
     var stars = List<Star>()
     for below in links { dissolve(edit pager, below, edit stars) }
-    return write_node(edit pager, link.page, :leaf(stars))
+    return write_node(edit pager, link.page, :leaf(stars), proof_only(job))
   }
 
-  write_node(edit pager, link.page, node)
+  write_node(edit pager, link.page, node, proof_only(job))
 }
 
 // Waiting for half a page keeps one star that comes and goes from splitting and rejoining each
@@ -78,20 +119,135 @@ fn dissolve(edit pager: Pager, tree: Link?, edit found: List<Star>) {
   pager.free(link.page)
 }
 
-// Writes one or more stars to this page. If they don't fit, it becomes the branch above them, so a
-// split leaves the page where it was.
-fn file_stars(edit pager: Pager, page: PageNumber, region: Region, take stars: List<Star>) -> Link {
-  if stars.size <= pager.header.capacity { return write_node(edit pager, page, :leaf(stars)) }
-
-  var links: [Link?; 4] = [none; 4]
-  for quarter, group in stars.group_by(star => region.quarter_of(Address.of(star))) {
-    links[quarter] = file_stars(edit pager, pager.allocate(), region.quarter(quarter), group)
+// Makes a new tree of one or more stars.
+fn plant(edit pager: Pager, region: Region, take stars: List<Star>) -> Link {
+  spec job = Job.on(old pager.pages, none, region)
+  claim if succeeds and reads_are_true() and (old pager).is_in_order() {
+    pager.is_in_order()
+      and job.is_done(pager.pages, result)
+      and is_permutation(stars_in(pager.pages, result, region), stars)
   }
 
-  write_node(edit pager, page, :branch(links))
+  page = pager.allocate()
+  proof if not job.start.is_in_use(page) { lemmas.allocated(job.start, page, region) }
+  file_stars(edit pager, page, region, stars, proof_only(job))
 }
 
-fn write_node(edit pager: Pager, page: PageNumber, take node: Node) -> Link {
+// Writes one or more stars to this page. If they don't fit, it becomes the branch above them, so a
+// split leaves the page where it was.
+fn file_stars(
+  edit pager: Pager,
+  page: PageNumber,
+  region: Region,
+  take stars: List<Star>,
+  job: ProofOnly<Job>,
+) -> Link {
+  spec was_sound = (old pager).is_in_order() and job.has_draft(old pager.pages, page, :leaf([]))
+  proved require job.region == region
+
+  // A split loses, repeats and alters no star.
+  claim if succeeds and was_sound and reads_are_true() {
+    pager.is_in_order()
+      and job.is_done(pager.pages, result)
+      and is_permutation(stars_in(pager.pages, result, region), stars)
+  }
+
+  if stars.size <= pager.header.capacity {
+    proof if was_sound and reads_are_true() {
+      lemmas.swapped(job, pager.pages, page, :leaf([]), :leaf(stars))
+    }
+
+    return write_node(edit pager, page, :leaf(stars), job)
+  }
+
+  groups = divide(stars, region)
+  var links: [Link?; 4] = [none; 4]
+  proof if was_sound and reads_are_true() {
+    lemmas.swapped(job, pager.pages, page, :leaf([]), :branch(links))
+  }
+
+  for quarter, group in groups {
+    invariant every later in quarter..4 { links[later] is none }
+    invariant if was_sound and reads_are_true() {
+      pager.is_in_order()
+        and job.has_draft(pager.pages, page, :branch(links))
+        and is_permutation(
+          stars_under(pager.pages, :branch(links), region),
+          first_groups(groups, quarter),
+        )
+    }
+
+    prove first_groups(groups, quarter + 1) == first_groups(groups, quarter) + group by {
+      cases quarter
+    }
+
+    if group.is_empty() { continue }
+    spec (before, was) = (pager.pages, links)
+    links[quarter] = plant(edit pager, region.quarter(quarter), group)
+    proof if was_sound and reads_are_true() {
+      lemmas.quarter_replaced(job, page, quarter, before, was, pager.pages, links, [], group)
+    }
+  }
+
+  write_node(edit pager, page, :branch(links), job)
+}
+
+// Returns the stars that belong in each quarter.
+fn divide(stars: [Star], region: Region) -> [List<Star>; 4] {
+  require region.can_split()
+  claim is_permutation(first_groups(result, 4), stars)
+  claim every quarter in 0..4 {
+    every star in result[quarter] { region.files_in(quarter, star) }
+  }
+
+  var groups = [List<Star>(); 4]
+  for at, star in stars {
+    invariant is_permutation(first_groups(groups, 4), stars[..at])
+    invariant every quarter in 0..4 {
+      every filed in groups[quarter] { region.files_in(quarter, filed) }
+    }
+
+    groups[region.quarter_of(Address.of(star))].push(star)
+  }
+
+  groups
+}
+
+spec fn first_groups(groups: [List<Star>; 4], count: Int) -> [Star] {
+  (if count > 0 { groups[0] } else { [] })
+    + (if count > 1 { groups[1] } else { [] })
+    + (if count > 2 { groups[2] } else { [] })
+    + (if count > 3 { groups[3] } else { [] })
+}
+
+fn take_out(edit pager: Pager, link: Link, region: Region) -> Node {
+  spec had = stars_in(old pager.pages, link, region)
+  claim if succeeds
+      and reads_are_true()
+      and (old pager).is_in_order()
+      and is_tree(old pager.pages, link, region) {
+    pager.is_in_order()
+      and Job.on(old pager.pages, link, region).has_draft(pager.pages, link.page, result)
+      and stars_under(pager.pages, result, region) == had
+      and sums_up(link, had)
+  } by {
+    lemmas.taken_out(old pager.pages, link, region)
+  }
+
+  pager.take_out(link)
+}
+
+fn write_node(edit pager: Pager, page: PageNumber, take node: Node, job: ProofOnly<Job>) -> Link {
+  claim if (old pager).is_in_order() and job.has_draft(old pager.pages, page, node) {
+    pager.is_in_order()
+      and job.is_done(pager.pages, result)
+      and stars_in(pager.pages, result, job.region)
+        == stars_under(old pager.pages, node, job.region)
+  } by {
+    lemmas.summed_up(old pager.pages, node, job.region)
+    lemmas.written(job, old pager.pages, result, node)
+  }
+
   brightest = node.brightest() else panic("an empty node is never written")
   link = Link { page, stamp: pager.stamp, count: node.count(), brightest }
   pager.write(page, node)

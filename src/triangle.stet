@@ -84,6 +84,8 @@ pub fn face_of(point: Point) -> Face {
 
 pub fn Triangle.can_split(self) -> Bool { @depth < deepest }
 
+pub spec fn Triangle.levels_below(self) -> Int { deepest - @depth }
+
 pub fn Triangle.quarter(self, quarter: Quarter) -> Triangle {
   require @can_split()
   claim never panics
