@@ -44,11 +44,13 @@ pub fn Catalog.add(edit self, star: Star) {
 }
 
 pub fn Catalog.remove(edit self, number: StarNumber) {
-  address = Address.of(@get(number))
+  star = @get(number)
+  address = Address.of(star)
   face = face_of(address.point)
   Header { faces, index, .. } = @pager.header
-  @pager.header.faces[face] = tree.remove(edit @pager, faces[face], Region.face(face), address)
-  @pager.header.index = tree.remove(edit @pager, index, all_numbers, address)
+  @pager.header.faces[face] =
+    tree.remove(edit @pager, faces[face], Region.face(face), star, address)
+  @pager.header.index = tree.remove(edit @pager, index, all_numbers, star, address)
 }
 
 // Replaces the star that has this one's number.

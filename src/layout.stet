@@ -121,7 +121,9 @@ pub spec fn Job.is_done(self, pages: Pages, tree: Link?) -> Bool {
 pub spec fn Job.has_draft(self, pages: Pages, page: PageNumber, node: Node) -> Bool {
   opaque
 
-  claim if result { pages.at(page) == :in_hand }
+  claim if result {
+    pages.at(page) == :in_hand and is_sound_under(pages, node, @region)
+  }
 
   pages.at(page) == :in_hand
     and is_sound_under(pages, node, @region)

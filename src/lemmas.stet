@@ -315,6 +315,38 @@ pub proof fn allocated(before: Pages, page: PageNumber, region: Region) {
   claim Job.on(before, none, region).has_draft(before.with_slot(page, :in_hand), page, :leaf([]))
 }
 
+// Freeing a draft that has no stars leaves an empty tree.
+pub proof fn freed(job: Job, pages: Pages, page: PageNumber, node: Node, next: PageNumber?) {
+  require job.has_draft(pages, page, node), stars_under(pages, node, job.region).size == 0
+  claim job.is_done(pages.with_slot(page, :free(next)), none)
+
+  prove is_bare(node)
+}
+
+// A draft with nothing below it is as good as an empty leaf.
+pub proof fn emptied(job: Job, pages: Pages, page: PageNumber, node: Node) {
+  require job.has_draft(pages, page, node), is_bare(node)
+  claim job.has_draft(pages, page, :leaf([]))
+}
+
+// A star can only be in the quarter that it belongs to.
+pub proof fn is_in_its_quarter(
+  pages: Pages,
+  links: [Link?; 4],
+  region: Region,
+  quarter: Quarter,
+  star: Star,
+) {
+  require is_sound_under(pages, :branch(links), region), region.files_in(quarter, star)
+  claim region.can_split()
+    and stars_under(pages, :branch(links), region).has(star)
+      == stars_in(pages, links[quarter], region.quarter(quarter)).has(star)
+
+  prove every other in 0..4 { other == quarter or not region.files_in(other, star) }
+
+  cases quarter
+}
+
 // A node's own links are enough to tell its count and its brightest star.
 pub proof fn summed_up(pages: Pages, node: Node, region: Region) {
   require is_sound_under(pages, node, region)

@@ -74,49 +74,181 @@ pub fn add(edit pager: Pager, tree: Link?, region: Region, star: Star, address: 
 }
 
 // The tree has to have the star.
-pub fn remove(edit pager: Pager, tree: Link?, region: Region, address: Address) -> Link? {
-  spec job = Job.on(pager.pages, tree, region)
-  link = tree else fail LostStar { number: address.number }
-  var node = pager.take_out(link)
+pub fn remove(
+  edit pager: Pager,
+  tree: Link?,
+  region: Region,
+  star: Star,
+  address: Address,
+) -> Link? {
+  spec job = Job.on(old pager.pages, tree, region)
+  spec had = stars_in(old pager.pages, tree, region)
+  spec was_sound = (old pager).is_in_order() and is_tree(old pager.pages, tree, region)
+  proved require known_address(star) == address
+
+  // The tree loses this star and no other, stays sound, and disturbs no other tree.
+  claim if succeeds and was_sound and reads_are_true() {
+    pager.is_in_order()
+      and job.is_done(pager.pages, result)
+      and is_permutation(stars_in(pager.pages, result, region) + [star], had)
+  }
+
+  // A star that's there is always found.
+  claim if fails LostStar and was_sound and reads_are_true() { not had.has(star) }
+
+  link = tree else fail LostStar { number: star.number }
+  var node = take_out(edit pager, link, region)
+  spec taken = pager.pages
   match edit node {
     :leaf(stars) => {
-      at = stars.find_where(star => star.number == address.number)
-        else fail LostStar { number: address.number }
-      _ = stars.swap_remove(at)
+      spec was = stars
+      _ = stars.swap_remove(stars.find(star) else fail LostStar { number: star.number })
+      proof if was_sound and reads_are_true() {
+        lemmas.swapped(job, taken, link.page, :leaf(was), :leaf(stars))
+      }
     }
     :branch(links) => {
       quarter = region.quarter_of(address)
-      links[quarter] = remove(edit pager, links[quarter], region.quarter(quarter), address)
+      spec was = links
+      proof if was_sound and reads_are_true() {
+        lemmas.quarter_is_tree(job, taken, link.page, links, quarter)
+        lemmas.is_in_its_quarter(taken, links, region, quarter, star)
+      }
+
+      links[quarter] = remove(edit pager, links[quarter], region.quarter(quarter), star, address)
+      proof if was_sound and reads_are_true() {
+        lemmas.quarter_replaced(job, link.page, quarter, taken, was, pager.pages, links, [star], [])
+      }
     }
   }
 
+  prove if was_sound and reads_are_true() {
+    pager.is_in_order()
+      and job.has_draft(pager.pages, link.page, node)
+      and is_permutation(stars_under(pager.pages, node, region) + [star], had)
+  }
+
+  write_shrunk(edit pager, link.page, region, node, proof_only(job))
+}
+
+// Writes a node that has lost a star. It's freed if it's empty, and rejoined if it's sparse.
+fn write_shrunk(
+  edit pager: Pager,
+  page: PageNumber,
+  region: Region,
+  take node: Node,
+  job: ProofOnly<Job>,
+) -> Link? {
+  spec was_sound = (old pager).is_in_order() and job.has_draft(old pager.pages, page, old node)
+  proved require job.region == region
+
+  // A rejoin loses, repeats and alters no star.
+  claim if succeeds and was_sound and reads_are_true() {
+    pager.is_in_order()
+      and job.is_done(pager.pages, result)
+      and is_permutation(
+        stars_in(pager.pages, result, region),
+        stars_under(old pager.pages, node, region),
+      )
+  }
+
+  proof if was_sound { lemmas.summed_up(pager.pages, node, region) }
   if node.count() == 0 {
-    pager.free(link.page)
+    proof if was_sound {
+      lemmas.freed(job, pager.pages, page, node, pager.header.first_free)
+    }
+
+    pager.free(page)
     return none
   }
 
-  if node is :branch(links) and is_sparse(node.count(), pager.header.capacity) {
-    var stars = List<Star>()
-    for below in links { dissolve(edit pager, below, edit stars) }
-    return write_node(edit pager, link.page, :leaf(stars), proof_only(job))
+  if node is :branch(_) and is_sparse(node.count(), pager.header.capacity) {
+    stars = gather(edit pager, page, region, node, job)
+    proof if was_sound and reads_are_true() {
+      lemmas.swapped(job, pager.pages, page, :leaf([]), :leaf(stars))
+    }
+
+    return write_node(edit pager, page, :leaf(stars), job)
   }
 
-  write_node(edit pager, link.page, node, proof_only(job))
+  write_node(edit pager, page, node, job)
 }
 
 // Waiting for half a page keeps one star that comes and goes from splitting and rejoining each
 // time.
 fn is_sparse(count: Int, capacity: Capacity) -> Bool { 2 * count <= capacity }
 
-// Frees a tree's pages, and hands over its stars.
-fn dissolve(edit pager: Pager, tree: Link?, edit found: List<Star>) {
-  link = tree else return
-  match pager.take_out(link) {
-    :leaf(stars) => found.extend(stars)
-    :branch(links) => for below in links { dissolve(edit pager, below, edit found) }
+// Frees the pages below a node, and returns its stars.
+fn gather(
+  edit pager: Pager,
+  page: PageNumber,
+  region: Region,
+  take node: Node,
+  job: ProofOnly<Job>,
+) -> List<Star> {
+  spec had = stars_under(old pager.pages, old node, region)
+  spec was_sound = (old pager).is_in_order() and job.has_draft(old pager.pages, page, old node)
+  proved require job.region == region
+  claim if succeeds and was_sound and reads_are_true() {
+    pager.is_in_order()
+      and job.has_draft(pager.pages, page, :leaf([]))
+      and is_permutation(result, had)
+  }
+
+  var links = match take node {
+    :leaf(stars) => {
+      proof if was_sound { lemmas.emptied(job, pager.pages, page, :leaf(stars)) }
+      return stars
+    }
+    :branch(below) => copy below
+  }
+
+  var found = List<Star>()
+  for quarter in 0..4 {
+    invariant every done in 0..quarter { links[done] is none }
+    invariant if was_sound and reads_are_true() {
+      pager.is_in_order()
+        and job.has_draft(pager.pages, page, :branch(links))
+        and is_permutation(found + stars_under(pager.pages, :branch(links), region), had)
+    }
+
+    spec (before, was) = (pager.pages, links)
+    proof if was_sound and reads_are_true() {
+      lemmas.quarter_is_tree(job, before, page, was, quarter)
+    }
+
+    stars = dissolve(edit pager, links[quarter], region.quarter(quarter))
+    links[quarter] = none
+    proof if was_sound and reads_are_true() {
+      lemmas.quarter_replaced(job, page, quarter, before, was, pager.pages, links, stars, [])
+    }
+
+    found.append(stars)
+  }
+
+  proof if was_sound and reads_are_true() { lemmas.emptied(job, pager.pages, page, :branch(links)) }
+  found
+}
+
+// Frees a tree's pages, and returns its stars.
+fn dissolve(edit pager: Pager, tree: Link?, region: Region) -> List<Star> {
+  spec job = Job.on(old pager.pages, tree, region)
+  spec was_sound = (old pager).is_in_order() and is_tree(old pager.pages, tree, region)
+  claim if succeeds and was_sound and reads_are_true() {
+    pager.is_in_order()
+      and job.is_done(pager.pages, none)
+      and is_permutation(result, stars_in(old pager.pages, tree, region))
+  }
+
+  link = tree else return []
+  node = take_out(edit pager, link, region)
+  stars = gather(edit pager, link.page, region, node, proof_only(job))
+  proof if was_sound and reads_are_true() {
+    lemmas.freed(job, pager.pages, link.page, :leaf([]), pager.header.first_free)
   }
 
   pager.free(link.page)
+  stars
 }
 
 // Makes a new tree of one or more stars.
