@@ -28,7 +28,7 @@ pub fn Catalog.get(self, number: StarNumber) -> Star {
 // Returns every star, in order of number.
 pub fn Catalog.list(self) -> List<Star> {
   var stars = List<Star>()
-  for face in @pager.header.faces { tree.collect(@pager, face, edit stars) }
+  for face, top in @pager.header.faces { tree.collect(@pager, top, Region.face(face), edit stars) }
   stars.sort_by_int(star => star.number)
   stars
 }

@@ -6,8 +6,8 @@ import ./layout {
 import ./model { Pages }
 import ./page { Link, Node, max_capacity }
 import ./page_file { PageNumber }
-import ./region { Region }
-import ./star { Star }
+import ./region { DigitCount, Region, digit_of }
+import ./star { Star, StarNumber }
 import ./triangle { Quarter }
 
 pub spec fn is_same_tree(before: Pages, after: Pages, tree: Link?, region: Region) -> Bool {
@@ -345,6 +345,34 @@ pub proof fn is_in_its_quarter(
   prove every other in 0..4 { other == quarter or not region.files_in(other, star) }
 
   cases quarter
+}
+
+// In the index, a number alone says which quarter a star is in.
+pub proof fn is_under_its_digit(
+  pages: Pages,
+  links: [Link?; 4],
+  place: DigitCount,
+  number: StarNumber,
+) {
+  spec region = Region.numbers(place)
+
+  require is_sound_under(pages, :branch(links), region)
+
+  claim region.can_split() and every star: Star {
+    if star.number == number {
+      stars_under(pages, :branch(links), region).has(star)
+        == stars_in(pages, links[digit_of(number, place)], region.quarter(digit_of(number, place)))
+          .has(star)
+    }
+  }
+
+  prove every star: Star {
+    every quarter in 0..4 {
+      if region.files_in(quarter, star) { quarter == digit_of(star.number, place) }
+    }
+  }
+
+  cases digit_of(number, place)
 }
 
 // A node's own links are enough to tell its count and its brightest star.

@@ -66,4 +66,9 @@ pub fn Region.quarter_of(self, address: Address) -> Quarter {
   }
 }
 
-pub fn digit_of(number: StarNumber, place: DigitCount) -> Quarter { (number >> (2 * place)) % 4 }
+pub fn digit_of(number: StarNumber, place: DigitCount) -> Quarter {
+  require place < number_digits
+  claim never panics
+
+  (number >> (2 * place)) % 4
+}

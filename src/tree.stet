@@ -2,12 +2,12 @@
 //
 // A function that changes a tree takes the link to it, or none if it's empty, and returns the link
 // that replaces that one.
-import ./layout { Job, is_tree, stars_in, stars_under, sums_up }
+import ./layout { Job, is_sound, is_tree, stars_in, stars_under, sums_up }
 import ./lemmas
 import ./page { Capacity, Link, Node }
 import ./page_file { PageNumber }
 import ./pager { Pager, reads_are_true }
-import ./region { Address, Region, digit_of, known_address }
+import ./region { Address, DigitCount, Region, all_numbers, digit_of, known_address }
 import ./star { Star, StarNumber }
 
 // A star isn't where it should be filed, so the catalog is damaged.
@@ -388,20 +388,53 @@ fn write_node(edit pager: Pager, page: PageNumber, take node: Node, job: ProofOn
 
 // Looks up a star in the index.
 pub fn find(pager: Pager, number: StarNumber) -> Star? {
-  var tree = pager.header.index, place = 0
+  spec indexed = stars_in(pager.pages, pager.header.index, all_numbers)
+  spec was_sound = pager.is_in_order() and is_sound(pager.pages, pager.header.index, all_numbers)
+  claim if succeeds and was_sound and reads_are_true() {
+    match result {
+      some(found) => found.number == number and indexed.has(found)
+      none => every star in indexed { star.number != number }
+    }
+  }
+
+  var tree = pager.header.index, place: DigitCount = 0
   loop {
+    invariant if was_sound and reads_are_true() {
+      is_sound(pager.pages, tree, :numbers(place)) and every star: Star {
+        if star.number == number {
+          indexed.has(star) == stars_in(pager.pages, tree, :numbers(place)).has(star)
+        }
+      }
+    }
+
     match pager.read(try tree) {
       :leaf(stars) => return stars.first_where(star => star.number == number)
-      :branch(links) => tree = links[digit_of(number, place)]
+      :branch(links) => {
+        proof if was_sound and reads_are_true() {
+          lemmas.is_under_its_digit(pager.pages, links, place, number)
+        }
+
+        tree = links[digit_of(number, place)]
+      }
     }
 
     place += 1
   }
 }
 
-pub fn collect(pager: Pager, tree: Link?, edit found: List<Star>) {
+// Adds a tree's stars to `found`.
+pub fn collect(pager: Pager, tree: Link?, region: Region, edit found: List<Star>) {
+  claim if succeeds
+      and reads_are_true()
+      and pager.is_in_order()
+      and is_sound(pager.pages, tree, region) {
+    found == old found + stars_in(pager.pages, tree, region)
+  }
+
   match pager.read(tree else return) {
     :leaf(stars) => found.extend(stars)
-    :branch(links) => for link in links { collect(pager, link, edit found) }
+    :branch(links) => for quarter, link in links {
+      collect(pager, link, region.quarter(quarter), edit found)
+    }
   }
 }
