@@ -1,13 +1,18 @@
 // The changes that an operator can make. Each keeps the triangles and the index in step.
+import ./forest { index_root }
 import ./page { Header }
 import ./page_file { PageFile }
-import ./pager { Pager }
+import ./pager { Pager, reads_are_true }
 import ./region { Address, Region, all_numbers }
 import ./star { Star, StarNumber }
-import ./tree
+import ./tree { LostStar }
 import ./triangle { face_of }
 
 pub type Catalog { pub readonly pager: Pager }
+  // Every change leaves a sound catalog sound.
+  claim every pub method {
+    if succeeds and reads_are_true() and (old @pager).is_sound() { @pager.is_sound() }
+  }
 
 pub type Refusal = number_taken(StarNumber) | no_such_star(StarNumber)
 
@@ -22,39 +27,134 @@ pub fn change<E>(folder: Path, work: fn(edit Catalog) fails E) {
 }
 
 pub fn Catalog.get(self, number: StarNumber) -> Star {
+  claim if succeeds and reads_are_true() and @pager.is_sound() {
+    result.number == number and @pager.stars().has(result)
+  }
+
+  claim if fails Refusal and reads_are_true() and @pager.is_sound() { not @has_number(number) }
+
+  proof if @pager.is_sound() { forest.root_is_tree(@pager.forest(), index_root) }
   tree.find(@pager, number) else fail Refusal.no_such_star(number)
 }
 
 // Returns every star, in order of number.
 pub fn Catalog.list(self) -> List<Star> {
+  claim if succeeds and reads_are_true() and @pager.is_sound() {
+    is_permutation(result, @pager.stars())
+  }
+
+  claim if succeeds {
+    every i in 1..result.size { result[i - 1].number <= result[i].number }
+  }
+
   var stars = List<Star>()
-  for face, top in @pager.header.faces { tree.collect(@pager, top, Region.face(face), edit stars) }
+  for face, top in @pager.header.faces {
+    invariant if reads_are_true() and @pager.is_sound() {
+      stars == @pager.forest().stars_before(face)
+    }
+
+    proof if @pager.is_sound() { forest.root_is_tree(@pager.forest(), face) }
+    tree.collect(@pager, top, Region.face(face), edit stars)
+  }
+
   stars.sort_by_int(star => star.number)
   stars
 }
 
 pub fn Catalog.add(edit self, star: Star) {
+  spec was_sound = (old @pager).is_sound()
+
+  // The catalog gains this star, and nothing else changes. It's refused only if its number is
+  // taken.
+  claim if succeeds and was_sound and reads_are_true() {
+    is_permutation(@pager.stars(), (old @pager).stars() + [star])
+  }
+
+  claim if fails Refusal and was_sound and reads_are_true() { (old self).has_number(star.number) }
+
+  spec start = @pager.forest()
+  proof if was_sound { forest.root_is_tree(start, index_root) }
   if tree.find(@pager, star.number) is not none { fail Refusal.number_taken(star.number) }
 
   address = Address.of(star)
   face = face_of(address.point)
   Header { faces, index, .. } = @pager.header
+  proof if was_sound { forest.root_is_tree(start, face) }
   @pager.header.faces[face] = tree.add(edit @pager, faces[face], Region.face(face), star, address)
+
+  spec filed = @pager.forest()
+  proof if was_sound and reads_are_true() {
+    forest.root_replaced(start, filed, face, [], [star])
+    forest.root_is_tree(filed, index_root)
+  }
+
   @pager.header.index = tree.add(edit @pager, index, all_numbers, star, address)
+  proof if was_sound and reads_are_true() {
+    forest.root_replaced(filed, @pager.forest(), index_root, [], [star])
+    forest.stays_unique(start.stars(), filed.stars(), star)
+  }
 }
 
 pub fn Catalog.remove(edit self, number: StarNumber) {
+  spec was_sound = (old @pager).is_sound()
+
+  // The catalog loses the star with this number, and nothing else changes. That star is always
+  // found.
+  claim if succeeds and was_sound and reads_are_true() {
+    (old self).has_number(number) and every star: Star {
+      @pager.stars().has(star) == ((old @pager).stars().has(star) and star.number != number)
+    }
+  }
+
+  claim if fails Refusal and was_sound and reads_are_true() { not (old self).has_number(number) }
+  claim if was_sound and reads_are_true() { never fails LostStar }
+
+  spec start = @pager.forest()
   star = @get(number)
   address = Address.of(star)
   face = face_of(address.point)
   Header { faces, index, .. } = @pager.header
+  proof if was_sound {
+    forest.root_is_tree(start, face)
+    forest.is_under_its_face(start, face, star, 8)
+  }
+
   @pager.header.faces[face] =
     tree.remove(edit @pager, faces[face], Region.face(face), star, address)
+
+  spec unfiled = @pager.forest()
+  proof if was_sound and reads_are_true() {
+    forest.root_replaced(start, unfiled, face, [star], [])
+    forest.root_is_tree(unfiled, index_root)
+  }
+
   @pager.header.index = tree.remove(edit @pager, index, all_numbers, star, address)
+  proof if was_sound and reads_are_true() {
+    forest.root_replaced(unfiled, @pager.forest(), index_root, [star], [])
+    forest.stays_unique(start.stars(), unfiled.stars(), star)
+  }
 }
 
 // Replaces the star that has this one's number.
 pub fn Catalog.correct(edit self, star: Star) {
+  spec was_sound = (old @pager).is_sound()
+  claim if succeeds and was_sound and reads_are_true() {
+    (old self).has_number(star.number) and every other: Star {
+      @pager.stars().has(other)
+        == (other == star or ((old @pager).stars().has(other) and other.number != star.number))
+    }
+  }
+
+  claim if fails Refusal and was_sound and reads_are_true() {
+    not (old self).has_number(star.number)
+  }
+
+  claim if was_sound and reads_are_true() { never fails LostStar }
+
   @remove(star.number)
   @add(star)
+}
+
+spec fn Catalog.has_number(self, number: StarNumber) -> Bool {
+  any star in @pager.stars() { star.number == number }
 }

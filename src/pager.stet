@@ -1,8 +1,10 @@
 // A catalog's pages, with any changes that haven't been committed yet.
 import bytes { Bytes }
+import ./forest { Forest }
 import ./model { Pages }
 import ./page { Capacity, FreePage, Header, Link, Node }
 import ./page_file { Damage, PageFile, PageNumber, Stamp }
+import ./star { Star }
 
 // Changes stay in memory until `commit`, so dropping a Pager undoes them.
 pub type Pager {
@@ -24,6 +26,10 @@ pub fn create(folder: Path, capacity: Capacity) {
 // A proof can't see the disk, so `saved` stands for it. Nothing that runs can read that value, and
 // each claim is proved for all that it could be, so callers leave it out.
 pub fn Pager.new(take file: PageFile, saved: ProofOnly<Pages> = placeholder()) -> Pager {
+  claim if succeeds {
+    identical(result.pages, saved) and result.is_in_order() == saved.agree_with(result.header)
+  }
+
   first = file.read(0)
   header = bytes.try_decode<Header>(first.contents) else fail Damage.page(0)
   pager = Pager {
@@ -202,15 +208,21 @@ pub spec fn reads_are_true() -> Bool {
     }
 }
 
-// `pages` is the saved pages with the changes laid over them, and the header accounts for them all.
+// `pages` is the saved pages with the changes laid over them, and the header agrees with it.
 pub spec fn Pager.is_in_order(self) -> Bool {
-  @header.page_count > 0 and @pages.has_free_list(@header.first_free) and every page: PageNumber {
-    (@pages.at(page) is not none) == (0 < page < @header.page_count)
-      and (if @changed.get(page) is some(node) { @pages.at(page) == :stored(node) } else { true })
-      and (if @freed.get(page) is some(free) { @pages.at(page) == :free(free.next) } else { true })
-      and (@changed.has(page)
+  @pages.agree_with(@header)
+    and (every page, node in @changed { @pages.at(page) == :stored(node) })
+    and (every page, free in @freed { @pages.at(page) == :free(free.next) })
+    and every page: PageNumber {
+      @changed.has(page)
         or @freed.has(page)
         or @pages.at(page) == :in_hand
-        or @pages.at(page) == @saved.at(page))
-  }
+        or @pages.at(page) == @saved.at(page)
+    }
 }
+
+pub spec fn Pager.forest(self) -> Forest { Forest { pages: @pages, header: @header } }
+
+pub spec fn Pager.is_sound(self) -> Bool { @is_in_order() and @forest().is_sound() }
+
+pub spec fn Pager.stars(self) -> [Star] { @forest().stars() }
