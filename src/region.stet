@@ -55,6 +55,18 @@ pub spec fn Region.files_in(self, quarter: Int, star: Star) -> Bool {
   @can_split() and known_address(star) is some(address) and @quarter_of(address) == quarter
 }
 
+// The star is within the region's triangle, if it has one.
+pub spec fn Region.covers(self, star: Star) -> Bool {
+  opaque
+  known_address(star) is some(address)
+    and (if self is :triangle(triangle) { triangle.covers(address.point) } else { true })
+}
+
+pub proof fn quarter_covers(region: Region, quarter: Quarter, star: Star) {
+  require region.covers(star), region.files_in(quarter, star)
+  claim region.can_split() and region.quarter(quarter).covers(star)
+}
+
 pub fn Region.quarter_of(self, address: Address) -> Quarter {
   require @can_split()
   claim never panics

@@ -2,13 +2,19 @@
 //
 // Triangles are visited in order of their brightest stars, so the answer fills up with bright stars
 // early, and the triangles that are left can be skipped unread.
+part search_proof
+
+import ./forest { Forest, are_unique }
+import ./layout { is_sound, stars_in }
+import ./model { Pages }
 import ./page { Link, Node }
 import ./page_file { PageNumber }
-import ./pager { Pager }
-import ./region { Region }
+import ./pager { Pager, reads_are_true }
+import ./region { Region, known_address }
 import ./shortlist { Limit, Shortlist }
 import ./sky { Circle, Point }
 import ./star { Star }
+import ./triangle { Quarter }
 
 // `stars` is brightest first. The rest says how much work it took.
 pub data Answer { stars: List<Star>, effort: Effort }
@@ -51,8 +57,21 @@ pub fn brightest_in(pager: Pager, circle: Circle, limit: Limit) -> Answer {
     every i in 1..result.stars.size { not result.stars[i].outshines(result.stars[i - 1]) }
   }
 
-  // A star in the circle that's properly filed is left out only if the answer is full of brighter
-  // ones. `nodes` stands for whatever the pages hold, and `trail` for the way down to the star.
+  // The answer is a full scan's. Its stars are in the catalog, each strictly outshines the next, so
+  // none is repeated, and a star in the circle is left out only if it's full of brighter ones.
+  claim if succeeds and reads_are_true() and pager.is_sound() {
+    (every star in result.stars { pager.stars().has(star) })
+      and (every i in 1..result.stars.size { result.stars[i - 1].outshines(result.stars[i]) })
+      and every star in pager.stars() {
+        if is_in(circle, star) and not result.stars.has(star) {
+          result.stars.size == limit and every other in result.stars { other.outshines(star) }
+        }
+      }
+  }
+
+  // Even in a catalog that isn't sound, a star in the circle that's properly filed is left out only
+  // if the answer is full of brighter ones. `nodes` stands for whatever the pages hold, and `trail`
+  // for the way down to the star.
   claim every nodes: Map<PageNumber, Node> {
     every trail: List<Visit> {
       every star: Star {
@@ -72,7 +91,13 @@ pub fn brightest_in(pager: Pager, circle: Circle, limit: Limit) -> Answer {
   }
 
   var waiting = face_visits(pager.header.faces), best = Shortlist(limit), effort = Effort {}
+  spec sky = pager.forest()
+  proof if pager.is_sound() { began(sky, circle, best, waiting.items()) }
   while not waiting.is_empty() {
+    invariant if reads_are_true() and pager.is_sound() {
+      is_on_course(sky, circle, best, waiting.items())
+    }
+
     // Until the star has been dealt with, some part of its trail is waiting.
     invariant every nodes: Map<PageNumber, Node> {
       every trail: List<Visit> {
@@ -89,31 +114,53 @@ pub fn brightest_in(pager: Pager, circle: Circle, limit: Limit) -> Answer {
       }
     }
 
+    spec (all_waiting, earlier) = (waiting.items(), best)
     visit = next_visit(edit waiting)
+    spec rest = waiting.items()
+    proof if reads_are_true() and pager.is_sound() {
+      reordered(sky, circle, best, all_waiting, rest + [visit])
+      has_a_node(sky, circle, best, rest, visit)
+      if visit.skip_reason(circle, best) is not none { skipped(sky, circle, best, rest, visit) }
+    }
+
     match visit.skip_reason(circle, best) {
       some(:outside) => effort.skipped_outside += 1
       some(:faint) => effort.skipped_faint += 1
       none => {
         effort.pages_read += 1
         match pager.read(visit.link) {
-          :leaf(stars) => consider(edit best, circle, stars)
-          :branch(links) => add_quarters(edit waiting, visit.region, links)
+          :leaf(stars) => {
+            consider(edit best, circle, stars)
+            proof if reads_are_true() and pager.is_sound() {
+              finished(sky, circle, earlier, best, rest, visit)
+            }
+          }
+          :branch(links) => {
+            add_quarters(edit waiting, visit.region, links)
+            proof if reads_are_true() and pager.is_sound() {
+              descended(sky, circle, best, rest, visit, links, waiting.items())
+            }
+          }
         }
       }
     }
   }
 
-  Answer { stars: best.ranked(), effort }
+  stars = best.ranked()
+  proof if reads_are_true() and pager.is_sound() { ended(sky, circle, best, stars) }
+  Answer { stars, effort }
 }
 
 fn next_visit(edit waiting: Heap<Visit>) -> Visit {
   require waiting.size > 0
+  claim is_permutation(waiting.items() + [result], (old waiting).items())
   claim every visit in (old waiting).items() { visit == result or waiting.items().has(visit) }
 
   waiting.pop(is_brighter) else panic("it isn't empty")
 }
 
 fn face_visits(faces: [Link?; 8]) -> Heap<Visit> {
+  claim is_permutation(result.items(), visits_to_faces(faces, 8))
   claim every face in 0..8 {
     if faces[face] is some(link) {
       result.items().has(Visit { link, region: Region.face(face) })
@@ -122,6 +169,8 @@ fn face_visits(faces: [Link?; 8]) -> Heap<Visit> {
 
   var waiting = Heap<Visit>()
   for face, tree in faces {
+    invariant is_permutation(waiting.items(), visits_to_faces(faces, face))
+
     if tree is some(link) {
       waiting.push(Visit { link, region: Region.face(face) }, is_brighter)
     }
@@ -132,6 +181,10 @@ fn face_visits(faces: [Link?; 8]) -> Heap<Visit> {
 
 fn add_quarters(edit waiting: Heap<Visit>, region: Region, links: [Link?; 4]) {
   require region.can_split()
+  claim is_permutation(
+    waiting.items(),
+    (old waiting).items() + visits_to_quarters(links, region, 4),
+  )
   claim every visit in (old waiting).items() { waiting.items().has(visit) }
   claim every quarter in 0..4 {
     if links[quarter] is some(link) {
@@ -140,6 +193,10 @@ fn add_quarters(edit waiting: Heap<Visit>, region: Region, links: [Link?; 4]) {
   }
 
   for quarter, tree in links {
+    invariant is_permutation(
+      waiting.items(),
+      (old waiting).items() + visits_to_quarters(links, region, quarter),
+    )
     invariant every done in 0..quarter {
       if links[done] is some(link) {
         waiting.items().has(Visit { link, region: region.quarter(done) })
@@ -154,6 +211,11 @@ fn add_quarters(edit waiting: Heap<Visit>, region: Region, links: [Link?; 4]) {
 
 fn consider(edit best: Shortlist, circle: Circle, stars: [Star]) {
   claim best.limit == old best.limit
+  claim every star: Star {
+    best.kept.items().count_of(star)
+      <= (old best).kept.items().count_of(star) + stars.count_of(star)
+  }
+
   claim every star in best.kept.items() {
     (old best).kept.items().has(star)
       or (stars.has(star) and circle.contains(star.position.point()))
@@ -168,6 +230,11 @@ fn consider(edit best: Shortlist, circle: Circle, stars: [Star]) {
   }
 
   for at, star in stars {
+    invariant every kept: Star {
+      best.kept.items().count_of(kept)
+        <= (old best).kept.items().count_of(kept) + stars[..at].count_of(kept)
+    }
+
     invariant every kept in best.kept.items() {
       (old best).kept.items().has(kept)
         or (stars.has(kept) and circle.contains(kept.position.point()))
@@ -179,6 +246,11 @@ fn consider(edit best: Shortlist, circle: Circle, stars: [Star]) {
 
     if best.wants(star) and circle.contains(star.position.point()) { best.add(star) }
   }
+}
+
+spec fn is_in(circle: Circle, star: Star) -> Bool {
+  opaque
+  known_address(star) is some(address) and circle.contains(address.point)
 }
 
 // Every page that has been read held what `nodes` says.

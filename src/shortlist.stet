@@ -31,6 +31,9 @@ pub fn Shortlist.add(edit self, star: Star) {
   claim @limit == old @limit and @kept.items().has(star)
   claim @kept.size == min(old @kept.size + 1, @limit)
   claim every other in @kept.items() { other == star or (old @kept).items().has(other) }
+  claim every other: Star {
+    @kept.items().count_of(other) <= (old @kept).items().count_of(other) + Int(other == star)
+  }
 
   // A star is only dropped from a full list, where it outshines none of the rest.
   claim every other in (old @kept).items() {

@@ -1,0 +1,214 @@
+// Why a search of a sound catalog gives what a full scan would.
+part of search
+
+spec fn Visit.stars(self, pages: Pages) -> [Star] { stars_in(pages, @link, @region) }
+
+spec fn Visit.is_sound(self, pages: Pages) -> Bool {
+  opaque
+  is_sound(pages, @link, @region) and every star in @stars(pages) { @region.covers(star) }
+}
+
+spec fn unread(pages: Pages, visits: [Visit]) -> [Star] {
+  visits.flat_map(visit => visit.stars(pages))
+}
+
+spec fn visit_to(tree: Link?, region: Region) -> [Visit] {
+  if tree is some(link) { [Visit { link, region }] } else { [] }
+}
+
+spec fn visits_to_faces(faces: [Link?; 8], end: Int) -> [Visit] {
+  if 0 < end <= 8 {
+    visits_to_faces(faces, end - 1) + visit_to(faces[end - 1], Region.face(end - 1))
+  } else {
+    []
+  }
+}
+
+spec fn visits_to_quarters(links: [Link?; 4], region: Region, end: Int) -> [Visit] {
+  if 0 < end <= 4 and region.can_split() {
+    visits_to_quarters(links, region, end - 1) + visit_to(links[end - 1], region.quarter(end - 1))
+  } else {
+    []
+  }
+}
+
+// The stars that are kept or still to be read come from the catalog, none more than once. Any other
+// in the circle wouldn't improve the answer.
+spec fn accounts_for(all: [Star], circle: Circle, best: Shortlist, left: [Star]) -> Bool {
+  (every star: Star {
+    best.kept.items().count_of(star) + left.count_of(star) <= all.count_of(star)
+  })
+    and every star in all {
+      not is_in(circle, star) or is_settled(best, star) or left.count_of(star) > 0
+    }
+}
+
+spec fn is_on_course(sky: Forest, circle: Circle, best: Shortlist, waiting: [Visit]) -> Bool {
+  opaque
+  (every visit in waiting { visit.is_sound(sky.pages) })
+    and accounts_for(sky.stars(), circle, best, unread(sky.pages, waiting))
+}
+
+proof fn faces_hold_all(sky: Forest, end: Int) {
+  require sky.has_sound_trees(), 0 <= end <= 8
+  decreases end
+  claim unread(sky.pages, visits_to_faces(sky.header.faces, end)) == sky.stars_before(end)
+  claim every visit in visits_to_faces(sky.header.faces, end) { visit.is_sound(sky.pages) }
+
+  if end > 0 {
+    faces_hold_all(sky, end - 1)
+    prove every star in sky.stars_at(end - 1) { Region.face(end - 1).covers(star) }
+  }
+}
+
+proof fn same_unread(pages: Pages, a: [Visit], b: [Visit]) {
+  require is_permutation(a, b)
+  claim every star: Star {
+    unread(pages, a).count_of(star) == unread(pages, b).count_of(star)
+  } by {
+    counted(pages, a, star)
+    counted(pages, b, star)
+  }
+}
+
+proof fn counted(pages: Pages, visits: [Visit], star: Star) {
+  claim unread(pages, visits).count_of(star)
+    == visits.sum(visit => visit.stars(pages).count_of(star))
+}
+
+proof fn began(sky: Forest, circle: Circle, best: Shortlist, waiting: [Visit]) {
+  require sky.has_sound_trees(), best.kept.size == 0
+  require is_permutation(waiting, visits_to_faces(sky.header.faces, 8))
+  claim is_on_course(sky, circle, best, waiting)
+
+  faces_hold_all(sky, 8)
+  same_unread(sky.pages, waiting, visits_to_faces(sky.header.faces, 8))
+}
+
+proof fn reordered(sky: Forest, circle: Circle, best: Shortlist, was: [Visit], now: [Visit]) {
+  require is_on_course(sky, circle, best, was), is_permutation(now, was)
+  claim is_on_course(sky, circle, best, now)
+
+  same_unread(sky.pages, now, was)
+}
+
+// A visit is finished once its stars have been considered, or none of them could help.
+proof fn finished(
+  sky: Forest,
+  circle: Circle,
+  was: Shortlist,
+  now: Shortlist,
+  waiting: [Visit],
+  visit: Visit,
+) {
+  require is_on_course(sky, circle, was, waiting + [visit])
+  require every star: Star {
+    now.kept.items().count_of(star)
+      <= was.kept.items().count_of(star) + visit.stars(sky.pages).count_of(star)
+  }
+
+  require every star: Star {
+    if is_settled(was, star) { is_settled(now, star) }
+  }
+
+  require every star in visit.stars(sky.pages) {
+    if is_in(circle, star) { is_settled(now, star) }
+  }
+
+  claim is_on_course(sky, circle, now, waiting)
+
+  prove unread(sky.pages, waiting + [visit]) == unread(sky.pages, waiting) + visit.stars(sky.pages)
+}
+
+proof fn skipped(sky: Forest, circle: Circle, best: Shortlist, waiting: [Visit], visit: Visit) {
+  require is_on_course(sky, circle, best, waiting + [visit]),
+    visit.skip_reason(circle, best) is not none
+  claim is_on_course(sky, circle, best, waiting)
+
+  prove visit.is_sound(sky.pages)
+  prove every star in visit.stars(sky.pages) {
+    known_address(star) is some(address) and visit.may_hold(star, address.point)
+  }
+
+  finished(sky, circle, best, best, waiting, visit)
+}
+
+proof fn has_a_node(sky: Forest, circle: Circle, best: Shortlist, waiting: [Visit], visit: Visit) {
+  require is_on_course(sky, circle, best, waiting + [visit])
+  claim sky.pages.node_at(visit.link.page) is not none
+
+  prove visit.is_sound(sky.pages)
+}
+
+proof fn quarters_hold_all(pages: Pages, visit: Visit, links: [Link?; 4]) {
+  require visit.is_sound(pages), pages.node_at(visit.link.page) == :branch(links)
+
+  spec quarters = visits_to_quarters(links, visit.region, 4)
+  claim unread(pages, quarters) == visit.stars(pages)
+  claim every below in quarters { below.is_sound(pages) }
+
+  unfold visits_to_quarters(links, visit.region, 4) 5
+  prove every quarter in 0..4 {
+    every below in visit_to(links[quarter], visit.region.quarter(quarter)) { below.is_sound(pages) }
+  } by {
+    quarter_is_sound(pages, visit, links, quarter)
+  }
+}
+
+proof fn quarter_is_sound(pages: Pages, visit: Visit, links: [Link?; 4], quarter: Quarter) {
+  require visit.is_sound(pages), pages.node_at(visit.link.page) == :branch(links)
+  claim visit.region.can_split()
+    and every below in visit_to(links[quarter], visit.region.quarter(quarter)) {
+      below.is_sound(pages)
+    }
+
+  prove every star in stars_in(pages, links[quarter], visit.region.quarter(quarter)) {
+    visit.stars(pages).has(star)
+  } by {
+    cases quarter
+  }
+
+  prove every star in stars_in(pages, links[quarter], visit.region.quarter(quarter)) {
+    visit.region.quarter(quarter).covers(star)
+  } by {
+    region.quarter_covers(visit.region, quarter, star)
+  }
+}
+
+proof fn descended(
+  sky: Forest,
+  circle: Circle,
+  best: Shortlist,
+  rest: [Visit],
+  visit: Visit,
+  links: [Link?; 4],
+  waiting: [Visit],
+) {
+  spec quarters = visits_to_quarters(links, visit.region, 4)
+
+  require is_on_course(sky, circle, best, rest + [visit]),
+    sky.pages.node_at(visit.link.page) == :branch(links)
+  require is_permutation(waiting, rest + quarters)
+
+  claim is_on_course(sky, circle, best, waiting)
+
+  quarters_hold_all(sky.pages, visit, links)
+  prove unread(sky.pages, rest + quarters) == unread(sky.pages, rest + [visit])
+  reordered(sky, circle, best, rest + quarters, waiting)
+}
+
+proof fn ended(sky: Forest, circle: Circle, best: Shortlist, ranked: [Star]) {
+  require are_unique(sky.stars()), is_on_course(sky, circle, best, [])
+  require is_permutation(ranked, best.kept.items())
+  require every i in 1..ranked.size { not ranked[i].outshines(ranked[i - 1]) }
+  claim every star in ranked { sky.stars().has(star) }
+  claim every i in 1..ranked.size { ranked[i - 1].outshines(ranked[i]) }
+  claim every star in sky.stars() {
+    if is_in(circle, star) and not ranked.has(star) {
+      ranked.size == best.limit and every other in ranked { other.outshines(star) }
+    }
+  }
+
+  prove every star in ranked { ranked.count_of(star) == 1 }
+  prove every i in 1..ranked.size { ranked[i - 1] != ranked[i] }
+}
