@@ -17,6 +17,13 @@ import ./sky { Circle, Declination, Position, Radius, RightAscension }
 import ./star { BadLine, Magnitude, Star, StarNumber, read_stars }
 import ./tree { LostStar }
 
+// Whatever a command changes goes through `catalog.change`, with the lock that keeps others out.
+claim never uses page_file.PageFile.commit except [catalog.change]
+
+claim before page_file.PageFile.commit(_, _, _) inside catalog.change {
+  page_file.PageFile.open_to_edit returned _ and page_file.PageFile.open_to_read never called
+}
+
 // Keeps a catalog of stars in a folder, and finds the brightest ones near a target.
 // Angles are in degrees, and a lower magnitude is brighter.
 type Command =

@@ -1,6 +1,6 @@
 // These tests run the real main on a simulated machine.
 import server/scenarios {
-  CommandResult, check_all_or_nothing, check_concurrent, read_file_bytes, run_command,
+  CommandResult, check_all_or_nothing, check_concurrent, main_host, read_file_bytes, run_command,
   set_disk_fault, write_file,
 }
 
@@ -236,6 +236,34 @@ test "whatever fails, all of a file is loaded or none of it" with scenarios {
       reads: reads,
     )
   )
+}
+
+// Leaves a split in the redo log, with only some of its pages written in place.
+fn interrupt_a_split() {
+  main_host().edit_disk(disk => disk.max_file_size = 3 * page_file.page_size)
+  result = run_command("add sky 5 45 -82 4")
+  expect result.exit_code == 0 and result.stderr.contains("only in the redo log")
+  main_host().edit_disk(disk => disk.max_file_size = 1 << 30)
+}
+
+test "whatever fails, a change that's only in the log outlasts the next one" with scenarios {
+  with_catalog(() => {
+    interrupt_a_split()
+    check_all_or_nothing("remove sky 1", reads: reads)
+  })
+}
+
+test "a command that redoes the log doesn't disturb another" with scenarios {
+  set_time_limit(120s)
+  (first, second) = each(
+    (Concurrent.search, Concurrent.add),
+    (Concurrent.add, Concurrent.list),
+    (Concurrent.add, Concurrent.remove),
+  )
+  with_catalog(() => {
+    interrupt_a_split()
+    check_concurrent(first.arguments, second.arguments, reads: reads)
+  })
 }
 
 table Concurrent | arguments: Str {

@@ -52,12 +52,26 @@ pub fn create(folder: Path, first_page: Contents) {
 }
 
 pub fn PageFile.open_to_read(folder: Path) -> PageFile {
+  // A reader takes the lock before it looks at the log, keeps it, and writes nothing.
+  claim before read_log(_, _) { io.lock returned _ }
+  claim if succeeds {
+    any io.lock(_, _, _) returned held { identical(held, result._lock) }
+  }
+
+  claim never uses files except [files.read, io.lock]
+
   lock = lock_catalog(folder, shared: true)
   file = io.open(pages_path(folder))
   PageFile { folder, file, logged: read_log(folder, file), _lock: lock }
 }
 
 pub fn PageFile.open_to_edit(folder: Path) -> PageFile {
+  // A writer takes the lock for itself alone before it looks at the log, and keeps it.
+  claim before read_log(_, _) { io.lock(shared: false) returned _ }
+  claim if succeeds {
+    any io.lock(_, _, shared) returned held { not shared and identical(held, result._lock) }
+  }
+
   claim before write_in_place(_, _, written) {
     last save_log(_, logged) returned _ and identical(logged, written)
   }

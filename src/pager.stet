@@ -30,6 +30,9 @@ pub fn Pager.new(take file: PageFile, saved: ProofOnly<Pages> = placeholder()) -
     identical(result.pages, saved) and result.is_in_order() == saved.agree_with(result.header)
   }
 
+  // Each change has a later stamp than the one before.
+  claim if succeeds { was_read(0, result.stamp - 1) }
+
   first = file.read(0)
   header = bytes.try_decode<Header>(first.contents) else fail Damage.page(0)
   pager = Pager {
@@ -67,7 +70,14 @@ fn Pager.read_saved(self, page: PageNumber, stamp: Stamp) -> List<u8> {
   saved.contents
 }
 
+// The file gave this page with just this stamp, so no other change's version of it is accepted.
+spec fn was_read(page: PageNumber, stamp: Int) -> Bool {
+  any PageFile.read(_, number) returned found { number == page and found.stamp == stamp }
+}
+
 fn Pager.load_node(self, link: Link) -> Node {
+  claim if succeeds { was_read(link.page, link.stamp) }
+
   node = bytes.try_decode<Node>(@read_saved(link.page, link.stamp)) else fail Damage.page(link.page)
   if node.count() != link.count or node.brightest() != link.brightest {
     fail Damage.page(link.page)
@@ -77,6 +87,8 @@ fn Pager.load_node(self, link: Link) -> Node {
 }
 
 fn Pager.load_free(self, page: PageNumber, stamp: Stamp) -> FreePage {
+  claim if succeeds { was_read(page, stamp) }
+
   bytes.try_decode<FreePage>(@read_saved(page, stamp)) else fail Damage.page(page)
 }
 
@@ -175,6 +187,8 @@ pub fn Pager.commit(take self) {
   pages[0] = bytes.encode(@header)
   add_encoded(edit pages, take @freed)
   add_encoded(edit pages, take @changed)
+
+  // allow(slow-guard): a page that didn't fit could never be redone, so it mustn't reach the log.
   (take @file).commit(@stamp, pages)
 }
 

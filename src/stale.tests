@@ -42,6 +42,14 @@ fn expect_right_answers(model: [Star]) {
 
 fn audit_catalog() -> audit.Summary { audit.check(catalog.open("sky").pager) }
 
+fn add_more_stars() {
+  var rng = random.new(0)
+  catalog.change(
+    "sky",
+    (edit stars) => for number in 100..103 { stars.add(invent_star(edit rng, number)) },
+  )
+}
+
 // Puts back each earlier version of each page, one at a time.
 fn try_stale_pages(history: [List<u8>], model: [Star]) {
   latest = copy Fs.files["sky/pages"]
@@ -56,6 +64,14 @@ fn try_stale_pages(history: [List<u8>], model: [Star]) {
       expect_right_answers(model) catch Damage(damage) { expect damage == :page(page) }
 
       expect audit_catalog() fails Damage.page(found) and found == page
+
+      // A change mustn't build on the stale page, or hide it.
+      add_more_stars() catch Damage(damage) {
+        expect damage == :page(page)
+        continue
+      }
+
+      expect audit_catalog() fails Damage.page(found_later) and found_later == page
     }
   }
 
