@@ -74,9 +74,6 @@ pub spec fn Forest.is_sound(self) -> Bool {
 pub proof fn starts_sound(capacity: page.Capacity) {
   spec empty = Forest { pages: Pages { slots: SpecMap() }, header: Header(capacity) }
   claim empty.pages.agree_with(empty.header) and empty.is_sound() and empty.stars().size == 0
-
-  unfold empty.stars_before(8) 9
-  unfold empty.pages_before(9) 10
 }
 
 proof fn roots_are_apart(forest: Forest, a: Root, b: Root, end: Int) {

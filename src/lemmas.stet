@@ -94,8 +94,6 @@ proof fn quarter_is_part(pages: Pages, links: [Link?; 4], quarter: Quarter, regi
     pages_in(pages, links[quarter], region.quarter(quarter)).count_of(page)
       <= pages_under(pages, :branch(links), region).count_of(page)
   }
-
-  cases quarter
 }
 
 // When one quarter of a draft loses and gains some stars, the draft loses and gains just those.
@@ -148,7 +146,6 @@ pub proof fn quarter_replaced(
     pages_in(after, now[quarter], part),
     [page] + pages_under(after, :branch(now), region),
   )
-  prove pages_in(before, was[quarter], part).count_of(page) == 0
   still_sound(before, was, after, now, quarter, region, lost, gained)
   same_change(
     stars_in(before, was[quarter], part),
@@ -187,15 +184,6 @@ proof fn still_sound(
   require every star in gained { region.files_in(quarter, star) }
 
   claim is_sound_under(after, :branch(now), region)
-
-  no_other_star(
-    stars_in(before, was[quarter], part),
-    stars_in(after, now[quarter], part),
-    lost,
-    gained,
-  )
-  prove every star in stars_in(before, was[quarter], part) { region.files_in(quarter, star) }
-  prove every star in stars_in(after, now[quarter], part) { region.files_in(quarter, star) }
 }
 
 pub proof fn no_other_star(was: [Star], now: [Star], lost: [Star], gained: [Star]) {
@@ -234,8 +222,6 @@ proof fn sibling_is_untouched(
     pages_in(before, links[quarter], region.quarter(quarter)).count_of(used)
         + pages_in(before, links[other], region.quarter(other)).count_of(used)
       <= Int(before.is_in_use(used))
-  } by {
-    cases quarter, other
   }
 
   is_untouched(before, after, links[other], region.quarter(other))
@@ -309,12 +295,6 @@ pub spec fn is_bare(node: Node) -> Bool {
   }
 }
 
-// A page that wasn't in use can begin a new tree.
-pub proof fn allocated(before: Pages, page: PageNumber, region: Region) {
-  require not before.is_in_use(page)
-  claim Job.on(before, none, region).has_draft(before.with_slot(page, :in_hand), page, :leaf([]))
-}
-
 // Freeing a draft that has no stars leaves an empty tree.
 pub proof fn freed(job: Job, pages: Pages, page: PageNumber, node: Node, next: PageNumber?) {
   require job.has_draft(pages, page, node), stars_under(pages, node, job.region).size == 0
@@ -343,8 +323,6 @@ pub proof fn is_in_its_quarter(
       == stars_in(pages, links[quarter], region.quarter(quarter)).has(star)
 
   prove every other in 0..4 { other == quarter or not region.files_in(other, star) }
-
-  cases quarter
 }
 
 // In the index, a number alone says which quarter a star is in.
@@ -365,14 +343,6 @@ pub proof fn is_under_its_digit(
           .has(star)
     }
   }
-
-  prove every star: Star {
-    every quarter in 0..4 {
-      if region.files_in(quarter, star) { quarter == digit_of(star.number, place) }
-    }
-  }
-
-  cases digit_of(number, place)
 }
 
 // A node's own links are enough to tell its count and its brightest star.

@@ -206,10 +206,6 @@ fn add_encoded<T: Bytes<bytes.Anywhere>>(
       pages.get(entry.key) == bytes.encode(entry.value)
     }
 
-    invariant every other: PageNumber {
-      all.has(other) or pages.get(other) == (old pages).get(other)
-    }
-
     pages[page] = bytes.encode(value)
   }
 }

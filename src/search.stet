@@ -57,8 +57,8 @@ pub fn brightest_in(pager: Pager, circle: Circle, limit: Limit) -> Answer {
     every i in 1..result.stars.size { not result.stars[i].outshines(result.stars[i - 1]) }
   }
 
-  // The answer is a full scan's. Its stars are in the catalog, each strictly outshines the next, so
-  // none is repeated, and a star in the circle is left out only if it's full of brighter ones.
+  // The answer is a full scan's. Its stars are in the catalog, and each outshines the next, so none
+  // is repeated. A star in the circle is left out only if the answer is full of brighter ones.
   claim if succeeds and reads_are_true() and pager.is_sound() {
     (every star in result.stars { pager.stars().has(star) })
       and (every i in 1..result.stars.size { result.stars[i - 1].outshines(result.stars[i]) })

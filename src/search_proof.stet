@@ -66,6 +66,7 @@ proof fn same_unread(pages: Pages, a: [Visit], b: [Visit]) {
   claim every star: Star {
     unread(pages, a).count_of(star) == unread(pages, b).count_of(star)
   } by {
+    // Each side is a sum over its visits, and a sum doesn't depend on their order.
     counted(pages, a, star)
     counted(pages, b, star)
   }
@@ -126,9 +127,6 @@ proof fn skipped(sky: Forest, circle: Circle, best: Shortlist, waiting: [Visit],
   claim is_on_course(sky, circle, best, waiting)
 
   prove visit.is_sound(sky.pages)
-  prove every star in visit.stars(sky.pages) {
-    known_address(star) is some(address) and visit.may_hold(star, address.point)
-  }
 
   finished(sky, circle, best, best, waiting, visit)
 }
@@ -136,8 +134,6 @@ proof fn skipped(sky: Forest, circle: Circle, best: Shortlist, waiting: [Visit],
 proof fn has_a_node(sky: Forest, circle: Circle, best: Shortlist, waiting: [Visit], visit: Visit) {
   require is_on_course(sky, circle, best, waiting + [visit])
   claim sky.pages.node_at(visit.link.page) is not none
-
-  prove visit.is_sound(sky.pages)
 }
 
 proof fn quarters_hold_all(pages: Pages, visit: Visit, links: [Link?; 4]) {
@@ -161,12 +157,6 @@ proof fn quarter_is_sound(pages: Pages, visit: Visit, links: [Link?; 4], quarter
     and every below in visit_to(links[quarter], visit.region.quarter(quarter)) {
       below.is_sound(pages)
     }
-
-  prove every star in stars_in(pages, links[quarter], visit.region.quarter(quarter)) {
-    visit.stars(pages).has(star)
-  } by {
-    cases quarter
-  }
 
   prove every star in stars_in(pages, links[quarter], visit.region.quarter(quarter)) {
     visit.region.quarter(quarter).covers(star)
@@ -210,5 +200,4 @@ proof fn ended(sky: Forest, circle: Circle, best: Shortlist, ranked: [Star]) {
   }
 
   prove every star in ranked { ranked.count_of(star) == 1 }
-  prove every i in 1..ranked.size { ranked[i - 1] != ranked[i] }
 }

@@ -1,7 +1,8 @@
 // A tree of pages, in which each star is in the one leaf that its regions lead to.
 //
 // A function that changes a tree takes the link to it, or none if it's empty, and returns the link
-// that replaces that one.
+// that replaces that one. Its claim says which `Job` it does. Those words are defined in
+// layout.stet, and a `job` parameter is only there for the proofs.
 import ./layout { Job, is_sound, is_tree, stars_in, stars_under, sums_up }
 import ./lemmas
 import ./page { Capacity, Link, Node }
@@ -32,18 +33,9 @@ pub fn add(edit pager: Pager, tree: Link?, region: Region, star: Star, address: 
   spec taken = pager.pages
   match edit node {
     :leaf(stars) => {
-      spec was = stars
       stars.push(star)
       if stars.size > pager.header.capacity {
-        proof if was_sound and reads_are_true() {
-          lemmas.swapped(job, taken, link.page, :leaf(was), :leaf([]))
-        }
-
         return file_stars(edit pager, link.page, region, stars, proof_only(job))
-      }
-
-      proof if was_sound and reads_are_true() {
-        lemmas.swapped(job, taken, link.page, :leaf(was), :leaf(stars))
       }
     }
     :branch(links) => {
@@ -164,9 +156,6 @@ fn write_shrunk(
 
   if node is :branch(_) and is_sparse(node.count(), pager.header.capacity) {
     stars = gather(edit pager, page, region, node, job)
-    proof if was_sound and reads_are_true() {
-      lemmas.swapped(job, pager.pages, page, :leaf([]), :leaf(stars))
-    }
 
     return write_node(edit pager, page, :leaf(stars), job)
   }
@@ -261,7 +250,6 @@ fn plant(edit pager: Pager, region: Region, take stars: List<Star>) -> Link {
   }
 
   page = pager.allocate()
-  proof if not job.start.is_in_use(page) { lemmas.allocated(job.start, page, region) }
   file_stars(edit pager, page, region, stars, proof_only(job))
 }
 
