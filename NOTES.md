@@ -7,6 +7,9 @@
   the lower number.
 - **Is a position with more than 7 decimal places rounded?** Here it's refused, so that the catalog
   never holds anything other than what the operator typed.
+- **Should a catalog notice that the disk lost a whole change?** Rule 7 covers any one page that's out
+  of date. If the header and the top of the index are both lost, what's left can look like an earlier,
+  sound catalog. Noticing that would take a record on another disk, and here there's none.
 
 ## Rules that must always hold
 1. A search gives me exactly what a full scan would: the brightest stars in my circle, with ties
@@ -19,7 +22,7 @@
 5. A change that I was told is saved survives a crash or a power cut. One that was interrupted
    happened completely or not at all, and one that was refused changed nothing.
 6. Operators who work at the same time never lose each other's changes, or see half of one.
-7. If a page that my answer needs is damaged, I'm told so, and not given a wrong answer.
+7. If a page that my answer needs is damaged or out of date, I'm told so, and not given a wrong answer.
 
 ## Other rules
 - A star's number is from 0 to 2^63 - 1, and can't be corrected. It's free again once it's removed.
@@ -40,3 +43,6 @@
 - A command waits for as long as another one holds the catalog's lock.
 - Freed pages are used again, but the file never shrinks.
 - Damage is reported, and never repaired.
+- Every command needs the top page of the index, or the first free page if there are no stars, since
+  that shows whether the header is up to date. So damage there stops searches too.
+- A redo log that's older than the header, or a file with more pages than the header counts, is damage.

@@ -45,6 +45,10 @@ change is there completely or not at all: look before you repeat it.
 - **The redo log** (page_file). A change saves its new pages in `DIR/redo`, then writes them into
   `DIR/pages`, and then removes the log. After a crash, readers use the log and the next writer redoes
   it, so never delete it or copy a catalog without it. Writers take turns, and readers share a lock.
+- **Stamps** (page_file, pager). Each page has the number of the change that wrote it, and so does the
+  link to it, so a page whose write was lost is noticed. The header is checked against a page that any
+  later change would have written. A catalog from before stamps still opens, and its pages get them as
+  they're next written. The older `skycat` can't read it after that.
 
 | Measured with | Load | Memory for the load | Disk | A search of half a degree |
 |-|-|-|-|-|
@@ -52,30 +56,67 @@ change is there completely or not at all: look before you repeat it.
 | 10 million stars | 53 s | 1.9 GB | 2.1 GB | 23 pages, under 10 ms |
 
 ## What's proved
+A catalog is *sound* if:
+- each star is in exactly one leaf of the triangles, under the face and the quarters chosen for it
+- no two stars have the same number, and the index has just the same stars as the triangles
+- each branch has the right count and the right brightest star for each of its quarters
+- each page is either free or in exactly one place in one tree, and no leaf has more than 144 stars
+
+**Changes** (catalog, tree, pager; "sound" is defined in model, layout and forest)
+- A new catalog's header, with no other pages, is sound. Each add, correction or removal that succeeds
+  leaves a sound catalog sound, whatever it splits, rejoins, frees or uses again.
+- It adds, replaces or removes just the star that was named, and no other is lost, repeated or altered.
+  It's refused if and only if the number is taken, for an add, or isn't there, for the others.
+- A commit passes the header and just the changed pages to the log. A header or a node decodes to what
+  was encoded.
+
+**Answers** (search, catalog, star, triangle)
+- A search of a sound catalog gives exactly what a full scan would. Each star in the answer is in the
+  catalog and the circle, and is there once. They're in order, there are no more than were asked for,
+  and a star in the circle is left out only if the answer is full of stars that come before it.
+- That order is by magnitude, and then by number, with the lower first.
+- A search skips a triangle only if it can't improve the answer. Even in a catalog that isn't sound, it
+  finds each star that's covered by the triangles above it, and outshines none that they remember.
+- In a sound catalog, looking up a number gives its star if there is one, and a list has each star
+  once, in order of number.
 - Every point is covered by the face that's chosen for it, and by the quarter that's chosen at each
   split, even on an edge or at a pole. Quarters stay inside their triangle, and no point is strictly
   inside a face or a quarter other than the chosen one.
-- A search skips a triangle only if it can't improve the answer, given that its stars lie within it and
-  that none outshines the one that its branch remembers.
-- A search that succeeds gives only stars in the circle, brightest first with ties by number, and no
-  more than were asked for. It leaves out a properly filed star in the circle only if the answer is
-  full and that star outshines none of it. "Properly filed" means that each triangle on the way down
-  to it covers it, and remembers a star that's at least as bright.
-- A header or a node decodes to what was encoded.
+
+**Files** (page_file, pager, main)
+- A node or a free page from the disk is used only if it has the stamp that its link has. A change's
+  stamp is one more than that of the header it read.
 - A commit succeeds only once its log is saved. A commit or a redo writes in place only after saving
   that same change as the log, and removes the log only after a sync that follows all of its writes.
+- A reader takes a lock before it looks at the log, and a writer takes an exclusive one. Every commit
+  comes after a writer's lock.
+
+### Where the proofs stop
+- **At the disk.** The proofs of changes and answers suppose that the catalog was sound when it was
+  opened, and that a page which passes its checks holds what was last committed there.
+- **At calls that return.** They don't rule out a panic, or a report of damage in a sound catalog.
+- **At points.** They take the turning of degrees into points and circles as given.
+- **At the command line.** They don't cover reading arguments or printing.
 
 ## What's only tested
-- That adding, correcting, removing, splitting and rejoining keep each star properly filed, once, and
-  under a number of its own. Generated changes are compared with a plain list, and audited as `check` does.
-- That whole answers equal a full scan's, with no star repeated: on edges, at the poles, with ties, and
-  on a million stars against a separate scan in Python.
-- Turning degrees into points and circles, which the proofs take as given. It's compared with spherical
-  trigonometry, and tried on the rim and one last decimal place beyond it.
-- The comparison of two stars by magnitude and then number, which the proofs also take as given.
-- That the log's bytes read back, that a change is all or nothing through a kill, a power cut or a
-  failing disk at each file operation, and that commands which overlap act as if they took turns.
-- Reading and printing stars, and that a full page fits in 4 KB.
+- That pages and the log read back as they were committed, and that a full page fits in 4 KB.
+- That a page, a header or a log that's damaged or out of date is reported. Each earlier version of
+  each page is put back in turn, and then searched, listed, changed and audited.
+- That a change is all or nothing through a kill, a power cut or a failing disk at each file operation,
+  that a refused one saves nothing, and that commands which overlap act as if they took turns.
+- That fair requests succeed, that a page splits when it's over the catalog's capacity and rejoins at
+  half, and that every free page can be used again. Generated changes are compared with a plain list,
+  and audited as `check` does.
+- Turning degrees into points and circles. It's compared with spherical trigonometry, and tried on the
+  rim and one last decimal place beyond it.
+- The whole program's answers, on a million stars against a separate scan in Python.
+- Reading and printing stars, and the commands `triangles` and `check`.
 
-Each time that a page is read from disk, its checksum is checked, and a node's count and brightest star
-are compared with what its branch remembers.
+## What's checked at run time
+Each time that a page is read from disk, its checksum and its stamp are checked, and a node's count and
+brightest star are compared with what its branch remembers. The header is checked each time that a
+catalog is opened, and each page's size before it goes in the log.
+
+Stamps can't reveal everything. If the header and the top of the index both go back to the same earlier
+change, as when a disk loses a whole commit, a command may answer as of that change. A page from another
+copy of the catalog may pass if it has the same stamp, count and brightest star.
