@@ -66,7 +66,8 @@ A catalog is *sound* if:
 - A new catalog's header, with no other pages, is sound. Each add, correction or removal that succeeds
   leaves a sound catalog sound, whatever it splits, rejoins, frees or uses again.
 - It adds, replaces or removes just the star that was named, and no other is lost, repeated or altered.
-  It's refused if and only if the number is taken, for an add, or isn't there, for the others.
+  Adding a number that's taken never succeeds, and nor does correcting or removing one that isn't there.
+  None of them is refused for any other reason.
 - A commit passes the header and just the changed pages to the log. A header or a node decodes to what
   was encoded.
 
@@ -76,7 +77,7 @@ A catalog is *sound* if:
   and a star in the circle is left out only if the answer is full of stars that come before it.
 - That order is by magnitude, and then by number, with the lower first.
 - A search skips a triangle only if it can't improve the answer. Even in a catalog that isn't sound, it
-  finds each star that's covered by the triangles above it, and outshines none that they remember.
+  doesn't miss a star that could, if the triangles above that star cover it and remember one as bright.
 - In a sound catalog, looking up a number gives its star if there is one, and a list has each star
   once, in order of number.
 - Every point is covered by the face that's chosen for it, and by the quarter that's chosen at each

@@ -17,7 +17,7 @@ pub type Pager {
   saved: ProofOnly<Pages>,
   pub readonly pages: ProofOnly<Pages>,
 }
-  claim every method { identical(@saved, old @saved) }
+  claim every method { identical(@saved, old @saved) and @stamp == old @stamp }
 
 pub fn create(folder: Path, capacity: Capacity) {
   page_file.create(folder, bytes.encode(Header(capacity)))
