@@ -253,6 +253,50 @@ test "whatever fails, a change that's only in the log outlasts the next one" wit
   })
 }
 
+fn expect_log_is_refused() {
+  before = saved_pages()
+  (listed, added) = (run_command("list sky"), run_command("add sky 9 0 0 0"))
+  is_untouched = saved_pages() == before
+  expect is_untouched
+  expect listed == failure(3, "the redo log is damaged") and added == listed
+}
+
+test "a leftover log doesn't overwrite a backup that's put back" with scenarios {
+  with_catalog(() => {
+    backup = saved_pages()
+    expect output_of("correct sky 2 --dec 20") == ""
+    interrupt_a_split()
+    write_file("sky/pages", backup)
+    expect_log_is_refused()
+  })
+}
+
+test "a leftover log doesn't cut short a catalog that was rebuilt" with scenarios {
+  with_catalog(() => {
+    interrupt_a_split()
+    write_file("stars", output_of("invent 20"))
+    for command in ["create new --capacity 2", "load new stars", "remove new 1"] {
+      expect output_of(command) == ""
+    }
+
+    write_file("sky/pages", read_file_bytes("new/pages") else panic("it was created"))
+    expect_log_is_refused()
+  })
+}
+
+test "an old log doesn't undo later changes, even if the header is damaged" with scenarios {
+  with_catalog(() => {
+    interrupt_a_split()
+    old_log = read_file_bytes("sky/redo") else panic("the split was interrupted")
+    expect output_of("correct sky 5 --magnitude 3") == ""
+    var pages = saved_pages()
+    pages[20] ^= 1
+    write_file("sky/pages", pages)
+    write_file("sky/redo", old_log)
+    expect_log_is_refused()
+  })
+}
+
 test "a command that redoes the log doesn't disturb another" with scenarios {
   set_time_limit(120s)
   (first, second) = each(
