@@ -4,7 +4,7 @@ import system { FakeDisk }
 import ./audit
 import ./catalog
 import ./invent { invent_star }
-import ./page_file { Damage, page_size }
+import ./page_file { Damage, PageFile, page_size }
 import ./pager
 import ./search
 import ./sky { Circle, Position }
@@ -103,4 +103,63 @@ test "a header is out of date, though it says that there are no stars" {
   earlier = copy Fs.files["sky/pages"]
   catalog.change("sky", (edit stars) => stars.add(star))
   try_stale_pages([earlier], [star])
+}
+
+// A catalog as one change left it, and that change's log.
+data Version { pages: List<u8>, log: List<u8>, stars: List<Star> }
+
+fn record_versions(count: Int) -> List<Version> {
+  pager.create("sky", 2)
+  var rng = random.new(1), model = Map<Int, Star>(), versions = List<Version>()
+  for _ in 0..count {
+    Fs.syncs_before_failure = 2  // The log takes two, and it stays if the pages can't be synced.
+    change_a_star(edit rng, edit model)
+    Fs.syncs_before_failure = none
+    log = copy Fs.files["sky/redo"]
+    _ = PageFile.open_to_edit("sky")
+    stars = model.values().sorted_by(star => star.number)
+    versions.push(Version { pages: Fs.files["sky/pages"], log, stars })
+  }
+
+  versions
+}
+
+fn expect_log_is_redone(version: Version) {
+  expect catalog.open("sky").list() == version.stars
+  _ = PageFile.open_to_edit("sky")
+  expect Fs.files["sky/pages"] == version.pages and not Fs.files.has("sky/redo")
+}
+
+fn expect_log_is_refused() {
+  before = copy Fs.files["sky/pages"]
+  expect catalog.open("sky") fails Damage.log
+  expect PageFile.open_to_edit("sky") fails Damage.log
+  expect Fs.files["sky/pages"] == before
+}
+
+type PagesFault = whole | torn_header | extra_page
+
+test "a log is redone over the pages from just before or after its change, and no others" {
+  versions = record_versions(16)
+  fault = each(PagesFault.whole, PagesFault.torn_header, PagesFault.extra_page)
+  for logged_at, logged in versions {
+    for saved_at, saved in versions {
+      var pages = copy saved.pages
+      match fault {
+        :whole => {}
+        // Without their header, earlier pages can't be told from those of an interrupted change.
+        :torn_header if saved_at < logged_at - 1 => continue
+        :torn_header => pages[20] ^= 1
+        :extra_page => pages.grow_to(max(pages.size, logged.pages.size) + page_size, 0)
+      }
+
+      Fs.files["sky/pages"] = pages
+      Fs.files["sky/redo"] = logged.log
+      if logged_at - 1 <= saved_at <= logged_at and fault != :extra_page {
+        expect_log_is_redone(logged)
+      } else {
+        expect_log_is_refused()
+      }
+    }
+  }
 }
