@@ -45,4 +45,5 @@
 - Damage is reported, and never repaired.
 - Every command needs the top page of the index, or the first free page if there are no stars, since
   that shows whether the header is up to date. So damage there stops searches too.
-- A redo log that's older than the header, or a file with more pages than the header counts, is damage.
+- A file with more pages than the header counts is damage. So is a redo log beside pages that aren't
+  from just before or after its change, and then nothing is written.

@@ -44,7 +44,8 @@ change is there completely or not at all: look before you repeat it.
   those that are outside the circle or too faint to matter.
 - **The redo log** (page_file). A change saves its new pages in `DIR/redo`, then writes them into
   `DIR/pages`, and then removes the log. After a crash, readers use the log and the next writer redoes
-  it, so never delete it or copy a catalog without it. Writers take turns, and readers share a lock.
+  it, so never delete it or copy a catalog without it, and restore a backup as a whole folder. Writers
+  take turns, and readers share a lock.
 - **Stamps** (page_file, pager). Each page has the number of the change that wrote it, and so does the
   link to it, so a page whose write was lost is noticed. The header is checked against a page that any
   later change would have written. A catalog from before stamps still opens, and its pages get them as
@@ -102,7 +103,8 @@ A catalog is *sound* if:
 ## What's only tested
 - That pages and the log read back as they were committed, and that a full page fits in 4 KB.
 - That a page, a header or a log that's damaged or out of date is reported. Each earlier version of
-  each page is put back in turn, and then searched, listed, changed and audited.
+  each page is put back in turn, and then searched, listed, changed and audited. Each change's log is
+  tried with each version of the pages.
 - That a change is all or nothing through a kill, a power cut or a failing disk at each file operation,
   that a refused one saves nothing, and that commands which overlap act as if they took turns.
 - That fair requests succeed, that a page splits when it's over the catalog's capacity and rejoins at

@@ -179,10 +179,24 @@ fn read_log(folder: Path, file: io.File) -> Change? {
   checksum = log.le32(0) else fail Damage.log
   if checksum != crc.crc32c(0, log[checksum_size..]) { fail Damage.log }
   change = bytes.try_decode<Change>(log[checksum_size..]) else fail Damage.log
-
-  // Redoing an out-of-date log would undo the changes since. A first page that can't be read may
-  // just be torn, which is what the log is for.
-  first = read_in_place(file, 0) catch Damage(_) { return change }
-  if first.stamp > change.stamp { fail Damage.log }
+  if not change.belongs_with(file) { fail Damage.log }
   change
+}
+
+// Whether the file may be as this change found it or left it, or partway between. Redoing the
+// change over any other file would undo later changes, or ruin a copy that an operator has put
+// back.
+fn Change.belongs_with(self, file: io.File) -> Bool {
+  last_page = @pages.keys().max() else return false
+  if file.size() > max(@old_size, (last_page + 1) * page_size) { return false }
+  if stamp_in_place(file, 0) is some(stamp) { return @stamp - 1 <= stamp <= @stamp }
+
+  // A first page that can't be read may just be torn, which is what the log is for.
+  not @pages.any((number, _) => stamp_in_place(file, number) is some(stamp) and stamp > @stamp)
+}
+
+// Returns none for a page that's missing or damaged.
+fn stamp_in_place(file: io.File, number: PageNumber) -> Stamp? {
+  page = read_in_place(file, number) catch Damage(_) { return none }
+  page.stamp
 }

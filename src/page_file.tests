@@ -5,7 +5,7 @@ with Fs, Disk, FileInfo, FileControl = FakeDisk.new()
 fn commit_texts(texts: [Str]) {
   var pages = Map<PageNumber, List<u8>>()
   for number, text in texts { pages[number] = copy text.bytes }
-  PageFile.open_to_edit("sky").commit(7, pages)
+  PageFile.open_to_edit("sky").commit(1, pages)
 }
 
 fn read_text(number: PageNumber) -> Text {
@@ -29,7 +29,7 @@ test "a commit replaces and adds pages, and leaves no log" {
 
   longest = "x".repeat(max_contents_size)
   commit_texts(["new", longest])
-  expect read_text(0) == "new" and read_text(1) == longest and read_stamp(1) == 7
+  expect read_text(0) == "new" and read_text(1) == longest and read_stamp(1) == 1
   expect Fs.files.keys() == ["sky/pages"]
 }
 
@@ -42,10 +42,10 @@ test "a catalog is never made by accident, or made over another" {
 
 test "a reader sees a change that's only in the log, and a writer redoes it" {
   interrupt_a_change()
-  expect read_text(1) == "added" and read_stamp(1) == 7 and Fs.files.has("sky/redo")
+  expect read_text(1) == "added" and read_stamp(1) == 1 and Fs.files.has("sky/redo")
 
   _ = PageFile.open_to_edit("sky")
-  expect read_text(1) == "added" and read_stamp(1) == 7 and not Fs.files.has("sky/redo")
+  expect read_text(1) == "added" and read_stamp(1) == 1 and not Fs.files.has("sky/redo")
 }
 
 test "a power cut leaves all of a change or none of it" {
@@ -105,7 +105,7 @@ test "a damaged log is reported, and isn't applied" (at: u8, is_cut: Bool) {
 test "a log that's older than the pages is reported, and isn't applied" {
   interrupt_a_change()
   old_log = copy Fs.files["sky/redo"]
-  PageFile.open_to_edit("sky").commit(8, Map.of_pairs([(0, copy "newer".bytes)]))
+  PageFile.open_to_edit("sky").commit(2, Map.of_pairs([(0, copy "newer".bytes)]))
   latest = copy Fs.files["sky/pages"]
   Fs.files["sky/redo"] = old_log
 
