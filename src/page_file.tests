@@ -1,3 +1,4 @@
+import file_details
 import system { FakeDisk }
 
 with Fs, Disk, FileInfo, FileControl = FakeDisk.new()
@@ -46,6 +47,23 @@ test "a reader sees a change that's only in the log, and a writer redoes it" {
 
   _ = PageFile.open_to_edit("sky")
   expect read_text(1) == "added" and read_stamp(1) == 1 and not Fs.files.has("sky/redo")
+}
+
+test "a log is redone on a disk that has room for just its pages" {
+  interrupt_a_change()
+  Fs.free_bytes = 0
+  Fs.files["sky/pages"].grow_to(2 * page_size, 0)
+
+  _ = PageFile.open_to_edit("sky")
+  expect read_text(1) == "added" and not Fs.files.has("sky/redo")
+}
+
+test "a log that can only be read, as another operator's may, is redone" {
+  interrupt_a_change()
+  file_details.chmod("sky/redo", 0o444)
+
+  _ = PageFile.open_to_edit("sky")
+  expect read_text(1) == "added" and not Fs.files.has("sky/redo")
 }
 
 test "a power cut leaves all of a change or none of it" {
