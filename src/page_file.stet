@@ -80,6 +80,20 @@ pub fn PageFile.open_to_edit(folder: Path) -> PageFile {
   claim before io.File.resize(_, _) { save_log returned _ }
   claim before io.remove(_, _) { io.File.sync returned _ }
 
+  // A redo writes no file but the pages, so it needs no other room, and the log may be anyone's.
+  claim io.open_to_write.calls.size <= 1
+  claim never uses files except [
+    files.read,
+    io.lock,
+    io.open_to_write,
+    io.sync,
+    io.sync_parent,
+    io.File.resize,
+    io.File.write_at,
+    io.File.sync,
+    io.remove,
+  ]
+
   lock = lock_catalog(folder, shared: false)
   file = io.open_to_write(pages_path(folder), create: false)
   if read_log(folder, file) is some(change) {

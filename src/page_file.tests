@@ -83,6 +83,29 @@ test "a power cut leaves all of a change or none of it" {
   }
 }
 
+test "a power cut during the redo of a log that wasn't durable leaves all of it or none" {
+  create("sky", "old".bytes)
+  Fs.syncs_before_failure = 1  // The log has its name, but that isn't synced.
+  expect commit_texts(["new", "added"]) fails Unconfirmed { .. } and Fs.files.has("sky/redo")
+
+  Fs.syncs_before_failure = none
+  Disk.power_loss_after = each(0..12)
+  was_redone = {
+    _ = PageFile.open_to_edit("sky")
+    true
+  } catch _ {
+    false
+  }
+
+  Disk.restart(each(0..10))
+
+  if was_redone or read_text(0) != "old" {
+    expect read_text(0) == "new" and read_text(1) == "added"
+  } else {
+    expect Fs.files["sky/pages"].size == page_size
+  }
+}
+
 test "a change whose pages fail to sync is redone for good" {
   create("sky", "old".bytes)
   Fs.syncs_before_failure = 2  // The log takes two.
