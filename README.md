@@ -88,8 +88,9 @@ A catalog is *sound* if:
 **Files** (page_file, pager, main)
 - A node or a free page from the disk is used only if it has the stamp that its link has. A change's
   stamp is one more than that of the header it read.
-- A commit succeeds only once its log is saved. A commit or a redo writes in place only after saving
-  that same change as the log, and removes the log only after a sync that follows all of its writes.
+- A commit succeeds only once its log is saved. A commit writes in place only after saving that same
+  change as the log, and a redo only after syncing the log that it read. Each removes the log only after
+  a sync that follows all of its writes.
 - A reader takes a lock before it looks at the log, and a writer takes an exclusive one. Every commit
   comes after a writer's lock.
 

@@ -73,11 +73,11 @@ pub fn PageFile.open_to_edit(folder: Path) -> PageFile {
   }
 
   claim before write_in_place(_, _, written) {
-    last save_log(_, logged) returned _ and identical(logged, written)
+    any read_log(_, _) returned some(logged) { identical(logged, written) }
   }
 
-  claim before io.File.write_at(_, _, _) { save_log returned _ and io.File.sync never called }
-  claim before io.File.resize(_, _) { save_log returned _ }
+  claim before io.File.write_at(_, _, _) { sync_log returned _ and io.File.sync never called }
+  claim before io.File.resize(_, _) { sync_log returned _ }
   claim before io.remove(_, _) { io.File.sync returned _ }
 
   // A redo writes no file but the pages, so it needs no other room, and the log may be anyone's.
@@ -98,7 +98,7 @@ pub fn PageFile.open_to_edit(folder: Path) -> PageFile {
   file = io.open_to_write(pages_path(folder), create: false)
   if read_log(folder, file) is some(change) {
     // Whoever saved the log may have been stopped before it was durable.
-    save_log(folder, change)
+    sync_log(folder)
 
     // After a failed sync, the blocks that it would have added can only be saved by adding them
     // anew.
@@ -185,6 +185,13 @@ fn save_log(folder: Path, change: Change) {
   bytes.encode_to(change, edit log)
   log.store_le32(0, crc.crc32c(0, log[checksum_size..]))
   io.save(log_path(folder), log)
+}
+
+fn sync_log(folder: Path) {
+  claim if succeeds { io.sync returned _ and io.sync_parent returned _ }
+
+  io.sync(log_path(folder))
+  io.sync_parent(log_path(folder))
 }
 
 // The log gets its name only once it's whole, so a bad one is damage, and never a torn write.
