@@ -1,5 +1,6 @@
 import file_details
 import system { FakeDisk }
+import tasks
 
 with Fs, Disk, FileInfo, FileControl = FakeDisk.new()
 
@@ -162,4 +163,22 @@ test "a log is redone over a first page that's torn" {
 
   _ = PageFile.open_to_edit("sky")
   expect read_text(0) == "new" and not Fs.files.has("sky/redo")
+}
+
+test "a writer isn't kept out by readers who keep overlapping" {
+  create("sky", "old".bytes)
+  start = Clock.monotonic()
+  _ = tasks.map_index(3, operator => {
+    _ = tasks.sleep(300ms * operator)
+    if operator == 2 {
+      commit_texts(["new"])
+      expect Clock.monotonic() - start < 2s
+      return
+    }
+
+    for _ in 0..8 {
+      _reader = PageFile.open_to_read("sky")
+      _ = tasks.sleep(1s)
+    }
+  })
 }
