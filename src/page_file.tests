@@ -182,3 +182,35 @@ test "a writer isn't kept out by readers who keep overlapping" {
     }
   })
 }
+
+type Tenths = Int where 0 <= it <= 10
+data Reader { arrives_at: Tenths, reads_for: Tenths }
+
+test "a writer waits only for the reads that began before it, and no reader is turned away" (
+  readers: [Reader; 4],
+  writer_arrives_at: Tenths,
+) {
+  create("sky", "old".bytes)
+  start = Clock.monotonic()
+  _ = tasks.map_index(readers.size + 1, operator => {
+    reader = readers.get(operator) else {
+      _ = tasks.sleep(100ms * writer_arrives_at)
+      commit_texts(["new"])
+
+      // A wait is a series of tries, so it ends a little late.
+      longest_read = readers.map(other => other.reads_for).max() else panic("there are four")
+      expect Clock.monotonic() - start <= 100ms * (writer_arrives_at + longest_read + 1)
+      return
+    }
+
+    _ = tasks.sleep(100ms * reader.arrives_at)
+    for _ in 0..5 {
+      file = PageFile.open_to_read("sky")
+      seen = file.read(0)
+      _ = tasks.sleep(100ms * reader.reads_for)
+      expect file.read(0) == seen
+    }
+  })
+
+  expect read_text(0) == "new"
+}
