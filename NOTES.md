@@ -40,7 +40,8 @@
   removes stars. `list` and `check` hold every star in memory.
 - If the log is saved but the pages can't be written, the command warns and succeeds. Later changes
   fail until the pages can be written.
-- A command waits for as long as another one holds the catalog's lock.
+- A change waits for the commands that are under way, however long they take. Searches and other reads
+  that begin meanwhile wait for that change.
 - Freed pages are used again, but the file never shrinks.
 - Damage is reported, and never repaired.
 - Every command needs the top page of the index, or the first free page if there are no stars, since

@@ -45,7 +45,7 @@ change is there completely or not at all: look before you repeat it.
 - **The redo log** (page_file). A change saves its new pages in `DIR/redo`, then writes them into
   `DIR/pages`, and then removes the log. After a crash, readers use the log and the next writer redoes
   it, so never delete it or copy a catalog without it, and restore a backup as a whole folder. Writers
-  take turns, and readers share a lock.
+  take turns, and readers share a lock, but queue behind a writer who's waiting.
 - **Stamps** (page_file, pager). Each page has the number of the change that wrote it, and so does the
   link to it, so a page whose write was lost is noticed. The header is checked against a page that any
   later change would have written. A catalog from before stamps still opens, and its pages get them as
@@ -91,8 +91,8 @@ A catalog is *sound* if:
 - A commit succeeds only once its log is saved. A commit writes in place only after saving that same
   change as the log, and a redo only after syncing the log that it read. Each removes the log only after
   a sync that follows all of its writes.
-- A reader takes a lock before it looks at the log, and a writer takes an exclusive one. Every commit
-  comes after a writer's lock.
+- A reader takes the folder's lock before it looks at the log, and a writer takes that same lock for
+  itself alone. Every commit comes after a writer's lock.
 
 ### Where the proofs stop
 - **At the disk.** The proofs of changes and answers suppose that the catalog was sound when it was
@@ -108,6 +108,7 @@ A catalog is *sound* if:
   tried with each version of the pages.
 - That a change is all or nothing through a kill, a power cut or a failing disk at each file operation,
   that a refused one saves nothing, and that commands which overlap act as if they took turns.
+- That a change waits only for the reads that began before it.
 - That fair requests succeed, that a page splits when it's over the catalog's capacity and rejoins at
   half, and that every free page can be used again. Generated changes are compared with a plain list,
   and audited as `check` does.

@@ -38,13 +38,14 @@ pub data Unconfirmed { cause: io.Error }
 // It holds the folder's lock until it's dropped. Readers share that, and a writer has it alone.
 pub type PageFile { folder: Path, file: io.File, logged: Change?, _lock: io.Lock }
 
+fn lock_path(folder: Path) -> Path { "{folder}/" }
 fn pages_path(folder: Path) -> Path { "{folder}/pages" }
 fn log_path(folder: Path) -> Path { "{folder}/redo" }
 
 // Makes a file with one page.
 pub fn create(folder: Path, first_page: Contents) {
   io.make_folders(folder)
-  _lock = io.lock("{folder}/")
+  _lock = io.lock(lock_path(folder))
 
   // A log without its pages would be applied to the new ones.
   if io.exists(pages_path(folder)) or io.exists(log_path(folder)) { fail FolderProblem.has_catalog }
@@ -52,24 +53,28 @@ pub fn create(folder: Path, first_page: Contents) {
 }
 
 pub fn PageFile.open_to_read(folder: Path) -> PageFile {
-  // A reader takes the lock before it looks at the log, keeps it, and writes nothing.
-  claim before read_log(_, _) { io.lock returned _ }
+  // A reader takes the folder's lock before it looks at the log, keeps it, and writes nothing.
+  claim before read_log(_, _) { io.lock(lock_path(folder)) returned _ }
   claim if succeeds {
-    any io.lock(_, _, _) returned held { identical(held, result._lock) }
+    any io.lock(path, _, _) returned held {
+      path == lock_path(folder) and identical(held, result._lock)
+    }
   }
 
-  claim never uses files except [files.read, io.lock]
+  claim never uses files except [files.read, io.lock, io.File.lock]
 
-  lock = lock_catalog(folder, shared: true)
+  lock = lock_to_read(folder)
   file = io.open(pages_path(folder))
   PageFile { folder, file, logged: read_log(folder, file), _lock: lock }
 }
 
 pub fn PageFile.open_to_edit(folder: Path) -> PageFile {
-  // A writer takes the lock for itself alone before it looks at the log, and keeps it.
-  claim before read_log(_, _) { io.lock(shared: false) returned _ }
+  // A writer takes the folder's lock for itself alone before it looks at the log, and keeps it.
+  claim before read_log(_, _) { io.lock(lock_path(folder), shared: false) returned _ }
   claim if succeeds {
-    any io.lock(_, _, shared) returned held { not shared and identical(held, result._lock) }
+    any io.lock(path, _, shared) returned held {
+      path == lock_path(folder) and not shared and identical(held, result._lock)
+    }
   }
 
   claim before write_in_place(_, _, written) {
@@ -94,7 +99,7 @@ pub fn PageFile.open_to_edit(folder: Path) -> PageFile {
     io.remove,
   ]
 
-  lock = lock_catalog(folder, shared: false)
+  lock = lock_to_edit(folder)
   file = io.open_to_write(pages_path(folder), create: false)
   if read_log(folder, file) is some(change) {
     // Whoever saved the log may have been stopped before it was durable.
@@ -109,9 +114,23 @@ pub fn PageFile.open_to_edit(folder: Path) -> PageFile {
   PageFile { folder, file, logged: none, _lock: lock }
 }
 
-fn lock_catalog(folder: Path, shared: Bool) -> io.Lock {
+// Readers who keep overlapping would never let a writer have the folder's lock. So while a command
+// waits for that, it holds a lock on the pages as a turnstile, and a writer's stops later readers.
+fn lock_to_edit(folder: Path) -> io.Lock {
+  check_has_catalog(folder)
+  _turnstile = io.lock(pages_path(folder))
+  io.lock(lock_path(folder))
+}
+
+fn lock_to_read(folder: Path) -> io.Lock {
+  check_has_catalog(folder)
+  turnstile = io.open(pages_path(folder))  // `io.lock` would need leave to write it.
+  turnstile.lock(shared: true)
+  io.lock(lock_path(folder), shared: true)
+}
+
+fn check_has_catalog(folder: Path) {
   if not io.exists(pages_path(folder)) { fail FolderProblem.no_catalog }
-  io.lock("{folder}/", shared: shared)
 }
 
 pub fn PageFile.has(self, number: PageNumber) -> Bool { number * page_size < @file.size() }

@@ -67,6 +67,13 @@ test "a log that can only be read, as another operator's may, is redone" {
   expect read_text(1) == "added" and not Fs.files.has("sky/redo")
 }
 
+test "a reader needn't be allowed to write" {
+  create("sky", "old".bytes)
+  file_details.chmod("sky/pages", 0o444)
+  file_details.chmod("sky", 0o555)
+  expect read_text(0) == "old"
+}
+
 test "a power cut leaves all of a change or none of it" {
   create("sky", "old".bytes)
   Disk.power_loss_after = each(0..12)
