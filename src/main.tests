@@ -114,6 +114,13 @@ test "one bad line keeps a whole file out" with scenarios {
   })
 }
 
+test "a comment that ends with just a CR doesn't hide the stars after it" with scenarios {
+  with_catalog(() => {
+    expect run_command("load sky -", input: "# new stars\r3 0 0 0\r4 1 1 1\r")
+      == failure(1, "line 1: a line has to end with LF or CR LF, and not CR alone")
+  })
+}
+
 test "a refused command says why, and changes nothing" with scenarios {
   with_catalog(() => {
     before = read_file_bytes("sky/pages")
