@@ -1,3 +1,7 @@
+import system { FakeDisk }
+
+with Fs, Disk, FileInfo, FileControl = FakeDisk.new()
+
 fn star(number: StarNumber, magnitude: Magnitude) -> Star {
   Star { number, position: Position { ra: 0, dec: 0 }, magnitude }
 }
@@ -23,4 +27,38 @@ test "a line that's out of range is refused, and never rounded" {
   expect parse_star("1 {each("360", "-0.0000001", "0.00000001", "nan")} 0 0") fails :bad_ra
   expect parse_star("1 0 {each("90.0000001", "-91")} 0") fails :bad_dec
   expect parse_star("1 0 0 {each("100", "-100", "0.0001")}") fails :bad_magnitude
+}
+
+type Line = star(Star) | comment | blank
+
+table Ending | text: Str {
+  lf         | "\n"
+  cr_lf      | "\r\n"
+  cr         | "\r"
+}
+
+test "a file is refused or gives all of its stars, however its lines end" (
+  lines: List<(Line, Ending)>,
+) {
+  var text = "", written = List<Star>()
+  for (line, ending) in lines {
+    match line {
+      :star(one) => {
+        text.add(one.text())
+        written.push(one)
+      }
+      :comment => text.add("# 1 2 3 4")
+      :blank => {}
+    }
+
+    text.add(ending.text)
+  }
+
+  io.save("stars", text)
+  stars = read_stars(io.reader("stars")) catch BadLine(_) {
+    expect lines.any(((_, ending)) => ending == :cr)
+    return
+  }
+
+  expect stars == written
 }
