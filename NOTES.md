@@ -34,7 +34,8 @@
   of 0 counts as positive, so the equator belongs to the north, and the poles to N0 and S0.
 - A circle with a radius of 60 degrees or more skips triangles only for being too faint, so it may read
   the whole catalog if it holds few stars.
-- `load` skips blank lines and those that begin with `#`. It never replaces a star.
+- `load` skips blank lines and those that begin with `#`. It never replaces a star. Lines end with LF
+  or CR LF, and one with a CR in the middle is refused, even if it's a comment.
 - `remove` refuses a number that's given twice.
 - A change is held in memory until it commits, and needs room on the disk for its log, even if it only
   removes stars. `list` and `check` hold every star in memory.

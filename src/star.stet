@@ -30,6 +30,7 @@ pub proof fn ranking_is_settled(a: Star, b: Star, c: Star) {
 pub fn Star.text(self) -> Text { "{@number} {@position.ra} {@position.dec} {@magnitude}" }
 
 pub table LineProblem | message: Str {
+  lone_cr             | "a line has to end with LF or CR LF, and not CR alone"
   not_four_fields     | "expected a star's number, right ascension, declination and magnitude"
   bad_number          | "the number has to be an integer from 0 to 2^63 - 1"
   bad_ra              | "the right ascension has to be at least 0 and less than 360, with up to 7 decimal places"
@@ -58,6 +59,7 @@ pub fn read_stars(take input: io.Reader) -> List<Star> {
   input.each_line(line => {
     line_number += 1
     text = line.utf8_lossy()
+    if text.trim().has('\r') { fail BadLine { line_number, problem: :lone_cr } }
     if text.is_blank() or text.trim_start().starts_with("#") { return }
     stars.push(parse_star(text) catch problem { fail BadLine { line_number, problem } })
   })
