@@ -151,6 +151,23 @@ test "a damaged log is reported, and isn't applied" (at: u8, is_cut: Bool) {
   expect PageFile.open_to_edit("sky") fails Damage.log
 }
 
+data UncheckedChange { old_size: Int, pages: Map<Int, List<u8>>, stamp: Int }
+UncheckedChange is Bytes
+
+test "a log with a good checksum is damaged if its page is too long" {
+  create("sky", "old".bytes)
+  contents = List.filled(max_contents_size + 1, u8(0))
+  change = bytes.encode(UncheckedChange {
+    old_size: page_size,
+    pages: Map.of_pairs([(0, contents)]),
+    stamp: 1,
+  })
+
+  Fs.files["sky/redo"] = concat([crc.crc32c(0, change).le_bytes(), change])
+
+  expect PageFile.open_to_edit("sky") fails Damage.log
+}
+
 test "a log that's older than the pages is reported, and isn't applied" {
   interrupt_a_change()
   old_log = copy Fs.files["sky/redo"]
