@@ -1,4 +1,6 @@
 // Reads a whole catalog, and checks that it's laid out as searches and changes expect.
+must only panic explicitly
+
 import ./page { Link }
 import ./page_file { Damage, PageNumber }
 import ./pager { Pager }

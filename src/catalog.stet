@@ -1,4 +1,6 @@
 // The changes that an operator can make. Each keeps the triangles and the index in step.
+must only panic explicitly
+
 import ./forest { index_root }
 import ./page { Header }
 import ./page_file { PageFile }

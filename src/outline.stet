@@ -1,4 +1,6 @@
 // The triangles that a catalog's sky is divided into at present.
+must only panic explicitly
+
 import ./page { Link }
 import ./pager { Pager }
 import ./triangle { Triangle }

@@ -3,6 +3,8 @@
 // A change saves the new contents of all its pages as the log, and that's the moment it commits.
 // It then writes them in place, syncs them and removes the log. If it's interrupted, readers use
 // the log's pages in place of the file's, and the next writer redoes the change before its own.
+must only panic explicitly
+
 import bytes { Bytes }
 import crc
 import io

@@ -1,4 +1,6 @@
 // A catalog's pages, with any changes that haven't been committed yet.
+must only panic explicitly
+
 import bytes { Bytes }
 import ./forest { Forest }
 import ./model { Pages }

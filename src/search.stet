@@ -2,6 +2,8 @@
 //
 // Triangles are visited in order of their brightest stars, so the answer fills up with bright stars
 // early, and the triangles that are left can be skipped unread.
+must only panic explicitly
+
 part search_proof
 
 import ./forest { Forest, are_unique }

@@ -3,6 +3,8 @@
 // A function that changes a tree takes the link to it, or none if it's empty, and returns the link
 // that replaces that one. Its claim says which `Job` it does. Those words are defined in
 // layout.stet, and a `job` parameter is only there for the proofs.
+must only panic explicitly
+
 import ./layout { Job, is_sound, is_tree, stars_in, stars_under, sums_up }
 import ./lemmas
 import ./page { Capacity, Link, Node }
