@@ -93,11 +93,14 @@ A catalog is *sound* if:
   a sync that follows all of its writes.
 - A reader takes the folder's lock before it looks at the log, and a writer takes that same lock for
   itself alone. Every commit comes after a writer's lock.
+- Whatever the files hold, no index is out of range and no sum overflows in page_file, pager, tree,
+  catalog, search, outline or audit, apart from their counters.
 
 ### Where the proofs stop
 - **At the disk.** The proofs of changes and answers suppose that the catalog was sound when it was
   opened, and that a page which passes its checks holds what was last committed there.
-- **At calls that return.** They don't rule out a panic, or a report of damage in a sound catalog.
+- **At calls that return.** They don't rule out a panic that's written in the code or is in another
+  module, or a report of damage in a sound catalog.
 - **At points.** They take the turning of degrees into points and circles as given.
 - **At the command line.** They don't cover reading arguments or printing.
 
@@ -106,6 +109,7 @@ A catalog is *sound* if:
 - That a page, a header or a log that's damaged or out of date is reported. Each earlier version of
   each page is put back in turn, and then searched, listed, changed and audited. Each change's log is
   tried with each version of the pages.
+- That a tree that's too deep, or a count at its limit, is reported as damage.
 - That a change is all or nothing through a kill, a power cut or a failing disk at each file operation,
   that a refused one saves nothing, and that commands which overlap act as if they took turns.
 - That a change waits only for the reads that began before it.

@@ -6,13 +6,13 @@ import ./page_file { Damage, PageNumber }
 import ./pager { Pager }
 import ./region { Address, Region, all_numbers }
 import ./star { Star }
-import ./tree { LostStar }
+import ./tree { LostStar, check_can_branch }
 import ./triangle { Quarter, face_of }
 
 pub data Summary { stars: Size, pages: Size, free_pages: Size }
 
 // A branch on the way down to a node, and the quarter of it that the node is in.
-data Turn { region: Region, quarter: Quarter }
+data Turn { region: Region, quarter: Quarter } where region.can_split()
 
 // Fails at the first fault. Reading a page checks its checksum, and its link's stamp, count and
 // brightest star, so those aren't checked again here.
@@ -68,6 +68,7 @@ fn check_tree(
     }
     :branch(links) => {
       if 2 * link.count <= pager.header.capacity { fail Damage.page(link.page) }
+      check_can_branch(link.page, region)
       var stars = List<Star>()
       for quarter, below in links {
         turn = Turn { region, quarter }

@@ -158,7 +158,6 @@ fn read_in_place(file: io.File, number: PageNumber) -> Page {
 // Replaces or adds these pages, all or nothing. This closes the file, since a second change mustn't
 // replace a log that's still needed.
 pub fn PageFile.commit(take self, stamp: Stamp, take pages: Map<PageNumber, List<u8>>) {
-  require every _, contents in pages { contents.size <= max_contents_size }
   claim if succeeds { save_log returned _ }
   claim before write_in_place(_, _, written) {
     last save_log(_, logged) returned _ and identical(logged, written)
@@ -168,6 +167,7 @@ pub fn PageFile.commit(take self, stamp: Stamp, take pages: Map<PageNumber, List
   claim before io.remove(_, _) { io.File.sync returned _ }
 
   change = Change { old_size: @file.size(), pages, stamp }
+  if not change.pages_fit() { panic("a page that's too long could never be redone") }
   save_log(@folder, change) catch cause { fail Unconfirmed { cause } }
   write_in_place(@folder, @file, change) catch e {
     Log.line("skycat: the change is saved, but only in the redo log so far: {e}")
@@ -176,7 +176,9 @@ pub fn PageFile.commit(take self, stamp: Stamp, take pages: Map<PageNumber, List
 
 fn write_in_place(folder: Path, file: io.File, change: Change) {
   for number in change.pages.keys().sorted() {
-    file.write_at(number * page_size, seal_page(number, change.stamp, change.pages[number]))
+    contents = change.pages.get(number) else panic("it's one of the keys")
+    if contents.size > max_contents_size { panic("a log's pages fit") }
+    file.write_at(number * page_size, seal_page(number, change.stamp, contents))
   }
 
   file.sync()
@@ -187,6 +189,8 @@ fn write_in_place(folder: Path, file: io.File, change: Change) {
 
 // It covers the page's number too, to catch a page that's in the wrong place.
 fn page_checksum(number: PageNumber, page: [u8]) -> u32 {
+  require page.size == page_size
+
   crc.crc32c(crc.crc32c(0, u64(number).le_bytes()), page[checksum_size..])
 }
 
@@ -221,8 +225,12 @@ fn read_log(folder: Path, file: io.File) -> Change? {
   checksum = log.le32(0) else fail Damage.log
   if checksum != crc.crc32c(0, log[checksum_size..]) { fail Damage.log }
   change = bytes.try_decode<Change>(log[checksum_size..]) else fail Damage.log
-  if not change.belongs_with(file) { fail Damage.log }
+  if not (change.pages_fit() and change.belongs_with(file)) { fail Damage.log }
   change
+}
+
+fn Change.pages_fit(self) -> Bool {
+  @pages.all((_, contents) => contents.size <= max_contents_size)
 }
 
 // Whether the file may be as this change found it or left it, or partway between. Redoing the

@@ -5,7 +5,7 @@ import bytes { Bytes }
 import ./forest { Forest }
 import ./model { Pages }
 import ./page { Capacity, FreePage, Header, Link, Node }
-import ./page_file { Damage, PageFile, PageNumber, Stamp }
+import ./page_file { Contents, Damage, PageFile, PageNumber, Stamp }
 import ./star { Star }
 
 // Changes stay in memory until `commit`, so dropping a Pager undoes them.
@@ -22,7 +22,8 @@ pub type Pager {
   claim every method { identical(@saved, old @saved) and @stamp == old @stamp }
 
 pub fn create(folder: Path, capacity: Capacity) {
-  page_file.create(folder, bytes.encode(Header(capacity)))
+  header = Contents.of(bytes.encode(Header(capacity))) else panic("a header fits in a page")
+  page_file.create(folder, header)
 }
 
 // A proof can't see the disk, so `saved` stands for it. Nothing that runs can read that value, and
@@ -40,7 +41,7 @@ pub fn Pager.new(take file: PageFile, saved: ProofOnly<Pages> = placeholder()) -
   pager = Pager {
     file,
     header,
-    stamp: first.stamp + 1,
+    stamp: Stamp.of(first.stamp + 1) else fail Damage.page(0),
     changed: Map(),
     freed: Map(),
     saved,
@@ -153,7 +154,7 @@ pub fn Pager.allocate(edit self) -> PageNumber {
 
   page = @header.first_free else @header.page_count
   if @header.first_free is none {
-    @header.page_count += 1
+    @header.page_count = PageNumber.of(page + 1) else fail Damage.page(0)
   } else {
     FreePage { next, next_stamp } = @read_free(page, @header.first_free_stamp)
     @header.first_free = next
@@ -189,8 +190,6 @@ pub fn Pager.commit(take self) {
   pages[0] = bytes.encode(@header)
   add_encoded(edit pages, take @freed)
   add_encoded(edit pages, take @changed)
-
-  // allow(slow-guard): a page that didn't fit could never be redone, so it mustn't reach the log.
   (take @file).commit(@stamp, pages)
 }
 

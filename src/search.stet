@@ -16,6 +16,7 @@ import ./region { Region, known_address }
 import ./shortlist { Limit, Shortlist }
 import ./sky { Circle, Point }
 import ./star { Star }
+import ./tree { check_can_branch }
 import ./triangle { Quarter }
 
 // `stars` is brightest first. The rest says how much work it took.
@@ -138,6 +139,7 @@ pub fn brightest_in(pager: Pager, circle: Circle, limit: Limit) -> Answer {
             }
           }
           :branch(links) => {
+            check_can_branch(visit.link.page, visit.region)
             add_quarters(edit waiting, visit.region, links)
             proof if reads_are_true() and pager.is_sound() {
               descended(sky, circle, best, rest, visit, links, waiting.items())

@@ -8,13 +8,21 @@ must only panic explicitly
 import ./layout { Job, is_sound, is_tree, stars_in, stars_under, sums_up }
 import ./lemmas
 import ./page { Capacity, Link, Node }
-import ./page_file { PageNumber }
+import ./page_file { Damage, PageNumber }
 import ./pager { Pager, reads_are_true }
 import ./region { Address, DigitCount, Region, all_numbers, digit_of, known_address }
 import ./star { Star, StarNumber }
 
 // A star isn't where it should be filed, so the catalog is damaged.
 pub data LostStar { number: StarNumber }
+
+// Only a damaged tree has a branch, or more than one star, where there's nothing left to split by.
+// This also ends the way down a tree that leads back to itself.
+pub fn check_can_branch(page: PageNumber, region: Region) {
+  claim succeeds == region.can_split()
+
+  if not region.can_split() { fail Damage.page(page) }
+}
 
 // The tree mustn't have a star with this number already.
 pub fn add(edit pager: Pager, tree: Link?, region: Region, star: Star, address: Address) -> Link {
@@ -41,6 +49,7 @@ pub fn add(edit pager: Pager, tree: Link?, region: Region, star: Star, address: 
       }
     }
     :branch(links) => {
+      check_can_branch(link.page, region)
       quarter = region.quarter_of(address)
       spec was = links
       proof if was_sound and reads_are_true() {
@@ -61,7 +70,8 @@ pub fn add(edit pager: Pager, tree: Link?, region: Region, star: Star, address: 
   }
 
   brightest = if star.outshines(link.brightest) { star } else { link.brightest }
-  grown = Link { page: link.page, stamp: pager.stamp, count: link.count + 1, brightest }
+  count = Size.of(link.count + 1) else fail Damage.page(link.page)
+  grown = Link { page: link.page, stamp: pager.stamp, count, brightest }
   proof if was_sound and reads_are_true() { lemmas.written(job, pager.pages, grown, node) }
   pager.write(link.page, node)
   grown
@@ -102,6 +112,7 @@ pub fn remove(
       }
     }
     :branch(links) => {
+      check_can_branch(link.page, region)
       quarter = region.quarter_of(address)
       spec was = links
       proof if was_sound and reads_are_true() {
@@ -167,7 +178,7 @@ fn write_shrunk(
 
 // Waiting for half a page keeps one star that comes and goes from splitting and rejoining each
 // time.
-fn is_sparse(count: Int, capacity: Capacity) -> Bool { 2 * count <= capacity }
+fn is_sparse(count: Int, capacity: Capacity) -> Bool { count <= capacity / 2 }
 
 // Frees the pages below a node, and returns its stars.
 fn gather(
@@ -194,6 +205,7 @@ fn gather(
     :branch(below) => copy below
   }
 
+  check_can_branch(page, region)
   var found = List<Star>()
   for quarter in 0..4 {
     invariant every done in 0..quarter { links[done] is none }
@@ -282,6 +294,7 @@ fn file_stars(
     return write_node(edit pager, page, :leaf(stars), job)
   }
 
+  check_can_branch(page, region)
   groups = divide(stars, region)
   var links: [Link?; 4] = [none; 4]
   proof if was_sound and reads_are_true() {
@@ -371,7 +384,9 @@ fn write_node(edit pager: Pager, page: PageNumber, take node: Node, job: ProofOn
   }
 
   brightest = node.brightest() else panic("an empty node is never written")
-  link = Link { page, stamp: pager.stamp, count: node.count(), brightest }
+  count =
+    Size.of(node.count()) else panic("a node that's written has been filed anew, or has shrunk")
+  link = Link { page, stamp: pager.stamp, count, brightest }
   pager.write(page, node)
   link
 }
@@ -397,9 +412,11 @@ pub fn find(pager: Pager, number: StarNumber) -> Star? {
       }
     }
 
-    match pager.read(try tree) {
+    link = try tree
+    match pager.read(link) {
       :leaf(stars) => return stars.first_where(star => star.number == number)
       :branch(links) => {
+        check_can_branch(link.page, :numbers(place))
         proof if was_sound and reads_are_true() {
           lemmas.is_under_its_digit(pager.pages, links, place, number)
         }
@@ -421,10 +438,12 @@ pub fn collect(pager: Pager, tree: Link?, region: Region, edit found: List<Star>
     found == old found + stars_in(pager.pages, tree, region)
   }
 
-  match pager.read(tree else return) {
+  link = tree else return
+  match pager.read(link) {
     :leaf(stars) => found.extend(stars)
-    :branch(links) => for quarter, link in links {
-      collect(pager, link, region.quarter(quarter), edit found)
+    :branch(links) => {
+      check_can_branch(link.page, region)
+      for quarter, below in links { collect(pager, below, region.quarter(quarter), edit found) }
     }
   }
 }
