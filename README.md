@@ -69,8 +69,8 @@ A catalog is *sound* if:
 - It adds, replaces or removes just the star that was named, and no other is lost, repeated or altered.
   Adding a number that's taken never succeeds, and nor does correcting or removing one that isn't there.
   None of them is refused for any other reason.
-- A commit passes the header and just the changed pages to the log. A header or a node decodes to what
-  was encoded.
+- A change succeeds only if it has committed, and a commit saves the header and just the changed pages
+  in the catalog's log. A header or a node decodes to what was encoded.
 
 **Answers** (search, catalog, star, triangle)
 - A search of a sound catalog gives exactly what a full scan would. Each star in the answer is in the
@@ -90,7 +90,8 @@ A catalog is *sound* if:
   stamp is one more than that of the header it read.
 - A commit succeeds only once its log is saved. A commit writes in place only after saving that same
   change as the log, and a redo only after syncing the log that it read. Each removes the log only after
-  a sync that follows all of its writes.
+  it has written a page in the place of each of the log's, and then synced. What those pages hold is
+  only tested.
 - A reader takes the folder's lock before it looks at the log, and a writer takes that same lock for
   itself alone. Every commit comes after a writer's lock.
 - Whatever the files hold, no index is out of range and no sum overflows in page_file, pager, tree,
@@ -101,8 +102,10 @@ A catalog is *sound* if:
   opened, and that a page which passes its checks holds what was last committed there.
 - **At calls that return.** They don't rule out a panic that's written in the code or is in another
   module, or a report of damage in a sound catalog.
-- **At points.** They take the turning of degrees into points and circles as given.
-- **At the command line.** They don't cover reading arguments or printing.
+- **At points.** They take as given the turning of degrees into points and circles, and the test of
+  whether a point is in a circle.
+- **At the command line.** They don't cover reading arguments or printing, or that a command asks for the
+  changes that its arguments name.
 
 ## What's only tested
 - That pages and the log read back as they were committed, and that a full page fits in 4 KB.

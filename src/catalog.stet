@@ -23,6 +23,8 @@ pub fn open(folder: Path) -> Catalog { Catalog { pager: Pager(PageFile.open_to_r
 
 // Commits all that `work` does, or nothing if it fails. Everyone else waits meanwhile.
 pub fn change<E>(folder: Path, work: fn(edit Catalog) fails E) {
+  claim if succeeds { Pager.commit returned _ }
+
   var catalog = Catalog { pager: Pager(PageFile.open_to_edit(folder)) }
   work(edit catalog)
   (take catalog.pager).commit()

@@ -83,8 +83,14 @@ pub fn PageFile.open_to_edit(folder: Path) -> PageFile {
     any read_log(_, _) returned some(logged) { identical(logged, written) }
   }
 
-  claim before io.File.write_at(_, _, _) { sync_log returned _ and io.File.sync never called }
-  claim before io.File.resize(_, _) { sync_log returned _ }
+  claim before io.File.write_at(_, _, _) {
+    sync_log(folder) returned _ and io.File.sync never called
+  }
+
+  claim before io.File.resize(_, _) {
+    sync_log(folder) returned _ and io.File.write_at never called
+  }
+
   claim before io.remove(_, _) { io.File.sync returned _ }
 
   // A redo writes no file but the pages, so it needs no other room, and the log may be anyone's.
@@ -159,6 +165,10 @@ fn read_in_place(file: io.File, number: PageNumber) -> Page {
 // replace a log that's still needed.
 pub fn PageFile.commit(take self, stamp: Stamp, take pages: Map<PageNumber, List<u8>>) {
   claim if succeeds { save_log returned _ }
+  claim before save_log(folder, logged) {
+    folder == @folder and logged.stamp == stamp and identical(logged.pages, pages)
+  }
+
   claim before write_in_place(_, _, written) {
     last save_log(_, logged) returned _ and identical(logged, written)
   }
@@ -175,7 +185,15 @@ pub fn PageFile.commit(take self, stamp: Stamp, take pages: Map<PageNumber, List
 }
 
 fn write_in_place(folder: Path, file: io.File, change: Change) {
-  for number in change.pages.keys().sorted() {
+  // The log is removed only once each of its pages has been written.
+  claim before io.remove(_, _) {
+    every number, _ in change.pages { was_written(number) }
+  }
+
+  numbers = change.pages.keys().sorted()
+  for at, number in numbers {
+    invariant every done in numbers[..at] { was_written(done) }
+
     contents = change.pages.get(number) else panic("it's one of the keys")
     if contents.size > max_contents_size { panic("a log's pages fit") }
     file.write_at(number * page_size, seal_page(number, change.stamp, contents))
@@ -185,6 +203,12 @@ fn write_in_place(folder: Path, file: io.File, change: Change) {
 
   // If a power cut brings the log back, redoing it does no harm.
   io.remove(log_path(folder), durable: false)
+}
+
+spec fn was_written(number: PageNumber) -> Bool {
+  any io.File.write_at(_, at, page) returned _ {
+    at == number * page_size and page.size == page_size
+  }
 }
 
 // It covers the page's number too, to catch a page that's in the wrong place.
@@ -204,7 +228,11 @@ fn seal_page(number: PageNumber, stamp: Stamp, contents: Contents) -> List<u8> {
 }
 
 fn save_log(folder: Path, change: Change) {
-  claim if succeeds { io.save(durable: true) returned _ }
+  claim if succeeds {
+    any io.save(path, saved, durable) returned _ {
+      path == log_path(folder) and durable and bytes.spells(saved[checksum_size..], change)
+    }
+  }
 
   var log = List.filled(checksum_size, u8(0))
   bytes.encode_to(change, edit log)
@@ -213,7 +241,9 @@ fn save_log(folder: Path, change: Change) {
 }
 
 fn sync_log(folder: Path) {
-  claim if succeeds { io.sync returned _ and io.sync_parent returned _ }
+  claim if succeeds {
+    io.sync(log_path(folder)) returned _ and io.sync_parent(log_path(folder)) returned _
+  }
 
   io.sync(log_path(folder))
   io.sync_parent(log_path(folder))
@@ -233,9 +263,8 @@ fn Change.pages_fit(self) -> Bool {
   @pages.all((_, contents) => contents.size <= max_contents_size)
 }
 
-// Whether the file may be as this change found it or left it, or partway between. Redoing the
-// change over any other file would undo later changes, or ruin a copy that an operator has put
-// back.
+// Whether the file may be as this change found it or left it, or partway between. Redoing it over
+// any other file would undo later changes, or ruin a copy that an operator has put back.
 fn Change.belongs_with(self, file: io.File) -> Bool {
   last_page = @pages.keys().max() else return false
   if file.size() > max(@old_size, (last_page + 1) * page_size) { return false }
