@@ -10,6 +10,20 @@
 - **Should a catalog notice that the disk lost a whole change?** Rule 7 covers any one page that's out
   of date. If the header and the top of the index are both lost, what's left can look like an earlier,
   sound catalog. Noticing that would take a record on another disk, and here there's none.
+- **Should a catalog notice a page or a log from another catalog?** Here it may not, if the two have had
+  the same number of changes. A search can then be wrong, or such a log be redone over these pages.
+  Noticing would take a random mark for each change, and a new file format.
+- **Should `load` refuse a last line that has no line ending?** Here it's accepted, as hand-written
+  files often end so. But if a pipe's writer dies partway through a magnitude, 17.5 can be loaded as 1.
+- **Which should wait, a change or a search?** Here a waiting change goes before later searches, so one
+  slow or suspended `check` can hold up both. Otherwise, searches that overlap could keep a correction
+  out all night.
+- **Should a change be refused if the disk has no room for its pages?** Here it's saved once its log
+  fits, and then no other change works until there's room, not even a removal.
+- **Should searches go on when the top of the index is damaged?** Here they stop, since without that
+  page the header could be out of date. They could answer with a warning instead.
+- **Will operators use separate accounts, or separate machines?** Here each has to be able to write the
+  folder and its pages, and to read a log that another leaves. The lock may not reach across machines.
 
 ## Rules that must always hold
 1. A search gives me exactly what a full scan would: the brightest stars in my circle, with ties
@@ -43,6 +57,7 @@
   fail until the pages can be written.
 - A change waits for the commands that are under way, however long they take. Searches and other reads
   that begin meanwhile wait for that change.
+- With a capacity of 1, half a page is no stars, so a branch goes only once it's empty.
 - Freed pages are used again, but the file never shrinks.
 - Damage is reported, and never repaired.
 - Every command needs the top page of the index, or the first free page if there are no stars, since

@@ -31,7 +31,8 @@ to 3. A lower magnitude is brighter.
 
 The exit code is 0 for success, 1 if the request is refused, 2 for a bad command line or a file that
 can't be used, and 3 if the catalog is damaged. 4 means that the disk failed during a commit, so the
-change is there completely or not at all: look before you repeat it.
+change is there completely or not at all: look before you repeat it. If it's there, a power cut may
+still undo it until another change has succeeded. 101 means that output couldn't be written, or a bug.
 
 ## How it works
 - **Triangles** (sky, triangle, region). The sky starts as an octahedron's eight faces, and a triangle
@@ -131,4 +132,5 @@ catalog is opened, and each page's size before it goes in the log.
 
 Stamps can't reveal everything. If the header and the top of the index both go back to the same earlier
 change, as when a disk loses a whole commit, a command may answer as of that change. A page from another
-copy of the catalog may pass if it has the same stamp, count and brightest star.
+copy of the catalog may pass if it has the same stamp, count and brightest star, and so may a log that
+has the header's stamp or the next.

@@ -147,6 +147,8 @@ pub proof fn quarter_replaced(
     [page] + pages_under(after, :branch(now), region),
   )
   still_sound(before, was, after, now, quarter, region, lost, gained)
+
+  // The other quarters are as they were, so the whole changes just as this one does.
   same_change(
     stars_in(before, was[quarter], part),
     stars_in(after, now[quarter], part),
