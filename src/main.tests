@@ -121,6 +121,49 @@ test "a comment that ends with just a CR doesn't hide the stars after it" with s
   })
 }
 
+fn unended(line_number: Int) -> CommandResult {
+  failure(
+    1,
+    "line {line_number}: the last line has no line ending, so the file may have been cut short",
+  )
+}
+
+test "a file that was cut short adds nothing, and the whole one loads" with scenarios {
+  with_tool(() => {
+    expect output_of("create sky") == ""
+    expect run_command("load sky -", input: "1 10 20 9.5\n2 10.1 20 1") == unended(2)
+    write_file("cut", "4 10 20 3\r\n# more sta")
+    expect run_command("load sky cut") == unended(2)
+    expect output_of("list sky") == ""
+
+    expect run_command("load sky -", input: "1 10 20 9.5\r\n2 10.1 20 17.5\r\n") == CommandResult {}
+    expect output_of("search sky 10 20 180")
+      == "1 10.0000000 20.0000000 9.500 0.0000000\n2 10.1000000 20.0000000 17.500 0.0939693\n"
+  })
+}
+
+test "a last line has to end, whatever it holds, but an empty input has none" with scenarios {
+  with_catalog(() => {
+    for last in ["3 0 0 0\r", "# more", "  ", "\r", "3 0", "3 0 91 0", "1 0 0 0", "\u{feff}"] {
+      expect run_command("load sky -", input: last) == unended(1)
+      expect run_command("load sky -", input: "4 0 0 0\n\n{last}") == unended(3)
+    }
+
+    expect run_command("load sky -", input: "") == CommandResult {}
+    expect output_of("list sky") == star_1 + star_2
+  })
+}
+
+test "an earlier bad line, or a CR in the middle, is reported before a missing ending"
+    with scenarios {
+  with_catalog(() => {
+    expect run_command("load sky -", input: "3 0 0\n4 0 0 1")
+      == failure(1, "line 1: expected a star's number, right ascension, declination and magnitude")
+    expect run_command("load sky -", input: "3 0 0 0\n4 0 0 0\r5 0 0 1")
+      == failure(1, "line 2: a line has to end with LF or CR LF, and not CR alone")
+  })
+}
+
 test "a refused command says why, and changes nothing" with scenarios {
   with_catalog(() => {
     before = read_file_bytes("sky/pages")
