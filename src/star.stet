@@ -1,6 +1,7 @@
 // Stars, their order of brightness, and the lines that they're written as.
 import bytes { Bytes }
 import io
+import system
 import ./sky { Declination, Degrees, Position, RightAscension }
 
 pub type StarNumber = Int where it >= 0, "can't be negative"
@@ -55,6 +56,16 @@ pub data BadLine { line_number: Size, problem: LineProblem }
 
 // Reads a star from each line, except those that are blank or begin with #.
 pub fn read_stars(take input: io.Reader) -> List<Star> {
+  proved require input.position() == 0 and input.end == system.no_limit
+
+  // An input that breaks off partway through a line gives no stars.
+  claim never uses files except [files.read]
+  claim every contents: List<u8> {
+    if succeeds and io.holds(old input.name, contents) {
+      contents.is_empty() or contents.last() == '\n'
+    }
+  }
+
   var stars = List<Star>(), line_number = 0
   input.each_line(line => {
     line_number += 1

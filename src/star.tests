@@ -37,9 +37,8 @@ table Ending | text: Str {
   cr         | "\r"
 }
 
-test "a file is refused or gives all of its stars, however its lines end" (
-  lines: List<(Line, Ending)>,
-) {
+// Returns a file's text, and the stars that were written in it.
+fn file_of(lines: [(Line, Ending)]) -> (Text, List<Star>) {
   var text = "", written = List<Star>()
   for (line, ending) in lines {
     match line {
@@ -54,11 +53,40 @@ test "a file is refused or gives all of its stars, however its lines end" (
     text.add(ending.text)
   }
 
-  io.save("stars", text)
-  stars = read_stars(io.reader("stars")) catch BadLine(_) {
+  (text, written)
+}
+
+fn stars_in(contents: [u8]) -> List<Star> {
+  io.save("stars", contents)
+  read_stars(io.reader("stars"))
+}
+
+test "a file is refused or gives all of its stars, however its lines end" (
+  lines: List<(Line, Ending)>,
+) {
+  (text, written) = file_of(lines)
+  stars = stars_in(text) catch BadLine(_) {
     expect lines.any(((_, ending)) => ending == :cr)
     return
   }
 
   expect stars == written
+}
+
+type FewLines = List<Line> where it.size <= 4
+
+test "wherever a file is cut, it's refused or gives just the stars of its whole lines" (
+  drawn: FewLines,
+) {
+  ending = each(Ending.lf, Ending.cr_lf)
+  lines = drawn.map(line => (line, ending))
+  for at, line in lines {
+    (whole_lines, written) = file_of(lines[..at])
+    expect stars_in(whole_lines) == written
+
+    (next, _) = file_of([line])
+    for size in 1..next.size {
+      expect stars_in(whole_lines + next[..size]) fails BadLine { line_number: at + 1, .. }
+    }
+  }
 }
