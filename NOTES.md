@@ -13,8 +13,6 @@
 - **Should a catalog notice a page or a log from another catalog?** Here it may not, if the two have had
   the same number of changes. A search can then be wrong, or such a log be redone over these pages.
   Noticing would take a random mark for each change, and a new file format.
-- **Should `load` refuse a last line that has no line ending?** Here it's accepted, as hand-written
-  files often end so. But if a pipe's writer dies partway through a magnitude, 17.5 can be loaded as 1.
 - **Which should wait, a change or a search?** Here a waiting change goes before later searches, so one
   slow or suspended `check` can hold up both. Otherwise, searches that overlap could keep a correction
   out all night.
@@ -37,6 +35,7 @@
    happened completely or not at all, and one that was refused changed nothing.
 6. Operators who work at the same time never lose each other's changes, or see half of one.
 7. If a page that my answer needs is damaged or out of date, I'm told so, and not given a wrong answer.
+8. A star is never loaded from a line that didn't end.
 
 ## Other rules
 - A star's number is from 0 to 2^63 - 1, and can't be corrected. It's free again once it's removed.
@@ -50,6 +49,9 @@
   the whole catalog if it holds few stars.
 - `load` skips blank lines and those that begin with `#`. It never replaces a star. Lines end with LF
   or CR LF, and one with a CR in the middle is refused, even if it's a comment.
+- `load` reports the first faulty line. On a last line with no ending, a CR in the middle is reported
+  as that, and any other fault as the missing ending. A byte-order mark at the start is skipped, but
+  an input that has only that isn't empty, so it's refused.
 - `remove` refuses a number that's given twice.
 - A change is held in memory until it commits, and needs room on the disk for its log, even if it only
   removes stars. `list` and `check` hold every star in memory.

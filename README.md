@@ -29,6 +29,10 @@ to 3. A lower magnitude is brighter.
 | `check DIR` | Reads every page, and looks for damage |
 | `invent COUNT [--seed N]` | Prints made-up stars |
 
+What `load` reads has to be empty or end with LF or CR LF, whatever its last line holds. Otherwise it
+may have been cut short, and nothing is added. A cut that falls just after a line ending, or before the
+first byte, can't be noticed.
+
 The exit code is 0 for success, 1 if the request is refused, 2 for a bad command line or a file that
 can't be used, and 3 if the catalog is damaged. 4 means that the disk failed during a commit, so the
 change is there completely or not at all: look before you repeat it. If it's there, a power cut may
@@ -86,7 +90,9 @@ A catalog is *sound* if:
   split, even on an edge or at a pole. Quarters stay inside their triangle, and no point is strictly
   inside a face or a quarter other than the chosen one.
 
-**Files** (page_file, pager, main)
+**Files** (page_file, pager, star, main)
+- Reading a file of stars succeeds only if it's empty or its last byte is LF, so long as it doesn't
+  change meanwhile. Splitting it into lines, and accepting a good one, are only tested.
 - A node or a free page from the disk is used only if it has the stamp that its link has. A change's
   stamp is one more than that of the header it read.
 - A commit succeeds only once its log is saved. A commit writes in place only after saving that same
@@ -123,7 +129,8 @@ A catalog is *sound* if:
 - Turning degrees into points and circles. It's compared with spherical trigonometry, and tried on the
   rim and one last decimal place beyond it.
 - The whole program's answers, on a million stars against a separate scan in Python.
-- Reading and printing stars, and the commands `triangles` and `check`.
+- Reading and printing stars, with generated files cut at every byte, and the commands `triangles` and
+  `check`.
 
 ## What's checked at run time
 Each time that a page is read from disk, its checksum and its stamp are checked, and a node's count and

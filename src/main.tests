@@ -91,7 +91,7 @@ test "stars that share a position are all in one of the deepest triangles" with 
 
 test "a file of stars is loaded, and a list can be loaded elsewhere" with scenarios {
   with_catalog(() => {
-    write_file("more", "# number ra dec magnitude\r\n\r\n4\t0 90 3.5\r\n 3 359.9999999 0 12")
+    write_file("more", "# number ra dec magnitude\r\n\r\n4\t0 90 3.5\r\n 3 359.9999999 0 12\n")
     expect output_of("load sky more") == ""
     listed = output_of("list sky")
     expect listed
@@ -282,7 +282,7 @@ test "whatever fails, all of a file is loaded or none of it" with scenarios {
   with_catalog(
     () => check_all_or_nothing(
       "load sky -",
-      input: output_of("invent 6").lines()[2..].join("\n"),
+      input: output_of("invent 6").lines()[2..].join("\n") + "\n",
       reads: reads,
     )
   )

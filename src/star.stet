@@ -32,6 +32,7 @@ pub fn Star.text(self) -> Text { "{@number} {@position.ra} {@position.dec} {@mag
 
 pub table LineProblem | message: Str {
   lone_cr             | "a line has to end with LF or CR LF, and not CR alone"
+  unended             | "the last line has no line ending, so the file may have been cut short"
   not_four_fields     | "expected a star's number, right ascension, declination and magnitude"
   bad_number          | "the number has to be an integer from 0 to 2^63 - 1"
   bad_ra              | "the right ascension has to be at least 0 and less than 360, with up to 7 decimal places"
@@ -67,15 +68,49 @@ pub fn read_stars(take input: io.Reader) -> List<Star> {
   }
 
   var stars = List<Star>(), line_number = 0
-  input.each_line(line => {
+  while input.fill(1) > 0 {
+    invariant input.name == old input.name and input.end == system.no_limit
+    invariant every contents: List<u8> {
+      if io.holds(input.name, contents) {
+        input.position() == 0 or contents.get(input.position() - 1) == '\n'
+      }
+    }
+
     line_number += 1
-    text = line.utf8_lossy()
-    if text.trim().has('\r') { fail BadLine { line_number, problem: :lone_cr } }
-    if text.is_blank() or text.trim_start().starts_with("#") { return }
-    stars.push(parse_star(text) catch problem { fail BadLine { line_number, problem } })
-  })
+    size = buffer_line(edit input)
+    found = parse_line(input.buffered()[..size], is_first: line_number == 1) catch problem {
+      fail BadLine { line_number, problem }
+    }
+
+    if found is some(star) { stars.push(star) }
+    input.skip(size)
+  }
 
   stars
+}
+
+// Reads ahead until the next line is all in the buffer, and returns its size with any ending.
+// A Reader's own lines come without their endings, so they can't show that one is missing.
+fn buffer_line(edit input: io.Reader) -> Size {
+  var searched = 0
+  while input.fill(searched + 1) > searched {
+    if input.buffered()[searched..].find('\n') is some(at) { return searched + at + 1 }
+    searched = input.buffered().size
+  }
+
+  searched
+}
+
+const byte_order_mark = "\u{feff}"
+
+// Takes a line with its ending. A blank line or a comment has no star.
+fn parse_line(line: [u8], is_first: Bool) -> Star? {
+  decoded = line.utf8_lossy()
+  text = decoded.trim_prefix(if is_first { byte_order_mark } else { "" }).trim()
+  if text.has('\r') { fail LineProblem.lone_cr }
+  if line.last() != '\n' { fail LineProblem.unended }
+  if text.is_empty() or text.starts_with("#") { return none }
+  parse_star(text)
 }
 
 fn parse_number(text: Str) -> StarNumber? { StarNumber.of(try text.to_int()) }

@@ -90,3 +90,14 @@ test "wherever a file is cut, it's refused or gives just the stars of its whole 
     }
   }
 }
+
+test "a byte-order mark is skipped, but only at the start" {
+  expect stars_in("\u{feff}1 0 0 5\n") == [star(1, 5)]
+  expect stars_in("\n\u{feff}1 0 0 5\n") fails BadLine { line_number: 2, problem: :bad_number }
+}
+
+test "a line may be longer than what's read at a time" {
+  long = "1 0 0{" ".repeat(200_000)}5"
+  expect stars_in("{long}\r\n2 0 0 6\n") == [star(1, 5), star(2, 6)]
+  expect stars_in(long) fails BadLine { line_number: 1, problem: :unended }
+}
