@@ -108,7 +108,7 @@ test "one bad line keeps a whole file out" with scenarios {
     expect run_command("load sky -", input: "3 0 0 0\n\n4 0 91 0\n")
       == failure(1, "line 3: the declination has to be from -90 to 90, with up to 7 decimal places")
     expect run_command("load sky -", input: "3 0 0 0\n3 1 1 1\n")
-      == failure(1, "there's already a star 3")
+      == failure(1, "line 2: star 3 is given twice")
     expect run_command("load sky missing") == failure(2, "\"missing\": no such file or folder")
     expect output_of("list sky") == star_1 + star_2
   })
@@ -161,6 +161,41 @@ test "an earlier bad line, or a CR in the middle, is reported before a missing e
       == failure(1, "line 1: expected a star's number, right ascension, declination and magnitude")
     expect run_command("load sky -", input: "3 0 0 0\n4 0 0 0\r5 0 0 1")
       == failure(1, "line 2: a line has to end with LF or CR LF, and not CR alone")
+  })
+}
+
+test "a removal tells a repeated number from a missing one, whichever comes first" with scenarios {
+  with_catalog(() => {
+    expect run_command("remove sky 1 1") == failure(1, "star 1 is given twice")
+    expect run_command("remove sky 9 9") == failure(1, "there's no star 9")
+    expect run_command("remove sky 1 2 1 9") == failure(1, "star 1 is given twice")
+    expect run_command("remove sky 1 9 1") == failure(1, "there's no star 9")
+    expect output_of("list sky") == star_1 + star_2
+  })
+}
+
+test "a load tells a repeated number from a taken one, and names the first such line"
+    with scenarios {
+  with_catalog(() => {
+    expect run_command("load sky -", input: "7 1 1 1\n# again\n7 2 2 2\n")
+      == failure(1, "line 3: star 7 is given twice")
+    expect run_command("load sky -", input: "3 0 0 0\n\n2 5 5 5\n3 1 1 1\n")
+      == failure(1, "line 3: there's already a star 2")
+    expect run_command("load sky -", input: "2 5 5 5\n2 5 5 5\n")
+      == failure(1, "line 1: there's already a star 2")
+    expect output_of("list sky") == star_1 + star_2
+  })
+}
+
+test "a bad or unended line is reported before a number that can't be added" with scenarios {
+  with_catalog(() => {
+    for start in ["7 1 1 1\n7 2 2 2\n", "7 1 1 1\n2 2 2 2\n"] {
+      expect run_command("load sky -", input: "{start}8 0 0 1") == unended(3)
+      expect run_command("load sky -", input: "{start}8 0 0\n") == failure(
+        1,
+        "line 3: expected a star's number, right ascension, declination and magnitude",
+      )
+    }
   })
 }
 
