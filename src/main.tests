@@ -199,6 +199,75 @@ test "a bad or unended line is reported before a number that can't be added" wit
   })
 }
 
+type Few = Int where 1 <= it <= 5
+type Request = load(lines: List<Few?>) | remove(first: Few, rest: List<Few>)  // none is a comment
+type Requests = List<Request> where it.size <= 6
+
+// These two go by the request and the catalog as it was, which is all that the operator can see.
+fn load_result(held: [Int], lines: [Few?]) -> CommandResult {
+  for at, line in lines {
+    number = line else continue
+    if held.has(number) {
+      return failure(1, "line {at + 1}: there's already a star {number}")
+    }
+
+    if lines[..at].has(line) {
+      return failure(1, "line {at + 1}: star {number} is given twice")
+    }
+  }
+
+  CommandResult {}
+}
+
+fn remove_result(held: [Int], numbers: [Few]) -> CommandResult {
+  for at, number in numbers {
+    if not held.has(number) { return failure(1, "there's no star {number}") }
+    if numbers[..at].has(number) { return failure(1, "star {number} is given twice") }
+  }
+
+  CommandResult {}
+}
+
+fn listed_numbers() -> List<Int> {
+  output_of("list sky").lines().map(line => star.parse_star(line).number)
+}
+
+test "a refused load or removal changes nothing, and what it says is true" (requests: Requests)
+    with scenarios {
+  with_catalog(
+    () => for request in requests {
+      (held, pages) = (listed_numbers(), saved_pages())
+      var wanted = Set.of(held)
+      (result, expected) = match request {
+        :load(lines) => {
+          for line in lines {
+            if line is some(number) { wanted.add(number) }
+          }
+
+          input = lines.map(line => if line is some(number) { "{number} 0 0 0\n" } else { "#\n" })
+          (run_command("load sky -", input: input.join("")), load_result(held, lines))
+        }
+        :remove(first, rest) => {
+          numbers = [first] + rest
+          for number in numbers { wanted.swap_remove(number) }
+          (
+            run_command("remove sky {numbers.map(number => "{number}").join(" ")}"),
+            remove_result(held, numbers),
+          )
+        }
+      }
+
+      expect result == expected
+      if result.exit_code == 0 {
+        expect Set.of(listed_numbers()) == wanted
+      } else {
+        is_untouched = saved_pages() == pages
+        expect is_untouched
+      }
+    }
+  )
+}
+
 test "a refused command says why, and changes nothing" with scenarios {
   with_catalog(() => {
     before = read_file_bytes("sky/pages")
