@@ -36,6 +36,7 @@
 6. Operators who work at the same time never lose each other's changes, or see half of one.
 7. If a page that my answer needs is damaged or out of date, I'm told so, and not given a wrong answer.
 8. A star is never loaded from a line that didn't end.
+9. A refused load or removal changes nothing, and what it tells me about the catalog is true.
 
 ## Other rules
 - A star's number is from 0 to 2^63 - 1, and can't be corrected. It's free again once it's removed.
@@ -52,7 +53,10 @@
 - `load` reports the first faulty line. On a last line with no ending, a CR in the middle is reported
   as that, and any other fault as the missing ending. A byte-order mark at the start is skipped, but
   an input that has only that isn't empty, so it's refused.
-- `remove` refuses a number that's given twice.
+- `load` and `remove` refuse a number that's given twice, and say so. The first number that can't be
+  added or removed decides the message, so `remove sky 9 9` with no star 9 says that there's none.
+- `load` names the line of that number, counting from 1 with blank lines and comments. A malformed or
+  unended line, anywhere in the file, is reported instead.
 - A change is held in memory until it commits, and needs room on the disk for its log, even if it only
   removes stars. `list` and `check` hold every star in memory.
 - If the log is saved but the pages can't be written, the command warns and succeeds. Later changes

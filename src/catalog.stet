@@ -6,7 +6,7 @@ import ./page { Header }
 import ./page_file { PageFile }
 import ./pager { Pager, reads_are_true }
 import ./region { Address, Region, all_numbers }
-import ./star { Star, StarNumber }
+import ./star { Star, StarLine, StarNumber }
 import ./tree { LostStar }
 import ./triangle { face_of }
 
@@ -16,7 +16,8 @@ pub type Catalog { pub readonly pager: Pager }
     if succeeds and reads_are_true() and (old @pager).is_sound() { @pager.is_sound() }
   }
 
-pub type Refusal = number_taken(StarNumber) | no_such_star(StarNumber)
+pub type Refusal = number_taken(StarNumber) | no_such_star(StarNumber) | given_twice(StarNumber)
+pub data RefusedLine { line_number: Size, refusal: Refusal }
 
 // Writers wait until the result is dropped.
 pub fn open(folder: Path) -> Catalog { Catalog { pager: Pager(PageFile.open_to_read(folder)) } }
@@ -157,6 +158,28 @@ pub fn Catalog.correct(edit self, star: Star) {
 
   @remove(star.number)
   @add(star)
+}
+
+// Stops at the first line whose star can't be added.
+pub fn Catalog.add_all(edit self, lines: [StarLine]) {
+  for at, line in lines {
+    number = line.star.number
+    @add(line.star) catch Refusal(_) {
+      is_repeat = lines[..at].any(earlier => earlier.star.number == number)
+      refusal: Refusal = if is_repeat { :given_twice(number) } else { :number_taken(number) }
+      fail RefusedLine { line_number: line.line_number, refusal }
+    }
+  }
+}
+
+// Stops at the first number that can't be removed.
+pub fn Catalog.remove_all(edit self, numbers: [StarNumber]) {
+  for at, number in numbers {
+    @remove(number) catch Refusal(_) {
+      if numbers[..at].has(number) { fail Refusal.given_twice(number) }
+      fail Refusal.no_such_star(number)
+    }
+  }
 }
 
 spec fn Catalog.has_number(self, number: StarNumber) -> Bool {

@@ -5,7 +5,7 @@ import io
 import random
 import system
 import ./audit { Summary }
-import ./catalog { Refusal }
+import ./catalog { Refusal, RefusedLine }
 import ./invent
 import ./outline
 import ./page { Capacity, max_capacity }
@@ -134,14 +134,12 @@ fn run(command: Command) {
     }
     :load(dir, file) => {
       loaded = read_stars(io.reader_or_stdin(file.path()))
-      catalog.change(dir.path(), (edit stars) => for star in loaded { stars.add(star) })
+      catalog.change(dir.path(), (edit stars) => stars.add_all(loaded))
     }
     :correct(dir, number, correction) => catalog.change(dir.path(), (edit stars) => {
       stars.correct(correction.applied_to(stars.get(number)))
     })
-    :remove(dir, numbers) => catalog.change(dir.path(), (edit stars) => {
-      for number in numbers { stars.remove(number) }
-    })
+    :remove(dir, numbers) => catalog.change(dir.path(), (edit stars) => stars.remove_all(numbers))
     :search(dir, ra, dec, radius, options) =>
       print_search(dir.path(), Position { ra, dec }, radius, options)
     :show(dir, number) => print_star(dir.path(), number)
@@ -163,12 +161,20 @@ fn report(exit: Exit, message: Str) -> u8 {
   io.report(exit.code, "skycat: {system.unquoted_line(message)}")
 }
 
+fn reason_for(refusal: Refusal) -> Text {
+  match refusal {
+    :number_taken(number) => "there's already a star {number}"
+    :no_such_star(number) => "there's no star {number}"
+    :given_twice(number) => "star {number} is given twice"
+  }
+}
+
 fn main() -> u8 {
   command = cli.read<Command>("skycat") catch e { return cli.report(e) }
   run(command) catch e {
     return match e {
-      Refusal(:number_taken(number)) => report(:refused, "there's already a star {number}")
-      Refusal(:no_such_star(number)) => report(:refused, "there's no star {number}")
+      Refusal(refusal) => report(:refused, reason_for(refusal))
+      RefusedLine(line) => report(:refused, "line {line.line_number}: {reason_for(line.refusal)}")
       BadLine(bad) => report(:refused, "line {bad.line_number}: {bad.problem.message}")
       FolderProblem(:has_catalog) => report(:refused, "that folder already has a catalog")
       FolderProblem(:no_catalog) => report(:unusable, "that folder has no catalog")

@@ -53,10 +53,11 @@ pub fn parse_star(line: Str) -> Star {
   }
 }
 
+pub data StarLine { line_number: Size, star: Star }
 pub data BadLine { line_number: Size, problem: LineProblem }
 
 // Reads a star from each line, except those that are blank or begin with #.
-pub fn read_stars(take input: io.Reader) -> List<Star> {
+pub fn read_stars(take input: io.Reader) -> List<StarLine> {
   proved require input.position() == 0 and input.end == system.no_limit
 
   // An input that breaks off partway through a line gives no stars.
@@ -67,7 +68,7 @@ pub fn read_stars(take input: io.Reader) -> List<Star> {
     }
   }
 
-  var stars = List<Star>(), line_number = 0
+  var stars = List<StarLine>(), line_number = 0
   while input.fill(1) > 0 {
     invariant input.name == old input.name and input.end == system.no_limit
     invariant every contents: List<u8> {
@@ -82,7 +83,7 @@ pub fn read_stars(take input: io.Reader) -> List<Star> {
       fail BadLine { line_number, problem }
     }
 
-    if found is some(star) { stars.push(star) }
+    if found is some(star) { stars.push(StarLine { line_number, star }) }
     input.skip(size)
   }
 

@@ -58,7 +58,7 @@ fn file_of(lines: [(Line, Ending)]) -> (Text, List<Star>) {
 
 fn stars_in(contents: [u8]) -> List<Star> {
   io.save("stars", contents)
-  read_stars(io.reader("stars"))
+  read_stars(io.reader("stars")).map(line => line.star)
 }
 
 test "a file is refused or gives all of its stars, however its lines end" (
