@@ -74,6 +74,10 @@ A catalog is *sound* if:
 - It adds, replaces or removes just the star that was named, and no other is lost, repeated or altered.
   Adding a number that's taken never succeeds, and nor does correcting or removing one that isn't there.
   None of them is refused for any other reason.
+- A load or a removal of several stars that succeeds adds or removes just those. If it's refused for a
+  number, the reason is true of the request and of the catalog as it was: the number was there already,
+  or wasn't there, or is given twice. That it's the first such number, the counting of lines and the
+  message's words are only tested.
 - A change succeeds only if it has committed, and a commit saves the header and just the changed pages
   in the catalog's log. A header or a node decodes to what was encoded.
 
@@ -122,6 +126,8 @@ A catalog is *sound* if:
 - That a tree that's too deep, or a count at its limit, is reported as damage.
 - That a change is all or nothing through a kill, a power cut or a failing disk at each file operation,
   that a refused one saves nothing, and that commands which overlap act as if they took turns.
+- That a refused load or removal leaves the pages as they were, and names the first number that can't be
+  added or removed. Generated requests are compared with a plain list.
 - That a change waits only for the reads that began before it.
 - That fair requests succeed, that a page splits when it's over the catalog's capacity and rejoins at
   half, and that every free page can be used again. Generated changes are compared with a plain list,

@@ -162,7 +162,30 @@ pub fn Catalog.correct(edit self, star: Star) {
 
 // Stops at the first line whose star can't be added.
 pub fn Catalog.add_all(edit self, lines: [StarLine]) {
+  spec was_sound = (old @pager).is_sound()
+
+  // The catalog gains these stars, and nothing else changes.
+  claim if succeeds and was_sound and reads_are_true() { @has_gained(old self, lines) }
+
+  // A refusal is true of its line, and of the catalog as it was before any of these were added.
+  claim if fails RefusedLine { line_number, refusal } and was_sound and reads_are_true() {
+    any at, line in lines {
+      number = line.star.number
+      line.line_number == line_number
+        and if (old self).has_number(number) {
+          refusal == :number_taken(number)
+        } else {
+          refusal == :given_twice(number)
+            and any earlier in lines[..at] { earlier.star.number == number }
+        }
+    }
+  }
+
   for at, line in lines {
+    invariant if was_sound and reads_are_true() {
+      @pager.is_sound() and @has_gained(old self, lines[..at])
+    }
+
     number = line.star.number
     @add(line.star) catch Refusal(_) {
       is_repeat = lines[..at].any(earlier => earlier.star.number == number)
@@ -174,7 +197,27 @@ pub fn Catalog.add_all(edit self, lines: [StarLine]) {
 
 // Stops at the first number that can't be removed.
 pub fn Catalog.remove_all(edit self, numbers: [StarNumber]) {
+  spec was_sound = (old @pager).is_sound()
+
+  // The catalog loses the stars with these numbers, and nothing else changes.
+  claim if succeeds and was_sound and reads_are_true() { @has_lost(old self, numbers) }
+
+  // A refusal is true of the numbers, and of the catalog as it was before any were removed.
+  claim if fails Refusal(refusal) and was_sound and reads_are_true() {
+    any at, number in numbers {
+      if (old self).has_number(number) {
+        refusal == :given_twice(number) and numbers[..at].has(number)
+      } else {
+        refusal == :no_such_star(number)
+      }
+    }
+  }
+
   for at, number in numbers {
+    invariant if was_sound and reads_are_true() {
+      @pager.is_sound() and @has_lost(old self, numbers[..at])
+    }
+
     @remove(number) catch Refusal(_) {
       if numbers[..at].has(number) { fail Refusal.given_twice(number) }
       fail Refusal.no_such_star(number)
@@ -184,4 +227,17 @@ pub fn Catalog.remove_all(edit self, numbers: [StarNumber]) {
 
 spec fn Catalog.has_number(self, number: StarNumber) -> Bool {
   any star in @pager.stars() { star.number == number }
+}
+
+spec fn Catalog.has_gained(self, was: Catalog, lines: [StarLine]) -> Bool {
+  (every line in lines { not was.has_number(line.star.number) }) and every star: Star {
+    @pager.stars().has(star)
+      == (was.pager.stars().has(star) or any line in lines { line.star == star })
+  }
+}
+
+spec fn Catalog.has_lost(self, was: Catalog, numbers: [StarNumber]) -> Bool {
+  (every number in numbers { was.has_number(number) }) and every star: Star {
+    @pager.stars().has(star) == (was.pager.stars().has(star) and not numbers.has(star.number))
+  }
 }
