@@ -1,31 +1,11 @@
 # Notes
 
 ## Open questions about the spec
-- **Is a star on a circle's rim inside it?** The spec doesn't say. Here it is, so a radius of 0 finds
-  the stars at exactly that position.
-- **Which of two equally bright stars comes first?** The spec says "settled by star number". Here it's
-  the lower number.
-- **Is a position with more than 7 decimal places rounded?** Here it's refused, so that the catalog
-  never holds anything other than what the operator typed.
-- **Should a catalog notice that the disk lost a whole change?** Rule 7 covers any one page that's out
-  of date. If the header and the top of the index are both lost, what's left can look like an earlier,
-  sound catalog. Noticing that would take a record on another disk, and here there's none.
-- **Should a catalog notice a page or a log from another catalog?** Here it may not, if the two have had
-  the same number of changes. A search can then be wrong, or such a log be redone over these pages.
-  Noticing would take a random mark for each change, and a new file format.
-- **Which should wait, a change or a search?** Here a waiting change goes before later searches, so one
-  slow or suspended `check` can hold up both. Otherwise, searches that overlap could keep a correction
-  out all night.
-- **Should a change be refused if the disk has no room for its pages?** Here it's saved once its log
-  fits, and then no other change works until there's room, not even a removal.
-- **Should searches go on when the top of the index is damaged?** Here they stop, since without that
-  page the header could be out of date. They could answer with a warning instead.
-- **Will operators use separate accounts, or separate machines?** Here each has to be able to write the
-  folder and its pages, and to read a log that another leaves. The lock may not reach across machines.
+None.
 
 ## Rules that must always hold
-1. A search gives me exactly what a full scan would: the brightest stars in my circle, with ties
-   settled by star number.
+1. A search gives me exactly what a full scan would: the brightest stars in my circle, with a tie
+   going to the lower number.
 2. A search skips a triangle only if no star in it could improve my answer.
 3. Each star is in exactly one triangle, even on an edge or at a pole, and no two stars have the same
    number.
@@ -35,6 +15,7 @@
    happened completely or not at all, and one that was refused changed nothing.
 6. Operators who work at the same time never lose each other's changes, or see half of one.
 7. If a page that my answer needs is damaged or out of date, I'm told so, and not given a wrong answer.
+   A whole lost change, or a page or log from another catalog with as many changes, needn't be noticed.
 8. A star is never loaded from a line that didn't end.
 9. A refused load or removal changes nothing, and what it tells me about the catalog is true.
 
@@ -42,8 +23,10 @@
 - A star's number is from 0 to 2^63 - 1, and can't be corrected. It's free again once it's removed.
 - A right ascension is at least 0 and less than 360, a declination is from -90 to 90, a radius is from
   0 to 180, and a magnitude is above -100 and below 100.
-- So that rounding never drops a star on the rim, a circle may take in one that's up to about a
-  millionth of an arcsecond beyond it.
+- A number with too many decimal places is refused, and never rounded.
+- A star on a circle's rim is inside it, so a radius of 0 finds the stars at exactly that position. So
+  that rounding never drops one, a circle may take in a star that's up to about a millionth of an
+  arcsecond beyond it.
 - A star on an edge goes to the lowest-numbered quarter that touches it. Between faces, a coordinate
   of 0 counts as positive, so the equator belongs to the north, and the poles to N0 and S0.
 - A circle with a radius of 60 degrees or more skips triangles only for being too faint, so it may read
@@ -59,10 +42,12 @@
   unended line, anywhere in the file, is reported instead.
 - A change is held in memory until it commits, and needs room on the disk for its log, even if it only
   removes stars. `list` and `check` hold every star in memory.
-- If the log is saved but the pages can't be written, the command warns and succeeds. Later changes
-  fail until the pages can be written.
+- A change is saved once its log fits. If its pages can't be written yet, the command warns and
+  succeeds. Later changes, even removals, fail until the pages can be written.
 - A change waits for the commands that are under way, however long they take. Searches and other reads
-  that begin meanwhile wait for that change.
+  that begin meanwhile wait for that change, so one slow or suspended `check` can hold up both.
+- Operators share one machine, since the lock may not reach across machines. If they have separate
+  accounts, each has to be able to write the folder and its pages, and to read a log that another leaves.
 - With a capacity of 1, half a page is no stars, so a branch goes only once it's empty.
 - Freed pages are used again, but the file never shrinks.
 - Damage is reported, and never repaired.

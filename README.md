@@ -38,6 +38,8 @@ can't be used, and 3 if the catalog is damaged. 4 means that the disk failed dur
 change is there completely or not at all: look before you repeat it. If it's there, a power cut may
 still undo it until another change has succeeded. 101 means that output couldn't be written, or a bug.
 
+Operators have to share one machine. NOTES.md says what access separate accounts need.
+
 ## How it works
 - **Triangles** (sky, triangle, region). The sky starts as an octahedron's eight faces, and a triangle
   splits into four at the midpoints of its sides. Positions become integer points, so every test of a
