@@ -110,7 +110,7 @@ fn parse_line(line: [u8], is_first: Bool) -> Star? {
   text = decoded.trim_prefix(if is_first { byte_order_mark } else { "" }).trim()
   if text.has('\r') { fail LineProblem.lone_cr }
   if line.last() != '\n' { fail LineProblem.unended }
-  if text.is_empty() or text.starts_with("#") { return none }
+  if text.is_blank() or text.starts_with("#") { return none }
   parse_star(text)
 }
 

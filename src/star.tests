@@ -96,6 +96,11 @@ test "a byte-order mark is skipped, but only at the start" {
   expect stars_in("\n\u{feff}1 0 0 5\n") fails BadLine { line_number: 2, problem: :bad_number }
 }
 
+test "a line with only white space is blank, even if that isn't ASCII" {
+  expect stars_in("{each(" \t", "\u{b}", "\u{a0}", "\u{feff}")}\n".repeat(2) + "1 0 0 5\n")
+    == [star(1, 5)]
+}
+
 test "a line may be longer than what's read at a time" {
   long = "1 0 0{" ".repeat(200_000)}5"
   expect stars_in("{long}\r\n2 0 0 6\n") == [star(1, 5), star(2, 6)]
