@@ -23,7 +23,7 @@ None.
 - A star's number is from 0 to 2^63 - 1, and can't be corrected. It's free again once it's removed.
 - A right ascension is at least 0 and less than 360, a declination is from -90 to 90, a radius is from
   0 to 180, and a magnitude is above -100 and below 100.
-- A number with too many decimal places is refused, and never rounded.
+- A number with too many decimal places is refused, and never rounded, unless the extra ones are zeros.
 - A star on a circle's rim is inside it, so a radius of 0 finds the stars at exactly that position. So
   that rounding never drops one, a circle may take in a star that's up to about a millionth of an
   arcsecond beyond it.
