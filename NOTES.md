@@ -17,7 +17,11 @@ None.
 7. If a page that my answer needs is damaged or out of date, I'm told so, and not given a wrong answer.
    A whole lost change, or a page or log from another catalog with as many changes, needn't be noticed.
 8. A star is never loaded from a line that didn't end.
-9. A refused load or removal changes nothing, and what it tells me about the catalog is true.
+9. A refused load, removal, marking or unmarking changes nothing, and what it tells me about the
+   catalog is true.
+10. `guide` gives exactly what a full scan by its rules would, so it never offers a marked or crowded
+    star, whichever triangle the neighbor is in.
+11. A mark stays with its star, and no other, until I unmark or remove that star.
 
 ## Other rules
 - A star's number is from 0 to 2^63 - 1, and can't be corrected. It's free again once it's removed.
@@ -26,18 +30,23 @@ None.
 - A number with too many decimal places is refused, and never rounded, unless the extra ones are zeros.
 - A star on a circle's rim is inside it, so a radius of 0 finds the stars at exactly that position. So
   that rounding never drops one, a circle may take in a star that's up to about a millionth of an
-  arcsecond beyond it.
+  arcsecond beyond it. The same goes for both rims of `guide`'s ring, and for the rim of `--clear`.
 - A star on an edge goes to the lowest-numbered quarter that touches it. Between faces, a coordinate
   of 0 counts as positive, so the equator belongs to the north, and the poles to N0 and S0.
 - A circle with a radius of 60 degrees or more skips triangles only for being too faint, so it may read
   the whole catalog if it holds few stars.
+- `guide` may read the triangles within its inner rim, and those whose stars are all marked or too
+  bright. Its `--explain` counts a page each time that it's read, and only the ring's skipped triangles.
+- A position angle that's exactly halfway between two tenths of a degree may be rounded either way.
+- Marking or unmarking a star never splits or rejoins a triangle.
 - `load` skips blank lines and those that begin with `#`. It never replaces a star. Lines end with LF
   or CR LF, and one with a CR in the middle is refused, even if it's a comment.
+- A line's fifth field has to be `unsteady`, in lower case. Any other, or a sixth, is malformed.
 - `load` reports the first faulty line. On a last line with no ending, a CR in the middle is reported
   as that, and any other fault as the missing ending. A byte-order mark at the start is skipped, but
   an input that has only that isn't empty, so it's refused.
-- `load` and `remove` refuse a number that's given twice, and say so. The first number that can't be
-  added or removed decides the message, so `remove sky 9 9` with no star 9 says that there's none.
+- `load`, `remove`, `mark` and `unmark` refuse a number that's given twice, and say so. The first number
+  that's at fault decides the message, so `remove sky 9 9` with no star 9 says that there's none.
 - `load` names the line of that number, counting from 1 with blank lines and comments. A malformed or
   unended line, anywhere in the file, is reported instead.
 - A change is held in memory until it commits, and needs room on the disk for its log, even if it only
