@@ -20,7 +20,7 @@ pub fn check(pager: Pager) -> Summary {
   var seen = Set.of<PageNumber>([0]), filed = List<Star>()
   for face, tree in pager.header.faces {
     stars = check_tree(pager, tree, Region.face(face), [], edit seen)
-    if stars.first_where(star => face_of(star.position.point()) != face) is some(star) {
+    if stars.first_where(star => face_of(star.position().point()) != face) is some(star) {
       fail LostStar { number: star.number }
     }
 

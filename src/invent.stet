@@ -1,6 +1,6 @@
 // Made-up stars, to try the catalog with.
 import random
-import ./sky { Degrees, Position }
+import ./sky { Degrees }
 import ./star { Star, StarNumber, Thousandths }
 
 const faintest_magnitude = 18.0
@@ -15,7 +15,8 @@ pub fn invent_star(edit rng: random.Rng, number: StarNumber) -> Star {
   magnitude = faintest_magnitude + magnitudes_per_tenfold * (1.0 - rng.float()).log10()
   Star {
     number,
-    position: Position { ra, dec: Degrees.from_float(dec, :half_even) else panic("it's an angle") },
+    ra,
+    dec: Degrees.from_float(dec, :half_even) else panic("it's an angle"),
     magnitude: Thousandths.from_float(magnitude, :half_even) else panic("it's from -27 to 18"),
   }
 }
@@ -23,7 +24,7 @@ pub fn invent_star(edit rng: random.Rng, number: StarNumber) -> Star {
 test "stars are spread evenly by area, and most are faint" {
   var rng = random.new(1)
   stars = List.filled_by(4000, number => invent_star(edit rng, number))
-  expect 900 < stars.count(star => star.position.dec > 30) < 1100
-  expect 900 < stars.count(star => star.position.ra >= 270) < 1100
+  expect 900 < stars.count(star => star.dec > 30) < 1100
+  expect 900 < stars.count(star => star.ra >= 270) < 1100
   expect 300 < stars.count(star => star.magnitude < 15.2) < 500
 }

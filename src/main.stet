@@ -76,7 +76,8 @@ Search is cli.Cli { count as "-n --count" }
 fn Correction.applied_to(self, star: Star) -> Star {
   Star {
     number: star.number,
-    position: Position { ra: @ra else star.position.ra, dec: @dec else star.position.dec },
+    ra: @ra else star.ra,
+    dec: @dec else star.dec,
     magnitude: @magnitude else star.magnitude,
   }
 }
@@ -84,7 +85,7 @@ fn Correction.applied_to(self, star: Star) -> Star {
 fn print_search(folder: Path, center: Position, radius: Radius, options: Search) {
   answer = search.brightest_in(catalog.open(folder).pager, Circle(center, radius), options.count)
   for star in answer.stars {
-    Console.print("{star.text()} {center.separation(star.position).to_fixed(7)}")
+    Console.print("{star.text()} {center.separation(star.position()).to_fixed(7)}")
   }
 
   if options.explain {
@@ -129,7 +130,7 @@ fn run(command: Command) {
   match command {
     :create(dir, options) => pager.create(dir.path(), options.capacity)
     :add(dir, number, ra, dec, magnitude) => {
-      star = Star { number, position: Position { ra, dec }, magnitude }
+      star = Star { number, ra, dec, magnitude }
       catalog.change(dir.path(), (edit stars) => stars.add(star))
     }
     :load(dir, file) => {

@@ -344,6 +344,24 @@ test "a catalog from before there were stamps is read, changed and protected" wi
   })
 }
 
+// The last release without marks saved this. It has one full page of the longest stars there are.
+const unmarked_pages: [u8] = embed "golden/unmarked.pages"
+
+fn longest_line(at: Int) -> Text {
+  "{Int.max_value() - 143 + at} 359.9999999 -89.9999999 -99.999\n"
+}
+
+test "a full page from before there were marks is read and changed" with scenarios {
+  with_catalog(() => {
+    write_file("sky/pages", unmarked_pages)
+    listed = List.filled_by(144, longest_line).join("")
+    expect output_of("list sky") == listed
+    expect output_of("correct sky {Int.max_value()} --magnitude -99.999") == ""
+    expect output_of("list sky") == listed
+    expect output_of("check sky") == "sound: 144 stars, 3 pages, 0 free\n"
+  })
+}
+
 test "a change on a full disk isn't confirmed" with scenarios {
   with_catalog(() => {
     set_disk_fault(:full)

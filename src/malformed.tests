@@ -51,7 +51,7 @@ test "a face that's deeper than any can be is damage" {
     pages.header.index = add_chain(edit pages, 0)
   })
 
-  circle = Circle(corner_star().position, 1)
+  circle = Circle(corner_star().position(), 1)
   expect search.brightest_in(catalog.open("sky").pager, circle, 1) fails Damage.page(2)
   expect catalog.open("sky").list() fails Damage.page(2)
   expect audit.check(catalog.open("sky").pager) fails Damage.page(2)

@@ -1,11 +1,6 @@
 import ./page_file { Contents }
-import ./sky { Position }
 
-const longest_star = Star {
-  number: Int.max_value(),
-  position: Position { ra: 359.9999999, dec: -90 },
-  magnitude: -99.999,
-}
+const longest_star = Star { number: Int.max_value(), ra: 359.9999999, dec: -90, magnitude: -99.999 }
 
 test "the largest header and nodes fit in a page" {
   page = (1 << 50) - 1

@@ -43,7 +43,7 @@ pub fn Region.quarter(self, quarter: Quarter) -> Region {
 pub data Address { number: StarNumber, point: Point }
 
 pub fn Address.of(star: Star) -> Address {
-  Address { number: star.number, point: star.position.point() }
+  Address { number: star.number, point: star.position().point() }
 }
 
 // Proofs can't follow the trigonometry, so to them this is none if it panics.

@@ -39,5 +39,6 @@ pub fn Label.number(self) -> Int {
 pub data Sample { label: Label, spot: Spot, magnitude: Steps }
 
 pub fn Sample.star(self) -> Star {
-  Star { number: @label.number(), position: @spot.position(), magnitude: Thousandths(@magnitude) }
+  Position { ra, dec } = @spot.position()
+  Star { number: @label.number(), ra, dec, magnitude: Thousandths(@magnitude) }
 }

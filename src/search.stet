@@ -53,7 +53,7 @@ fn Visit.skip_reason(self, circle: Circle, best: Shortlist) -> SkipReason? {
 pub fn brightest_in(pager: Pager, circle: Circle, limit: Limit) -> Answer {
   claim if succeeds { result.stars.size <= limit }
   claim if succeeds {
-    every star in result.stars { circle.contains(star.position.point()) }
+    every star in result.stars { circle.contains(star.position().point()) }
   }
 
   claim if succeeds {
@@ -78,7 +78,7 @@ pub fn brightest_in(pager: Pager, circle: Circle, limit: Limit) -> Answer {
   claim every nodes: Map<PageNumber, Node> {
     every trail: List<Visit> {
       every star: Star {
-        if star.position.point() returns point {
+        if star.position().point() returns point {
           if succeeds
               and reads_agree(nodes)
               and starts_at_a_face(pager.header.faces, trail)
@@ -105,7 +105,7 @@ pub fn brightest_in(pager: Pager, circle: Circle, limit: Limit) -> Answer {
     invariant every nodes: Map<PageNumber, Node> {
       every trail: List<Visit> {
         every star: Star {
-          if star.position.point() returns point {
+          if star.position().point() returns point {
             if reads_agree(nodes)
                 and starts_at_a_face(pager.header.faces, trail)
                 and is_trail(nodes, trail, star, point)
@@ -222,7 +222,7 @@ fn consider(edit best: Shortlist, circle: Circle, stars: [Star]) {
 
   claim every star in best.kept.items() {
     (old best).kept.items().has(star)
-      or (stars.has(star) and circle.contains(star.position.point()))
+      or (stars.has(star) and circle.contains(star.position().point()))
   }
 
   claim every star: Star {
@@ -230,7 +230,7 @@ fn consider(edit best: Shortlist, circle: Circle, stars: [Star]) {
   }
 
   claim every star in stars {
-    if circle.contains(star.position.point()) { is_settled(best, star) }
+    if circle.contains(star.position().point()) { is_settled(best, star) }
   }
 
   for at, star in stars {
@@ -241,14 +241,14 @@ fn consider(edit best: Shortlist, circle: Circle, stars: [Star]) {
 
     invariant every kept in best.kept.items() {
       (old best).kept.items().has(kept)
-        or (stars.has(kept) and circle.contains(kept.position.point()))
+        or (stars.has(kept) and circle.contains(kept.position().point()))
     }
 
     invariant every done in stars[..at] {
-      if circle.contains(done.position.point()) { is_settled(best, done) }
+      if circle.contains(done.position().point()) { is_settled(best, done) }
     }
 
-    if best.wants(star) and circle.contains(star.position.point()) { best.add(star) }
+    if best.wants(star) and circle.contains(star.position().point()) { best.add(star) }
   }
 }
 

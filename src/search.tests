@@ -20,7 +20,7 @@ fn search(center: Position, radius: Radius, limit: Limit) -> Answer {
 // The model. It shares only `Circle.contains`, which sky.tests compares with trigonometry.
 fn full_scan(stars: [Star], center: Position, radius: Radius, limit: Limit) -> List<Star> {
   circle = Circle(center, radius)
-  inside = stars.filter(star => circle.contains(star.position.point()))
+  inside = stars.filter(star => circle.contains(star.position().point()))
   copy inside.sorted_by(star => (star.magnitude, star.number)).first_items(limit)
 }
 
@@ -36,7 +36,7 @@ test "a search matches a full scan, on edges and at the poles" (
   stars = Map.of(samples, sample => (sample.label.number(), sample.star())).values()
   create_catalog(capacity, stars)
   for center in centers.first_items(3).map(spot => spot.position())
-      + stars.first_items(2).map(star => star.position) {
+      + stars.first_items(2).map(star => star.position()) {
     for radius in radii {
       expect search(center, radius, limit).stars == full_scan(stars, center, radius, limit)
     }
@@ -53,7 +53,7 @@ test "a search matches a full scan, in a crowded sky" {
   create_catalog(8, stars)
   var rng = random.new(8)
   for _ in 0..100 {
-    center = invent_star(edit rng, 0).position
+    center = invent_star(edit rng, 0).position()
     radius = Degrees.units(rng.below(Degrees(180).units) >> rng.below(6))
     limit = 1 << rng.below(12)
     expect search(center, radius, limit).stars == full_scan(stars, center, radius, limit)

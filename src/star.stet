@@ -10,8 +10,27 @@ pub type StarNumber = Int where it >= 0, "can't be negative"
 pub type Thousandths = Decimal(3)
 pub type Magnitude = Thousandths where -100 < it < 100, "has to be above -100 and below 100"
 
-pub data Star { number: StarNumber, position: Position, magnitude: Magnitude }
-pub Star is Bytes
+// A page names a star's fields just once. A Position would repeat its own for every star.
+pub data Star { number: StarNumber, ra: RightAscension, dec: Declination, magnitude: Magnitude }
+
+pub Star is Bytes {
+  is_saved = true
+  version = 2
+  fn upgrade(take old: StarV1) -> Star {
+    Star {
+      number: old.number,
+      ra: old.position.ra,
+      dec: old.position.dec,
+      magnitude: old.magnitude,
+    }
+  }
+}
+
+// A star as older catalogs have it, until its page is next written.
+data StarV1 { number: StarNumber, position: Position, magnitude: Magnitude }
+pub StarV1 is Bytes
+
+pub fn Star.position(self) -> Position { Position { ra: @ra, dec: @dec } }
 
 // The order of a search's answer.
 pub fn Star.outshines(self, other: Star) -> Bool {
@@ -28,7 +47,7 @@ pub proof fn ranking_is_settled(a: Star, b: Star, c: Star) {
   claim if a.outshines(b) and b.outshines(c) { a.outshines(c) }
 }
 
-pub fn Star.text(self) -> Text { "{@number} {@position.ra} {@position.dec} {@magnitude}" }
+pub fn Star.text(self) -> Text { "{@number} {@ra} {@dec} {@magnitude}" }
 
 pub table LineProblem | message: Str {
   lone_cr             | "a line has to end with LF or CR LF, and not CR alone"
@@ -45,10 +64,8 @@ pub fn parse_star(line: Str) -> Star {
   [number, ra, dec, magnitude] = line.words().list() else fail LineProblem.not_four_fields
   Star {
     number: parse_number(number) else fail LineProblem.bad_number,
-    position: Position {
-      ra: parse_ra(ra) else fail LineProblem.bad_ra,
-      dec: parse_dec(dec) else fail LineProblem.bad_dec,
-    },
+    ra: parse_ra(ra) else fail LineProblem.bad_ra,
+    dec: parse_dec(dec) else fail LineProblem.bad_dec,
     magnitude: parse_magnitude(magnitude) else fail LineProblem.bad_magnitude,
   }
 }

@@ -3,7 +3,7 @@ import system { FakeDisk }
 with Fs, Disk, FileInfo, FileControl = FakeDisk.new()
 
 fn star(number: StarNumber, magnitude: Magnitude) -> Star {
-  Star { number, position: Position { ra: 0, dec: 0 }, magnitude }
+  Star { number, ra: 0, dec: 0, magnitude }
 }
 
 test "a lower magnitude comes first, and then a lower number" {
