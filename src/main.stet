@@ -74,8 +74,11 @@ Command is cli.Cli
 Search is cli.Cli { count as "-n --count" }
 
 fn Correction.applied_to(self, star: Star) -> Star {
+  // A mark stays through a correction, even if the star moves.
+  claim result.number == star.number and result.is_unsteady == star.is_unsteady
+
   Star {
-    number: star.number,
+    ..star,
     ra: @ra else star.ra,
     dec: @dec else star.dec,
     magnitude: @magnitude else star.magnitude,
@@ -98,12 +101,12 @@ fn print_search(folder: Path, center: Position, radius: Radius, options: Search)
 
 fn print_list(folder: Path) {
   stars = catalog.open(folder).list()
-  for star in stars { Console.print(star.text()) }
+  for star in stars { Console.print(star.listing()) }
 }
 
 fn print_star(folder: Path, number: StarNumber) {
   star = catalog.open(folder).get(number)
-  Console.print(star.text())
+  Console.print(star.listing())
 }
 
 fn print_triangles(folder: Path) {

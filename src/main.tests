@@ -103,12 +103,42 @@ test "a file of stars is loaded, and a list can be loaded elsewhere" with scenar
   })
 }
 
+const marked_3 = "3 20.0000000 30.0000000 4.000 unsteady\n"
+
+test "a loaded mark is shown and listed, but searches and triangles leave it off" with scenarios {
+  with_catalog(() => {
+    expect run_command("load sky -", input: "3 20 30 4 unsteady\r\n") == CommandResult {}
+    expect output_of("show sky 3") == marked_3
+    expect output_of("search sky 20 30 1") == "3 20.0000000 30.0000000 4.000 0.0000000\n"
+    expect output_of("triangles sky")
+      == "N0 leaf 1 3 20.0000000 30.0000000 4.000\nS0 leaf 2 {star_1}"
+
+    expect output_of("create copy") == ""
+    expect run_command("load copy -", input: output_of("list sky")) == CommandResult {}
+    expect output_of("list copy") == star_1 + star_2 + marked_3
+  })
+}
+
+test "a mark stays through a correction, and goes with a removal" with scenarios {
+  with_catalog(() => {
+    expect run_command("load sky -", input: "3 200 -60 9 unsteady\n") == CommandResult {}
+    expect output_of("correct sky 3 --ra 20 --dec 30 --magnitude 4") == ""
+    expect output_of("show sky 3") == marked_3
+    expect output_of("remove sky 3") + output_of("add sky 3 20 30 4") == ""
+    expect output_of("show sky 3") == "3 20.0000000 30.0000000 4.000\n"
+  })
+}
+
 test "one bad line keeps a whole file out" with scenarios {
   with_catalog(() => {
     expect run_command("load sky -", input: "3 0 0 0\n\n4 0 91 0\n")
       == failure(1, "line 3: the declination has to be from -90 to 90, with up to 7 decimal places")
     expect run_command("load sky -", input: "3 0 0 0\n3 1 1 1\n")
       == failure(1, "line 2: star 3 is given twice")
+    expect run_command("load sky -", input: "3 0 0 0 unsteady\n4 0 0 0 double\n") == failure(
+      1,
+      "line 2: expected a star's number, right ascension, declination and magnitude, and then only \"unsteady\"",
+    )
     expect run_command("load sky missing") == failure(2, "\"missing\": no such file or folder")
     expect output_of("list sky") == star_1 + star_2
   })

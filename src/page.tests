@@ -1,6 +1,12 @@
 import ./page_file { Contents }
 
-const longest_star = Star { number: Int.max_value(), ra: 359.9999999, dec: -90, magnitude: -99.999 }
+const longest_star = Star {
+  number: Int.max_value(),
+  ra: 359.9999999,
+  dec: -90,
+  magnitude: -99.999,
+  is_unsteady: true,
+}
 
 test "the largest header and nodes fit in a page" {
   page = (1 << 50) - 1

@@ -36,9 +36,15 @@ pub fn Label.number(self) -> Int {
   }
 }
 
-pub data Sample { label: Label, spot: Spot, magnitude: Steps }
+pub data Sample { label: Label, spot: Spot, magnitude: Steps, is_unsteady: Bool }
 
 pub fn Sample.star(self) -> Star {
   Position { ra, dec } = @spot.position()
-  Star { number: @label.number(), ra, dec, magnitude: Thousandths(@magnitude) }
+  Star {
+    number: @label.number(),
+    ra,
+    dec,
+    magnitude: Thousandths(@magnitude),
+    is_unsteady: @is_unsteady,
+  }
 }

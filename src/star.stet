@@ -11,7 +11,13 @@ pub type Thousandths = Decimal(3)
 pub type Magnitude = Thousandths where -100 < it < 100, "has to be above -100 and below 100"
 
 // A page names a star's fields just once. A Position would repeat its own for every star.
-pub data Star { number: StarNumber, ra: RightAscension, dec: Declination, magnitude: Magnitude }
+pub data Star {
+  number: StarNumber,
+  ra: RightAscension,
+  dec: Declination,
+  magnitude: Magnitude,
+  is_unsteady: Bool = false,  // An operator has marked it as no good to guide by.
+}
 
 pub Star is Bytes {
   is_saved = true
@@ -49,24 +55,37 @@ pub proof fn ranking_is_settled(a: Star, b: Star, c: Star) {
 
 pub fn Star.text(self) -> Text { "{@number} {@ra} {@dec} {@magnitude}" }
 
+const mark_word = "unsteady"
+
+// A listing shows marks, so that loading it keeps them.
+pub fn Star.listing(self) -> Text {
+  if @is_unsteady { "{@text()} {mark_word}" } else { @text() }
+}
+
 pub table LineProblem | message: Str {
   lone_cr             | "a line has to end with LF or CR LF, and not CR alone"
   unended             | "the last line has no line ending, so the file may have been cut short"
-  not_four_fields     | "expected a star's number, right ascension, declination and magnitude"
+  too_few_fields      | "expected a star's number, right ascension, declination and magnitude"
+  extra_field         | "expected a star's number, right ascension, declination and magnitude, and then only \"unsteady\""
   bad_number          | "the number has to be an integer from 0 to 2^63 - 1"
   bad_ra              | "the right ascension has to be at least 0 and less than 360, with up to 7 decimal places"
   bad_dec             | "the declination has to be from -90 to 90, with up to 7 decimal places"
   bad_magnitude       | "the magnitude has to be above -100 and below 100, with up to 3 decimal places"
 }
 
-// Reads what `Star.text` writes. The fields may have any white space around them.
+// Reads what `Star.listing` writes. The fields may have any white space around them.
 pub fn parse_star(line: Str) -> Star {
-  [number, ra, dec, magnitude] = line.words().list() else fail LineProblem.not_four_fields
+  fields = line.words().list()
+  [number, ra, dec, magnitude, ..] = fields else fail LineProblem.too_few_fields
+  is_unsteady = fields.size > 4
+  if is_unsteady and fields[4..] != [mark_word] { fail LineProblem.extra_field }
+
   Star {
     number: parse_number(number) else fail LineProblem.bad_number,
     ra: parse_ra(ra) else fail LineProblem.bad_ra,
     dec: parse_dec(dec) else fail LineProblem.bad_dec,
     magnitude: parse_magnitude(magnitude) else fail LineProblem.bad_magnitude,
+    is_unsteady,
   }
 }
 

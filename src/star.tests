@@ -14,7 +14,7 @@ test "a lower magnitude comes first, and then a lower number" {
 }
 
 test "a star reads back from its line" (written: Star) {
-  expect parse_star(written.text()) == written
+  expect parse_star(written.listing()) == written
 }
 
 test "fields may be spaced in any way, and leave out their zeros" {
@@ -22,11 +22,17 @@ test "fields may be spaced in any way, and leave out their zeros" {
 }
 
 test "a line that's out of range is refused, and never rounded" {
-  expect parse_star(each("1 2 3", "1 2 3 4 5")) fails :not_four_fields
+  expect parse_star("1 2 3") fails :too_few_fields
   expect parse_star("{each("-1", "1.5", "9223372036854775808")} 0 0 0") fails :bad_number
   expect parse_star("1 {each("360", "-0.0000001", "0.00000001", "nan")} 0 0") fails :bad_ra
   expect parse_star("1 0 {each("90.0000001", "-91")} 0") fails :bad_dec
   expect parse_star("1 0 0 {each("100", "-100", "0.0001")}") fails :bad_magnitude
+}
+
+test "a fifth field can only be a mark, and there's no sixth" {
+  expect parse_star("1 0 0 4\tunsteady ") == Star { ..star(1, 4), is_unsteady: true }
+  extra = each("5", "steady", "Unsteady", "unstead", "# x", "unsteady 6", "unsteady unsteady")
+  expect parse_star("1 2 3 4 {extra}") fails :extra_field
 }
 
 type Line = star(Star) | comment | blank
@@ -43,7 +49,7 @@ fn file_of(lines: [(Line, Ending)]) -> (Text, List<Star>) {
   for (line, ending) in lines {
     match line {
       :star(one) => {
-        text.add(one.text())
+        text.add(one.listing())
         written.push(one)
       }
       :comment => text.add("# 1 2 3 4")
