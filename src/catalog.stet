@@ -160,6 +160,45 @@ pub fn Catalog.correct(edit self, star: Star) {
   @add(star)
 }
 
+// Puts a mark on a star, or takes it off.
+pub fn Catalog.mark(edit self, number: StarNumber, is_unsteady: Bool) {
+  spec was_sound = (old @pager).is_sound()
+  claim if succeeds and was_sound and reads_are_true() {
+    @has_marked(old self, [number], is_unsteady)
+  }
+
+  claim if fails Refusal(refusal) and was_sound and reads_are_true() {
+    refusal == :no_such_star(number) and not (old self).has_number(number)
+  }
+
+  claim if was_sound and reads_are_true() { never fails LostStar }
+
+  spec start = @pager.forest()
+  star = @get(number)
+  marked = Star { ..star, is_unsteady }
+  address = Address.of(star)
+  face = face_of(address.point)
+  Header { faces, index, .. } = @pager.header
+  proof if was_sound {
+    forest.root_is_tree(start, face)
+    forest.is_under_its_face(start, face, star, 8)
+  }
+
+  @pager.header.faces[face] =
+    tree.update(edit @pager, faces[face], Region.face(face), star, marked, address)
+
+  spec filed = @pager.forest()
+  proof if was_sound and reads_are_true() {
+    forest.root_replaced(start, filed, face, [star], [marked])
+    forest.root_is_tree(filed, index_root)
+  }
+
+  @pager.header.index = tree.update(edit @pager, index, all_numbers, star, marked, address)
+  proof if was_sound and reads_are_true() {
+    forest.root_replaced(filed, @pager.forest(), index_root, [star], [marked])
+  }
+}
+
 // Stops at the first line whose star can't be added.
 pub fn Catalog.add_all(edit self, lines: [StarLine]) {
   spec was_sound = (old @pager).is_sound()
@@ -204,13 +243,7 @@ pub fn Catalog.remove_all(edit self, numbers: [StarNumber]) {
 
   // A refusal is true of the numbers, and of the catalog as it was before any were removed.
   claim if fails Refusal(refusal) and was_sound and reads_are_true() {
-    any at, number in numbers {
-      if (old self).has_number(number) {
-        refusal == :given_twice(number) and numbers[..at].has(number)
-      } else {
-        refusal == :no_such_star(number)
-      }
-    }
+    (old self).may_refuse(numbers, refusal)
   }
 
   for at, number in numbers {
@@ -221,6 +254,42 @@ pub fn Catalog.remove_all(edit self, numbers: [StarNumber]) {
     @remove(number) catch Refusal(_) {
       if numbers[..at].has(number) { fail Refusal.given_twice(number) }
       fail Refusal.no_such_star(number)
+    }
+  }
+}
+
+// Stops at the first number that's unknown or repeated.
+pub fn Catalog.mark_all(edit self, numbers: [StarNumber], is_unsteady: Bool) {
+  spec was_sound = (old @pager).is_sound()
+
+  // The stars with these numbers gain or lose their marks, and nothing else changes.
+  claim if succeeds and was_sound and reads_are_true() {
+    @has_marked(old self, numbers, is_unsteady)
+  }
+
+  claim if fails Refusal(refusal) and was_sound and reads_are_true() {
+    (old self).may_refuse(numbers, refusal)
+  }
+
+  var done = Set<StarNumber>()
+  for at, number in numbers {
+    invariant every other: StarNumber { done.has(other) == numbers[..at].has(other) }
+    invariant if was_sound and reads_are_true() {
+      @pager.is_sound() and @has_marked(old self, numbers[..at], is_unsteady)
+    }
+
+    if done.has(number) { fail Refusal.given_twice(number) }
+    @mark(number, is_unsteady)
+    done.add(number)
+  }
+}
+
+spec fn Catalog.may_refuse(self, numbers: [StarNumber], refusal: Refusal) -> Bool {
+  any at, number in numbers {
+    if @has_number(number) {
+      refusal == :given_twice(number) and numbers[..at].has(number)
+    } else {
+      refusal == :no_such_star(number)
     }
   }
 }
@@ -239,5 +308,18 @@ spec fn Catalog.has_gained(self, was: Catalog, lines: [StarLine]) -> Bool {
 spec fn Catalog.has_lost(self, was: Catalog, numbers: [StarNumber]) -> Bool {
   (every number in numbers { was.has_number(number) }) and every star: Star {
     @pager.stars().has(star) == (was.pager.stars().has(star) and not numbers.has(star.number))
+  }
+}
+
+spec fn Catalog.has_marked(self, was: Catalog, numbers: [StarNumber], is_unsteady: Bool) -> Bool {
+  (every number in numbers { was.has_number(number) }) and every star: Star {
+    @pager.stars().has(star)
+      == if numbers.has(star.number) {
+        star.is_unsteady == is_unsteady
+          and (was.pager.stars().has(star)
+            or was.pager.stars().has(Star { ..star, is_unsteady: not is_unsteady }))
+      } else {
+        was.pager.stars().has(star)
+      }
   }
 }

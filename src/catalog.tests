@@ -69,7 +69,12 @@ test "a change that's refused partway saves nothing" {
   expect open("sky").list().is_empty()
 }
 
-type Step = add(Sample) | correct(Sample) | remove(Label) | get(Label)
+type Step =
+  | add(Sample)
+  | correct(Sample)
+  | remove(Label)
+  | mark(Label, is_unsteady: Bool)
+  | get(Label)
 
 // Takes a step in both the catalog and a plain list.
 fn take_step(edit catalog: Catalog, edit model: List<Star>, step: Step) {
@@ -99,6 +104,15 @@ fn take_step(edit catalog: Catalog, edit model: List<Star>, step: Step) {
       }
       none => {
         expect catalog.remove(label.number()) fails Refusal.no_such_star(_)
+      }
+    }
+    :mark(label, is_unsteady) => match model.find_where(star => star.number == label.number()) {
+      some(at) => {
+        catalog.mark(label.number(), is_unsteady)
+        model[at].is_unsteady = is_unsteady
+      }
+      none => {
+        expect catalog.mark(label.number(), is_unsteady) fails Refusal.no_such_star(_)
       }
     }
     :get(label) => match model.first_where(star => star.number == label.number()) {
@@ -131,6 +145,11 @@ test "a sky that fills, shifts and empties always passes its audit" {
       for at in 0..stars.size by 4 {
         stars[at] = invent_star(edit rng, stars[at].number)
         catalog.correct(stars[at])
+      }
+
+      for at in 0..stars.size by 3 {
+        stars[at].is_unsteady = not stars[at].is_unsteady
+        catalog.mark(stars[at].number, stars[at].is_unsteady)
       }
     })
 

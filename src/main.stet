@@ -36,9 +36,11 @@ type Command =
     dec: Declination,
     magnitude: Magnitude,
   )
-  | load(dir: cli.File, file: cli.FileOrDash)               // add all of a file's stars, or none
+  | load(dir: cli.File, file: cli.FileOrDash)  // add all of a file's stars, or none
   | correct(dir: cli.File, number: StarNumber, Correction)  // change a star's position or magnitude
-  | remove(dir: cli.File, numbers: Numbers)                 // remove all of these stars, or none
+  | remove(dir: cli.File, numbers: Numbers)  // remove all of these stars, or none
+  | mark(dir: cli.File, numbers: Numbers)  // mark all of these stars as unsteady, or none
+  | unmark(dir: cli.File, numbers: Numbers)  // take the marks off all of these stars, or none
   // print the brightest stars in a circle, each with its distance from the center
   | search(dir: cli.File, ra: RightAscension, dec: Declination, radius: Radius, Search)
   | show(dir: cli.File, number: StarNumber)  // print a star
@@ -144,6 +146,10 @@ fn run(command: Command) {
       stars.correct(correction.applied_to(stars.get(number)))
     })
     :remove(dir, numbers) => catalog.change(dir.path(), (edit stars) => stars.remove_all(numbers))
+    :mark(dir, numbers) =>
+      catalog.change(dir.path(), (edit stars) => stars.mark_all(numbers, is_unsteady: true))
+    :unmark(dir, numbers) =>
+      catalog.change(dir.path(), (edit stars) => stars.mark_all(numbers, is_unsteady: false))
     :search(dir, ra, dec, radius, options) =>
       print_search(dir.path(), Position { ra, dec }, radius, options)
     :show(dir, number) => print_star(dir.path(), number)

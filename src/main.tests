@@ -3,6 +3,7 @@ import server/scenarios {
   CommandResult, check_all_or_nothing, check_concurrent, main_host, read_file_bytes, run_command,
   set_disk_fault, write_file,
 }
+import ./samples { Spot }
 
 fn with_tool(scene: fn()) { scenarios.run(main, autostart: false, scene) }
 
@@ -129,6 +130,26 @@ test "a mark stays through a correction, and goes with a removal" with scenarios
   })
 }
 
+fn marked(line: Str) -> Text { "{line.trim()} unsteady\n" }
+
+test "stars are marked and unmarked, even if they already were" with scenarios {
+  with_catalog(() => {
+    expect output_of("mark sky 2") + output_of("list sky") == star_1 + marked(star_2)
+    expect output_of("mark sky 1 2") + output_of("list sky") == marked(star_1) + marked(star_2)
+    expect output_of("unmark sky 2") + output_of("list sky") == marked(star_1) + star_2
+    expect output_of("unmark sky 1 2") + output_of("list sky") == star_1 + star_2
+  })
+}
+
+test "a mark doesn't rejoin a branch that's one star from it" with scenarios {
+  with_catalog(() => {
+    expect output_of("add sky 3 11 -20 8") + output_of("remove sky 3") == ""
+    before = output_of("triangles sky") + output_of("check sky")
+    expect before.starts_with("S0 branch 2 ")
+    expect output_of("mark sky 1 2") + output_of("triangles sky") + output_of("check sky") == before
+  })
+}
+
 test "one bad line keeps a whole file out" with scenarios {
   with_catalog(() => {
     expect run_command("load sky -", input: "3 0 0 0\n\n4 0 91 0\n")
@@ -194,12 +215,14 @@ test "an earlier bad line, or a CR in the middle, is reported before a missing e
   })
 }
 
-test "a removal tells a repeated number from a missing one, whichever comes first" with scenarios {
+test "a repeated number is told from a missing one, whichever comes first" with scenarios {
+  command = each("remove", "mark", "unmark")
   with_catalog(() => {
-    expect run_command("remove sky 1 1") == failure(1, "star 1 is given twice")
-    expect run_command("remove sky 9 9") == failure(1, "there's no star 9")
-    expect run_command("remove sky 1 2 1 9") == failure(1, "star 1 is given twice")
-    expect run_command("remove sky 1 9 1") == failure(1, "there's no star 9")
+    expect run_command("{command} sky 1 1") == failure(1, "star 1 is given twice")
+    expect run_command("{command} sky 9 9") == failure(1, "there's no star 9")
+    expect run_command("{command} sky 1 2 1 9") == failure(1, "star 1 is given twice")
+    expect run_command("{command} sky 1 9 1") == failure(1, "there's no star 9")
+    expect run_command("{command} sky").exit_code == 2
     expect output_of("list sky") == star_1 + star_2
   })
 }
@@ -298,6 +321,50 @@ test "a refused load or removal changes nothing, and what it says is true" (requ
   )
 }
 
+type Edit =
+  | add(Few)
+  | remove(Few)
+  | move(Few, Spot)
+  | mark(first: Few, rest: List<Few>, is_unsteady: Bool)
+
+type Edits = List<Edit> where it.size <= 12
+
+test "a mark stays with its star and no other, until it's unmarked or removed" (edits: Edits)
+    with scenarios {
+  with_catalog(() => {
+    var marks = Set<StarNumber>()
+    for step in edits {
+      match step {
+        :add(number) => { _ = run_command("add sky {number} 0 0 0") }
+        :remove(number) => {
+          _ = run_command("remove sky {number}")
+          marks.swap_remove(number)
+        }
+        :move(number, spot) => {
+          _ = run_command(
+            "correct sky {number} --ra {spot.position().ra} --dec {spot.position().dec}"
+          )
+        }
+        :mark(first, rest, is_unsteady) => {
+          numbers = [first] + rest.first_items(2)
+          expected = remove_result(listed_numbers(), numbers)
+          command = if is_unsteady { "mark" } else { "unmark" }
+          expect run_command("{command} sky {numbers.map(number => "{number}").join(" ")}")
+            == expected
+          if expected.exit_code == 0 {
+            for number in numbers {
+              if is_unsteady { marks.add(number) } else { marks.swap_remove(number) }
+            }
+          }
+        }
+      }
+
+      listed = output_of("list sky").lines().map(line => star.parse_star(line))
+      expect Set.of(listed.filter(star => star.is_unsteady).map(star => star.number)) == marks
+    }
+  })
+}
+
 test "a refused command says why, and changes nothing" with scenarios {
   with_catalog(() => {
     before = read_file_bytes("sky/pages")
@@ -381,13 +448,18 @@ fn longest_line(at: Int) -> Text {
   "{Int.max_value() - 143 + at} 359.9999999 -89.9999999 -99.999\n"
 }
 
-test "a full page from before there were marks is read and changed" with scenarios {
+test "a full page from before there were marks is read, corrected and marked" with scenarios {
   with_catalog(() => {
     write_file("sky/pages", unmarked_pages)
     listed = List.filled_by(144, longest_line).join("")
     expect output_of("list sky") == listed
     expect output_of("correct sky {Int.max_value()} --magnitude -99.999") == ""
     expect output_of("list sky") == listed
+
+    numbers = listed.lines().map(line => line.cut(' ').0).join(" ")
+    write_file("sky/pages", unmarked_pages)
+    expect output_of("mark sky {numbers}") == ""
+    expect output_of("list sky") == listed.lines().map(line => marked(line)).join("")
     expect output_of("check sky") == "sound: 144 stars, 3 pages, 0 free\n"
   })
 }
@@ -427,6 +499,14 @@ test "whatever fails, a rejoin happens completely or not at all" with scenarios 
   with_catalog(() => {
     expect output_of("add sky 3 45 -80 5") == ""
     check_all_or_nothing("remove sky 3 1", reads: reads)
+  })
+}
+
+test "whatever fails, all of the stars are marked or unmarked, or none of them" with scenarios {
+  command = each("mark", "unmark")
+  with_catalog(() => {
+    if command == "unmark" { expect output_of("mark sky 1 2") == "" }
+    check_all_or_nothing("{command} sky 1 2", reads: reads)
   })
 }
 
@@ -518,6 +598,8 @@ table Concurrent | arguments: Str {
   move           | "correct sky 1 --dec 60"
   dim            | "correct sky 1 --magnitude 9"
   remove         | "remove sky 1"
+  mark           | "mark sky 1 2"
+  unmark         | "unmark sky 1"
   search         | "search sky 0 0 180"
   list           | "list sky"
 }
@@ -528,4 +610,11 @@ test "two commands at once act as if one ran after the other" (
 ) with scenarios {
   set_time_limit(120s)
   with_catalog(() => check_concurrent(first.arguments, second.arguments, reads: reads))
+}
+
+test "a mark isn't lost to another change at the same time, or put on half of its stars"
+    with scenarios {
+  set_time_limit(120s)
+  other = each(Concurrent.move, Concurrent.unmark, Concurrent.list)
+  with_catalog(() => check_concurrent(Concurrent.mark.arguments, other.arguments, reads: reads))
 }

@@ -136,6 +136,77 @@ pub fn remove(
   write_shrunk(edit pager, link.page, region, node, proof_only(job))
 }
 
+// Puts `updated` where `star` is, so no page splits or rejoins. The tree has to have `star`.
+pub fn update(
+  edit pager: Pager,
+  tree: Link?,
+  region: Region,
+  star: Star,
+  updated: Star,
+  address: Address,
+) -> Link {
+  spec job = Job.on(old pager.pages, tree, region)
+  spec had = stars_in(old pager.pages, tree, region)
+  spec was_sound = (old pager).is_in_order() and is_tree(old pager.pages, tree, region)
+  proved require known_address(star) == address and known_address(updated) == address
+
+  // The tree changes this star and no other, stays sound, and disturbs no other tree.
+  claim if succeeds and was_sound and reads_are_true() {
+    pager.is_in_order()
+      and job.is_done(pager.pages, result)
+      and is_permutation(stars_in(pager.pages, result, region) + [star], had + [updated])
+  }
+
+  claim if fails LostStar and was_sound and reads_are_true() { not had.has(star) }
+
+  link = tree else fail LostStar { number: star.number }
+  var node = take_out(edit pager, link, region)
+  spec taken = pager.pages
+  match edit node {
+    :leaf(stars) => {
+      spec was = stars
+      at = stars.find(star) else fail LostStar { number: star.number }
+      stars[at] = updated
+      proof if was_sound and reads_are_true() {
+        lemmas.swapped(job, taken, link.page, :leaf(was), :leaf(stars))
+      }
+    }
+    :branch(links) => {
+      check_can_branch(link.page, region)
+      quarter = region.quarter_of(address)
+      spec was = links
+      proof if was_sound and reads_are_true() {
+        lemmas.quarter_is_tree(job, taken, link.page, links, quarter)
+        lemmas.is_in_its_quarter(taken, links, region, quarter, star)
+      }
+
+      links[quarter] =
+        update(edit pager, links[quarter], region.quarter(quarter), star, updated, address)
+      proof if was_sound and reads_are_true() {
+        lemmas.quarter_replaced(
+          job,
+          link.page,
+          quarter,
+          taken,
+          was,
+          pager.pages,
+          links,
+          [star],
+          [updated],
+        )
+      }
+    }
+  }
+
+  prove if was_sound and reads_are_true() {
+    pager.is_in_order()
+      and job.has_draft(pager.pages, link.page, node)
+      and is_permutation(stars_under(pager.pages, node, region) + [star], had + [updated])
+  }
+
+  write_node(edit pager, link.page, node, proof_only(job))
+}
+
 // Writes a node that has lost a star. It's freed if it's empty, and rejoined if it's sparse.
 fn write_shrunk(
   edit pager: Pager,
@@ -385,7 +456,7 @@ fn write_node(edit pager: Pager, page: PageNumber, take node: Node, job: ProofOn
 
   brightest = node.brightest() else panic("an empty node is never written")
   count =
-    Size.of(node.count()) else panic("a node that's written has been filed anew, or has shrunk")
+    Size.of(node.count()) else panic("a node that's written has been filed anew, or hasn't grown")
   link = Link { page, stamp: pager.stamp, count, brightest }
   pager.write(page, node)
   link
