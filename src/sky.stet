@@ -66,6 +66,22 @@ pub fn Position.separation(self, other: Position) -> F64 {
   (2.0 * near.atan2(far)).to_degrees()
 }
 
+pub type PositionAngle = Decimal(1)
+
+// Returns the direction of `other` from here, from north through east, at least 0 and less
+// than 360. It means nothing at a pole, or if `other` is at this point or the opposite one. It's
+// worked out from the degrees, since points are too coarse to give the direction of a very close
+// star.
+pub fn Position.angle_to(self, other: Position) -> PositionAngle {
+  turn = other.ra - @ra
+  east = cosine(other.dec) * sine(turn)
+  north = cosine(@dec) * sine(other.dec) - sine(@dec) * cosine(other.dec) * cosine(turn)
+  tenths = (10.0 * east.atan2(north).to_degrees()).round().to_int() else panic("it's an angle")
+  PositionAngle.units(tenths.floor_mod(3600))
+}
+
+pub fn Position.is_pole(self) -> Bool { @dec.abs() == 90 }
+
 // Returns the straight distance between two points that are this angle apart.
 fn chord(angle: Degrees) -> Int { 2 * to_coordinate((F64(angle) / 2.0).to_radians().sin()) }
 
@@ -83,6 +99,15 @@ pub fn Circle.new(center: Position, radius: Radius) -> Circle {
   }
 
   :outside(center.point().opposite(), chord(180 - radius) - rim_allowance)
+}
+
+// The sky that's at least this far from the center. Its rim has the same allowance, but inward.
+pub fn Circle.beyond(center: Position, radius: Radius) -> Circle {
+  if radius <= 90 {
+    return :outside(center.point(), chord(radius) - rim_allowance)
+  }
+
+  :around(center.point().opposite(), chord(180 - radius) + rim_allowance)
 }
 
 pub fn Circle.contains(self, point: Point) -> Bool {
