@@ -6,6 +6,7 @@ import random
 import system
 import ./audit { Summary }
 import ./catalog { Refusal, RefusedLine }
+import ./criteria { Criteria }
 import ./invent
 import ./outline
 import ./page { Capacity, max_capacity }
@@ -43,6 +44,8 @@ type Command =
   | unmark(dir: cli.File, numbers: Numbers)  // take the marks off all of these stars, or none
   // print the brightest stars in a circle, each with its distance from the center
   | search(dir: cli.File, ra: RightAscension, dec: Declination, radius: Radius, Search)
+  // print the brightest steady stars in a ring, each with its distance and position angle
+  | guide(dir: cli.File, ra: RightAscension, dec: Declination, Guide)
   | show(dir: cli.File, number: StarNumber)  // print a star
   | list(dir: cli.File)  // print every star, in order of number
   | triangles(dir: cli.File)  // print each triangle, its count and its brightest star
@@ -68,12 +71,32 @@ data Search {
   explain: Bool,     // say how many pages were read, and why others weren't
 }
 
+data Guide {
+  inner: Radius,
+  outer: Radius,
+  count: Limit = 5,          // the most stars to print
+  bright_limit: Magnitude?,  // the lowest magnitude to offer
+  faint_limit: Magnitude?,   // the highest magnitude to offer
+  explain: Bool,             // say how many pages were read, and why others weren't
+}
+  where inner <= outer, "INNER is over OUTER",
+    not (bright_limit is some(low) and faint_limit is some(high) and low > high),
+    "--bright-limit is over --faint-limit"
+
 data Invent {
   seed: Int = 1,  // the same seed gives the same stars
 }
 
 Command is cli.Cli
 Search is cli.Cli { count as "-n --count" }
+
+Guide is cli.Cli {
+  inner as "INNER",
+  outer as "OUTER",
+  count as "-n --count",
+  bright_limit as "--bright-limit M",
+  faint_limit as "--faint-limit M"
+}
 
 fn Correction.applied_to(self, star: Star) -> Star {
   // A mark stays through a correction, even if the star moves.
@@ -89,16 +112,42 @@ fn Correction.applied_to(self, star: Star) -> Star {
 
 fn print_search(folder: Path, center: Position, radius: Radius, options: Search) {
   answer = search.brightest_in(catalog.open(folder).pager, Circle(center, radius), options.count)
+  for star in answer.stars { Console.print("{star.text()} {distance_text(center, star)}") }
+
+  if options.explain { explain(answer.effort) }
+}
+
+fn Guide.criteria(self, target: Position) -> Criteria {
+  Criteria {
+    circle: Circle(target, @outer),
+    beyond: Circle.beyond(target, @inner),
+    bright_limit: @bright_limit,
+    faint_limit: @faint_limit,
+    only_steady: true,
+  }
+}
+
+fn print_guide(folder: Path, target: Position, options: Guide) {
+  answer = search.brightest(catalog.open(folder).pager, options.criteria(target), options.count)
   for star in answer.stars {
-    Console.print("{star.text()} {center.separation(star.position()).to_fixed(7)}")
+    distance = distance_text(target, star)
+    has_no_angle = target.is_pole() or distance == "0.0000000" or distance == "180.0000000"
+    angle = if has_no_angle { "-" } else { "{target.angle_to(star.position())}" }
+    Console.print("{star.text()} {distance} {angle}")
   }
 
-  if options.explain {
-    Effort { pages_read, skipped_outside, skipped_faint } = answer.effort
-    Log.line(
-      "pages read: {pages_read}, skipped as outside: {skipped_outside}, as too faint: {skipped_faint}"
-    )
-  }
+  if options.explain { explain(answer.effort) }
+}
+
+fn distance_text(center: Position, star: Star) -> Text {
+  center.separation(star.position()).to_fixed(7)
+}
+
+fn explain(effort: Effort) {
+  Effort { pages_read, skipped_outside, skipped_faint } = effort
+  Log.line(
+    "pages read: {pages_read}, skipped as outside: {skipped_outside}, as too faint: {skipped_faint}"
+  )
 }
 
 fn print_list(folder: Path) {
@@ -152,6 +201,7 @@ fn run(command: Command) {
       catalog.change(dir.path(), (edit stars) => stars.mark_all(numbers, is_unsteady: false))
     :search(dir, ra, dec, radius, options) =>
       print_search(dir.path(), Position { ra, dec }, radius, options)
+    :guide(dir, ra, dec, options) => print_guide(dir.path(), Position { ra, dec }, options)
     :show(dir, number) => print_star(dir.path(), number)
     :list(dir) => print_list(dir.path())
     :triangles(dir) => print_triangles(dir.path())

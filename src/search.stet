@@ -1,4 +1,4 @@
-// Finding the brightest stars in a circle.
+// Finding the brightest stars in a circle, or those that meet other criteria too.
 //
 // Triangles are visited in order of their brightest stars, so the answer fills up with bright stars
 // early, and the triangles that are left can be skipped unread.
@@ -6,6 +6,7 @@ must only panic explicitly
 
 part search_proof
 
+import ./criteria { Criteria }
 import ./forest { Forest, are_unique }
 import ./layout { is_sound, stars_in }
 import ./model { Pages }
@@ -35,18 +36,18 @@ spec fn Visit.may_hold(self, star: Star, point: Point) -> Bool {
 
 type SkipReason = outside | faint
 
-fn Visit.skip_reason(self, circle: Circle, best: Shortlist) -> SkipReason? {
+fn Visit.skip_reason(self, criteria: Criteria, best: Shortlist) -> SkipReason? {
   // A triangle is skipped only if it can't improve the answer.
   claim every star: Star {
     every point: Point {
       if result is not none and @may_hold(star, point) {
-        not (circle.contains(point) and best.is_improved_by(star))
+        not (criteria.admits(star, point) and best.is_improved_by(star))
       }
     }
   }
 
-  if @region is :triangle(triangle) and triangle.misses(circle) { return :outside }
-  if not best.wants(@link.brightest) { return :faint }
+  if @region is :triangle(triangle) and criteria.misses(triangle) { return :outside }
+  if criteria.is_too_faint(@link.brightest) or not best.wants(@link.brightest) { return :faint }
   none
 }
 
@@ -93,12 +94,59 @@ pub fn brightest_in(pager: Pager, circle: Circle, limit: Limit) -> Answer {
     }
   }
 
+  brightest(pager, Criteria { circle }, limit)
+}
+
+pub fn brightest(pager: Pager, criteria: Criteria, limit: Limit) -> Answer {
+  claim if succeeds { result.stars.size <= limit }
+  claim if succeeds {
+    every star in result.stars { criteria.admits(star, star.position().point()) }
+  }
+
+  claim if succeeds {
+    every i in 1..result.stars.size { not result.stars[i].outshines(result.stars[i - 1]) }
+  }
+
+  // The answer is a full scan's. Its stars are in the catalog, and each outshines the next, so none
+  // is repeated. One that meets the criteria is left out only if the answer is full of brighter
+  // ones.
+  claim if succeeds and reads_are_true() and pager.is_sound() {
+    (every star in result.stars { pager.stars().has(star) })
+      and (every i in 1..result.stars.size { result.stars[i - 1].outshines(result.stars[i]) })
+      and every star in pager.stars() {
+        if is_admitted(criteria, star) and not result.stars.has(star) {
+          result.stars.size == limit and every other in result.stars { other.outshines(star) }
+        }
+      }
+  }
+
+  // Even in a catalog that isn't sound, an admitted star that's properly filed is left out only
+  // if the answer is full of brighter ones. `nodes` stands for whatever the pages hold, and `trail`
+  // for the way down to the star.
+  claim every nodes: Map<PageNumber, Node> {
+    every trail: List<Visit> {
+      every star: Star {
+        if star.position().point() returns point {
+          if succeeds
+              and reads_agree(nodes)
+              and starts_at_a_face(pager.header.faces, trail)
+              and is_trail(nodes, trail, star, point)
+              and criteria.admits(star, point) {
+            result.stars.has(star)
+              or (result.stars.size == limit
+                and every other in result.stars { not star.outshines(other) })
+          }
+        }
+      }
+    }
+  }
+
   var waiting = face_visits(pager.header.faces), best = Shortlist(limit), effort = Effort {}
   spec sky = pager.forest()
-  proof if pager.is_sound() { began(sky, circle, best, waiting.items()) }
+  proof if pager.is_sound() { began(sky, criteria, best, waiting.items()) }
   while not waiting.is_empty() {
     invariant if reads_are_true() and pager.is_sound() {
-      is_on_course(sky, circle, best, waiting.items())
+      is_on_course(sky, criteria, best, waiting.items())
     }
 
     // Until the star has been dealt with, some part of its trail is waiting.
@@ -109,7 +157,7 @@ pub fn brightest_in(pager: Pager, circle: Circle, limit: Limit) -> Answer {
             if reads_agree(nodes)
                 and starts_at_a_face(pager.header.faces, trail)
                 and is_trail(nodes, trail, star, point)
-                and circle.contains(point) {
+                and criteria.admits(star, point) {
               is_settled(best, star) or meets(waiting, trail)
             }
           }
@@ -121,28 +169,28 @@ pub fn brightest_in(pager: Pager, circle: Circle, limit: Limit) -> Answer {
     visit = next_visit(edit waiting)
     spec rest = waiting.items()
     proof if reads_are_true() and pager.is_sound() {
-      reordered(sky, circle, best, all_waiting, rest + [visit])
-      has_a_node(sky, circle, best, rest, visit)
-      if visit.skip_reason(circle, best) is not none { skipped(sky, circle, best, rest, visit) }
+      reordered(sky, criteria, best, all_waiting, rest + [visit])
+      has_a_node(sky, criteria, best, rest, visit)
+      if visit.skip_reason(criteria, best) is not none { skipped(sky, criteria, best, rest, visit) }
     }
 
-    match visit.skip_reason(circle, best) {
+    match visit.skip_reason(criteria, best) {
       some(:outside) => effort.skipped_outside += 1
       some(:faint) => effort.skipped_faint += 1
       none => {
         effort.pages_read += 1
         match pager.read(visit.link) {
           :leaf(stars) => {
-            consider(edit best, circle, stars)
+            consider(edit best, criteria, stars)
             proof if reads_are_true() and pager.is_sound() {
-              finished(sky, circle, earlier, best, rest, visit)
+              finished(sky, criteria, earlier, best, rest, visit)
             }
           }
           :branch(links) => {
             check_can_branch(visit.link.page, visit.region)
             add_quarters(edit waiting, visit.region, links)
             proof if reads_are_true() and pager.is_sound() {
-              descended(sky, circle, best, rest, visit, links, waiting.items())
+              descended(sky, criteria, best, rest, visit, links, waiting.items())
             }
           }
         }
@@ -151,7 +199,7 @@ pub fn brightest_in(pager: Pager, circle: Circle, limit: Limit) -> Answer {
   }
 
   stars = best.ranked()
-  proof if reads_are_true() and pager.is_sound() { ended(sky, circle, best, stars) }
+  proof if reads_are_true() and pager.is_sound() { ended(sky, criteria, best, stars) }
   Answer { stars, effort }
 }
 
@@ -213,7 +261,7 @@ fn add_quarters(edit waiting: Heap<Visit>, region: Region, links: [Link?; 4]) {
   }
 }
 
-fn consider(edit best: Shortlist, circle: Circle, stars: [Star]) {
+fn consider(edit best: Shortlist, criteria: Criteria, stars: [Star]) {
   claim best.limit == old best.limit
   claim every star: Star {
     best.kept.items().count_of(star)
@@ -222,7 +270,7 @@ fn consider(edit best: Shortlist, circle: Circle, stars: [Star]) {
 
   claim every star in best.kept.items() {
     (old best).kept.items().has(star)
-      or (stars.has(star) and circle.contains(star.position().point()))
+      or (stars.has(star) and criteria.admits(star, star.position().point()))
   }
 
   claim every star: Star {
@@ -230,7 +278,7 @@ fn consider(edit best: Shortlist, circle: Circle, stars: [Star]) {
   }
 
   claim every star in stars {
-    if circle.contains(star.position().point()) { is_settled(best, star) }
+    if criteria.admits(star, star.position().point()) { is_settled(best, star) }
   }
 
   for at, star in stars {
@@ -241,20 +289,25 @@ fn consider(edit best: Shortlist, circle: Circle, stars: [Star]) {
 
     invariant every kept in best.kept.items() {
       (old best).kept.items().has(kept)
-        or (stars.has(kept) and circle.contains(kept.position().point()))
+        or (stars.has(kept) and criteria.admits(kept, kept.position().point()))
     }
 
     invariant every done in stars[..at] {
-      if circle.contains(done.position().point()) { is_settled(best, done) }
+      if criteria.admits(done, done.position().point()) { is_settled(best, done) }
     }
 
-    if best.wants(star) and circle.contains(star.position().point()) { best.add(star) }
+    if best.wants(star) and criteria.admits(star, star.position().point()) { best.add(star) }
   }
 }
 
 spec fn is_in(circle: Circle, star: Star) -> Bool {
   opaque
   known_address(star) is some(address) and circle.contains(address.point)
+}
+
+spec fn is_admitted(criteria: Criteria, star: Star) -> Bool {
+  opaque
+  known_address(star) is some(address) and criteria.admits(star, address.point)
 }
 
 // Every page that has been read held what `nodes` says.

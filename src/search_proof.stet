@@ -33,20 +33,20 @@ spec fn visits_to_quarters(links: [Link?; 4], region: Region, end: Int) -> [Visi
 }
 
 // The stars that are kept or still to be read come from the catalog, none more than once. Any other
-// in the circle wouldn't improve the answer.
-spec fn accounts_for(all: [Star], circle: Circle, best: Shortlist, left: [Star]) -> Bool {
+// that meets the criteria wouldn't improve the answer.
+spec fn accounts_for(all: [Star], criteria: Criteria, best: Shortlist, left: [Star]) -> Bool {
   (every star: Star {
     best.kept.items().count_of(star) + left.count_of(star) <= all.count_of(star)
   })
     and every star in all {
-      not is_in(circle, star) or is_settled(best, star) or left.count_of(star) > 0
+      not is_admitted(criteria, star) or is_settled(best, star) or left.count_of(star) > 0
     }
 }
 
-spec fn is_on_course(sky: Forest, circle: Circle, best: Shortlist, waiting: [Visit]) -> Bool {
+spec fn is_on_course(sky: Forest, criteria: Criteria, best: Shortlist, waiting: [Visit]) -> Bool {
   opaque
   (every visit in waiting { visit.is_sound(sky.pages) })
-    and accounts_for(sky.stars(), circle, best, unread(sky.pages, waiting))
+    and accounts_for(sky.stars(), criteria, best, unread(sky.pages, waiting))
 }
 
 proof fn faces_hold_all(sky: Forest, end: Int) {
@@ -77,18 +77,18 @@ proof fn counted(pages: Pages, visits: [Visit], star: Star) {
     == visits.sum(visit => visit.stars(pages).count_of(star))
 }
 
-proof fn began(sky: Forest, circle: Circle, best: Shortlist, waiting: [Visit]) {
+proof fn began(sky: Forest, criteria: Criteria, best: Shortlist, waiting: [Visit]) {
   require sky.has_sound_trees(), best.kept.size == 0
   require is_permutation(waiting, visits_to_faces(sky.header.faces, 8))
-  claim is_on_course(sky, circle, best, waiting)
+  claim is_on_course(sky, criteria, best, waiting)
 
   faces_hold_all(sky, 8)
   same_unread(sky.pages, waiting, visits_to_faces(sky.header.faces, 8))
 }
 
-proof fn reordered(sky: Forest, circle: Circle, best: Shortlist, was: [Visit], now: [Visit]) {
-  require is_on_course(sky, circle, best, was), is_permutation(now, was)
-  claim is_on_course(sky, circle, best, now)
+proof fn reordered(sky: Forest, criteria: Criteria, best: Shortlist, was: [Visit], now: [Visit]) {
+  require is_on_course(sky, criteria, best, was), is_permutation(now, was)
+  claim is_on_course(sky, criteria, best, now)
 
   same_unread(sky.pages, now, was)
 }
@@ -96,13 +96,13 @@ proof fn reordered(sky: Forest, circle: Circle, best: Shortlist, was: [Visit], n
 // A visit is finished once its stars have been considered, or none of them could help.
 proof fn finished(
   sky: Forest,
-  circle: Circle,
+  criteria: Criteria,
   was: Shortlist,
   now: Shortlist,
   waiting: [Visit],
   visit: Visit,
 ) {
-  require is_on_course(sky, circle, was, waiting + [visit])
+  require is_on_course(sky, criteria, was, waiting + [visit])
   require every star: Star {
     now.kept.items().count_of(star)
       <= was.kept.items().count_of(star) + visit.stars(sky.pages).count_of(star)
@@ -113,26 +113,32 @@ proof fn finished(
   }
 
   require every star in visit.stars(sky.pages) {
-    if is_in(circle, star) { is_settled(now, star) }
+    if is_admitted(criteria, star) { is_settled(now, star) }
   }
 
-  claim is_on_course(sky, circle, now, waiting)
+  claim is_on_course(sky, criteria, now, waiting)
 
   prove unread(sky.pages, waiting + [visit]) == unread(sky.pages, waiting) + visit.stars(sky.pages)
 }
 
-proof fn skipped(sky: Forest, circle: Circle, best: Shortlist, waiting: [Visit], visit: Visit) {
-  require is_on_course(sky, circle, best, waiting + [visit]),
-    visit.skip_reason(circle, best) is not none
-  claim is_on_course(sky, circle, best, waiting)
+proof fn skipped(sky: Forest, criteria: Criteria, best: Shortlist, waiting: [Visit], visit: Visit) {
+  require is_on_course(sky, criteria, best, waiting + [visit]),
+    visit.skip_reason(criteria, best) is not none
+  claim is_on_course(sky, criteria, best, waiting)
 
   prove visit.is_sound(sky.pages)
 
-  finished(sky, circle, best, best, waiting, visit)
+  finished(sky, criteria, best, best, waiting, visit)
 }
 
-proof fn has_a_node(sky: Forest, circle: Circle, best: Shortlist, waiting: [Visit], visit: Visit) {
-  require is_on_course(sky, circle, best, waiting + [visit])
+proof fn has_a_node(
+  sky: Forest,
+  criteria: Criteria,
+  best: Shortlist,
+  waiting: [Visit],
+  visit: Visit,
+) {
+  require is_on_course(sky, criteria, best, waiting + [visit])
   claim sky.pages.node_at(visit.link.page) is not none
 }
 
@@ -167,7 +173,7 @@ proof fn quarter_is_sound(pages: Pages, visit: Visit, links: [Link?; 4], quarter
 
 proof fn descended(
   sky: Forest,
-  circle: Circle,
+  criteria: Criteria,
   best: Shortlist,
   rest: [Visit],
   visit: Visit,
@@ -176,25 +182,25 @@ proof fn descended(
 ) {
   spec quarters = visits_to_quarters(links, visit.region, 4)
 
-  require is_on_course(sky, circle, best, rest + [visit]),
+  require is_on_course(sky, criteria, best, rest + [visit]),
     sky.pages.node_at(visit.link.page) == :branch(links)
   require is_permutation(waiting, rest + quarters)
 
-  claim is_on_course(sky, circle, best, waiting)
+  claim is_on_course(sky, criteria, best, waiting)
 
   quarters_hold_all(sky.pages, visit, links)
   prove unread(sky.pages, rest + quarters) == unread(sky.pages, rest + [visit])
-  reordered(sky, circle, best, rest + quarters, waiting)
+  reordered(sky, criteria, best, rest + quarters, waiting)
 }
 
-proof fn ended(sky: Forest, circle: Circle, best: Shortlist, ranked: [Star]) {
-  require are_unique(sky.stars()), is_on_course(sky, circle, best, [])
+proof fn ended(sky: Forest, criteria: Criteria, best: Shortlist, ranked: [Star]) {
+  require are_unique(sky.stars()), is_on_course(sky, criteria, best, [])
   require is_permutation(ranked, best.kept.items())
   require every i in 1..ranked.size { not ranked[i].outshines(ranked[i - 1]) }
   claim every star in ranked { sky.stars().has(star) }
   claim every i in 1..ranked.size { ranked[i - 1].outshines(ranked[i]) }
   claim every star in sky.stars() {
-    if is_in(circle, star) and not ranked.has(star) {
+    if is_admitted(criteria, star) and not ranked.has(star) {
       ranked.size == best.limit and every other in ranked { other.outshines(star) }
     }
   }

@@ -1,0 +1,31 @@
+// Which stars a search is after.
+must only panic explicitly
+
+import ./sky { Circle, Point }
+import ./star { Magnitude, Star }
+import ./triangle { Triangle }
+
+pub data Criteria {
+  circle: Circle,
+  beyond: Circle? = none,  // what's left of the sky without the middle of a ring
+  bright_limit: Magnitude? = none,
+  faint_limit: Magnitude? = none,
+  only_steady: Bool = false,
+}
+
+// `point` is where the star is.
+pub fn Criteria.admits(self, star: Star, point: Point) -> Bool {
+  @circle.contains(point)
+    and (if @beyond is some(beyond) { beyond.contains(point) } else { true })
+    and not (@bright_limit is some(limit) and star.magnitude < limit)
+    and not @is_too_faint(star)
+    and not (@only_steady and star.is_unsteady)
+}
+
+pub fn Criteria.is_too_faint(self, star: Star) -> Bool {
+  @faint_limit is some(limit) and star.magnitude > limit
+}
+
+pub fn Criteria.misses(self, triangle: Triangle) -> Bool {
+  triangle.misses(@circle) or (@beyond is some(beyond) and triangle.misses(beyond))
+}
