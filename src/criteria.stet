@@ -1,6 +1,7 @@
 // Which stars a search is after.
 must only panic explicitly
 
+import ./crowding { Clearance }
 import ./sky { Circle, Point }
 import ./star { Magnitude, Star }
 import ./triangle { Triangle }
@@ -11,9 +12,10 @@ pub data Criteria {
   bright_limit: Magnitude? = none,
   faint_limit: Magnitude? = none,
   only_steady: Bool = false,
+  clearance: Clearance? = none,
 }
 
-// `point` is where the star is.
+// Whether the star will do, apart from its neighbors. `point` is where it is.
 pub fn Criteria.admits(self, star: Star, point: Point) -> Bool {
   @circle.contains(point)
     and (if @beyond is some(beyond) { beyond.contains(point) } else { true })

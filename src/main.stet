@@ -7,6 +7,7 @@ import system
 import ./audit { Summary }
 import ./catalog { Refusal, RefusedLine }
 import ./criteria { Criteria }
+import ./crowding { ClearAngle, Clearance, Margin }
 import ./invent
 import ./outline
 import ./page { Capacity, max_capacity }
@@ -77,11 +78,16 @@ data Guide {
   count: Limit = 5,          // the most stars to print
   bright_limit: Magnitude?,  // the lowest magnitude to offer
   faint_limit: Magnitude?,   // the highest magnitude to offer
+  clear: ClearAngle?,        // leave out a star that has a neighbor this near
+  margin: Margin?,           // how much fainter a neighbor has to be to do no harm (default: 2)
   explain: Bool,             // say how many pages were read, and why others weren't
 }
   where inner <= outer, "INNER is over OUTER",
     not (bright_limit is some(low) and faint_limit is some(high) and low > high),
-    "--bright-limit is over --faint-limit"
+    "--bright-limit is over --faint-limit",
+    margin is none or clear is not none, "--margin needs --clear"
+
+const default_margin: Margin = 2
 
 data Invent {
   seed: Int = 1,  // the same seed gives the same stars
@@ -96,6 +102,9 @@ Guide is cli.Cli {
   count as "-n --count",
   bright_limit as "--bright-limit M",
   faint_limit as "--faint-limit M"
+
+  clear as "--clear ANGLE"
+  margin as "--margin M"
 }
 
 fn Correction.applied_to(self, star: Star) -> Star {
@@ -124,6 +133,7 @@ fn Guide.criteria(self, target: Position) -> Criteria {
     bright_limit: @bright_limit,
     faint_limit: @faint_limit,
     only_steady: true,
+    clearance: @clear.map(angle => Clearance { angle, margin: @margin else default_margin }),
   }
 }
 

@@ -94,6 +94,22 @@ test "a guide prints the brightest steady stars in its ring, with both rims" wit
   })
 }
 
+test "a crowded star is left out, and doesn't use up a place" with scenarios {
+  with_field(() => {
+    expect output_of("guide sky 0 0 0.1 0.5 --bright-limit 9 --faint-limit 13 --clear 0.001 -n 3")
+        .lines()
+      == [
+        "2 0.1000000 0.0000000 9.000 0.1000000 90.0",
+        "5 0.0000000 -0.2000000 10.000 0.2000000 180.0",
+        "10 0.3000000 -0.3000000 13.000 0.4242631 135.0",
+      ]
+    expect guide_numbers("0 0 0.1 0.5 --clear 0.001 --margin 0") == "8 2 3 5 10"
+    expect guide_numbers("0 0 0.1 0.5 --clear 0.001 --margin 2.001") == "8 2 10"
+    expect guide_numbers("0 0 0.1 0.5 --clear 0") == "8 2 3 5 9"
+    expect output_of("guide sky 0 0 0.1 0.5 --clear 1") == ""
+  })
+}
+
 test "a guide follows marks and corrections" with scenarios {
   with_field(() => {
     expect output_of("mark sky 2 4") + output_of("correct sky 2 --ra 359.9 --magnitude 5") == ""
@@ -132,6 +148,11 @@ test "a guide's command line has to make sense" with scenarios {
       "1",
       "0 1 -n 0",
       "0 1 --faint-limit 100",
+      "0 1 --clear 1.0000001",
+      "0 1 --clear -0.1",
+      "0 1 --clear 0.1 --margin -0.001",
+      "0 1 --clear 0.1 --margin 100",
+      "0 1 --margin 2",
       "0 1 --bright-limit 5.001 --faint-limit 5",
     ] {
       result = run_command("guide sky 0 0 {rest}")

@@ -7,6 +7,7 @@ must only panic explicitly
 part search_proof
 
 import ./criteria { Criteria }
+import ./crowding
 import ./forest { Forest, are_unique }
 import ./layout { is_sound, stars_in }
 import ./model { Pages }
@@ -181,7 +182,8 @@ pub fn brightest(pager: Pager, criteria: Criteria, limit: Limit) -> Answer {
         effort.pages_read += 1
         match pager.read(visit.link) {
           :leaf(stars) => {
-            consider(edit best, criteria, stars)
+            usable = sift(pager, criteria, best, stars, edit effort)
+            consider(edit best, usable)
             proof if reads_are_true() and pager.is_sound() {
               finished(sky, criteria, earlier, best, rest, visit)
             }
@@ -261,25 +263,34 @@ fn add_quarters(edit waiting: Heap<Visit>, region: Region, links: [Link?; 4]) {
   }
 }
 
-fn consider(edit best: Shortlist, criteria: Criteria, stars: [Star]) {
+// Returns those of a leaf's stars that meet the criteria, unless they're too faint to matter.
+fn sift(
+  pager: Pager,
+  criteria: Criteria,
+  best: Shortlist,
+  stars: [Star],
+  edit effort: Effort,
+) -> List<Star> {
+  admitted =
+    stars.filter(star => best.wants(star) and criteria.admits(star, star.position().point()))
+  clearance = criteria.clearance else return admitted
+  crowding.uncrowded(pager, clearance, admitted, edit effort.pages_read)
+}
+
+fn consider(edit best: Shortlist, stars: [Star]) {
   claim best.limit == old best.limit
   claim every star: Star {
     best.kept.items().count_of(star)
       <= (old best).kept.items().count_of(star) + stars.count_of(star)
   }
 
-  claim every star in best.kept.items() {
-    (old best).kept.items().has(star)
-      or (stars.has(star) and criteria.admits(star, star.position().point()))
-  }
+  claim every star in best.kept.items() { (old best).kept.items().has(star) or stars.has(star) }
 
   claim every star: Star {
     if is_settled(old best, star) { is_settled(best, star) }
   }
 
-  claim every star in stars {
-    if criteria.admits(star, star.position().point()) { is_settled(best, star) }
-  }
+  claim every star in stars { is_settled(best, star) }
 
   for at, star in stars {
     invariant every kept: Star {
@@ -288,15 +299,12 @@ fn consider(edit best: Shortlist, criteria: Criteria, stars: [Star]) {
     }
 
     invariant every kept in best.kept.items() {
-      (old best).kept.items().has(kept)
-        or (stars.has(kept) and criteria.admits(kept, kept.position().point()))
+      (old best).kept.items().has(kept) or stars.has(kept)
     }
 
-    invariant every done in stars[..at] {
-      if criteria.admits(done, done.position().point()) { is_settled(best, done) }
-    }
+    invariant every done in stars[..at] { is_settled(best, done) }
 
-    if best.wants(star) and criteria.admits(star, star.position().point()) { best.add(star) }
+    if best.wants(star) { best.add(star) }
   }
 }
 
