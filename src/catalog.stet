@@ -196,6 +196,7 @@ pub fn Catalog.mark(edit self, number: StarNumber, is_unsteady: Bool) {
   @pager.header.index = tree.update(edit @pager, index, all_numbers, star, marked, address)
   proof if was_sound and reads_are_true() {
     forest.root_replaced(filed, @pager.forest(), index_root, [star], [marked])
+    forest.updated_stays_unique(start.stars(), filed.stars(), star, marked)
   }
 }
 

@@ -201,3 +201,17 @@ pub proof fn stays_unique(was: [Star], now: [Star], star: Star) {
     are_unique(now)
   }
 }
+
+// One star has taken the place of another with its number.
+pub proof fn updated_stays_unique(was: [Star], now: [Star], star: Star, updated: Star) {
+  require are_unique(was), was.has(star), updated.number == star.number
+  require is_permutation(now + [star], was + [updated])
+  claim are_unique(now)
+  claim every other: Star {
+    now.has(other) == (other == updated or (was.has(other) and other.number != star.number))
+  }
+
+  prove every other: Star {
+    now.count_of(other) + Int(other == star) == was.count_of(other) + Int(other == updated)
+  }
+}
