@@ -6,8 +6,7 @@ import random
 import system
 import ./audit { Summary }
 import ./catalog { Refusal, RefusedLine }
-import ./criteria { Criteria }
-import ./crowding { ClearAngle, Clearance, Margin }
+import ./guide { Guide }
 import ./invent
 import ./outline
 import ./page { Capacity, max_capacity }
@@ -72,40 +71,12 @@ data Search {
   explain: Bool,     // say how many pages were read, and why others weren't
 }
 
-data Guide {
-  inner: Radius,
-  outer: Radius,
-  count: Limit = 5,          // the most stars to print
-  bright_limit: Magnitude?,  // the lowest magnitude to offer
-  faint_limit: Magnitude?,   // the highest magnitude to offer
-  clear: ClearAngle?,        // leave out a star that has a neighbor this near
-  margin: Margin?,           // how much fainter a neighbor has to be to do no harm (default: 2)
-  explain: Bool,             // say how many pages were read, and why others weren't
-}
-  where inner <= outer, "INNER is over OUTER",
-    not (bright_limit is some(low) and faint_limit is some(high) and low > high),
-    "--bright-limit is over --faint-limit",
-    margin is none or clear is not none, "--margin needs --clear"
-
-const default_margin: Margin = 2
-
 data Invent {
   seed: Int = 1,  // the same seed gives the same stars
 }
 
 Command is cli.Cli
 Search is cli.Cli { count as "-n --count" }
-
-Guide is cli.Cli {
-  inner as "INNER",
-  outer as "OUTER",
-  count as "-n --count",
-  bright_limit as "--bright-limit M",
-  faint_limit as "--faint-limit M"
-
-  clear as "--clear ANGLE"
-  margin as "--margin M"
-}
 
 fn Correction.applied_to(self, star: Star) -> Star {
   // A mark stays through a correction, even if the star moves.
@@ -126,19 +97,8 @@ fn print_search(folder: Path, center: Position, radius: Radius, options: Search)
   if options.explain { explain(answer.effort) }
 }
 
-fn Guide.criteria(self, target: Position) -> Criteria {
-  Criteria {
-    circle: Circle(target, @outer),
-    beyond: Circle.beyond(target, @inner),
-    bright_limit: @bright_limit,
-    faint_limit: @faint_limit,
-    only_steady: true,
-    clearance: @clear.map(angle => Clearance { angle, margin: @margin else default_margin }),
-  }
-}
-
 fn print_guide(folder: Path, target: Position, options: Guide) {
-  answer = search.brightest(catalog.open(folder).pager, options.criteria(target), options.count)
+  answer = options.find(catalog.open(folder).pager, target)
   for star in answer.stars {
     distance = distance_text(target, star)
     has_no_angle = target.is_pole() or distance == "0.0000000" or distance == "180.0000000"
