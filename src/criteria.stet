@@ -2,6 +2,7 @@
 must only panic explicitly
 
 import ./crowding { Clearance }
+import ./region { known_address }
 import ./sky { Circle, Point }
 import ./star { Magnitude, Star }
 import ./triangle { Triangle }
@@ -13,6 +14,14 @@ pub data Criteria {
   faint_limit: Magnitude? = none,
   only_steady: Bool = false,
   clearance: Clearance? = none,
+}
+
+// The star meets the criteria, in a catalog that has `all` these stars.
+pub spec fn Criteria.accepts(self, star: Star, all: [Star]) -> Bool {
+  opaque
+  known_address(star) is some(address)
+    and @admits(star, address.point)
+    and not (@clearance is some(clearance) and clearance.is_broken(star, all))
 }
 
 // Whether the star will do, apart from its neighbors. `point` is where it is.

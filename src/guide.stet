@@ -4,11 +4,12 @@ must only panic explicitly
 import cli
 import ./criteria { Criteria }
 import ./crowding { ClearAngle, Clearance, Margin }
-import ./pager { Pager }
+import ./pager { Pager, reads_are_true }
+import ./region { is_in }
 import ./search { Answer }
 import ./shortlist { Limit }
-import ./sky { Circle, Position, Radius }
-import ./star { Magnitude }
+import ./sky { Circle, Position, Radius, known_beyond, known_circle }
+import ./star { Magnitude, Star }
 
 pub data Guide {
   inner: Radius,
@@ -39,6 +40,25 @@ const default_margin: Margin = 2
 
 // Returns the brightest usable stars around the target.
 pub fn Guide.find(self, pager: Pager, target: Position) -> Answer {
+  // Whatever state the catalog is in, a star that's read as marked is never offered.
+  claim if succeeds {
+    result.stars.size <= @count and every star in result.stars { not star.is_unsteady }
+  }
+
+  // The answer is a full scan's. Its stars are usable, and each outshines the next, so none is
+  // repeated. A usable star is left out only if the answer is full of brighter ones.
+  claim if succeeds and reads_are_true() and pager.is_sound() {
+    (every star in result.stars {
+      pager.stars().has(star) and @may_offer(star, target, pager.stars())
+    })
+      and (every i in 1..result.stars.size { result.stars[i - 1].outshines(result.stars[i]) })
+      and every star in pager.stars() {
+        if @may_offer(star, target, pager.stars()) and not result.stars.has(star) {
+          result.stars.size == @count and every other in result.stars { other.outshines(star) }
+        }
+      }
+  }
+
   criteria = Criteria {
     circle: Circle(target, @outer),
     beyond: Circle.beyond(target, @inner),
@@ -48,5 +68,36 @@ pub fn Guide.find(self, pager: Pager, target: Position) -> Answer {
     clearance: @clear.map(angle => Clearance { angle, margin: @margin else default_margin }),
   }
 
+  spec all = pager.stars()
+  prove if pager.is_sound() {
+    every star in all {
+      @is_crowded(star, all)
+        == (criteria.clearance is some(clearance) and clearance.is_broken(star, all))
+    }
+  }
+
+  prove if pager.is_sound() {
+    every star in all { @may_offer(star, target, all) == criteria.accepts(star, all) }
+  }
+
   search.brightest(pager, criteria, @count)
+}
+
+// The four rules for a usable star, in a catalog that has `all` these stars.
+spec fn Guide.may_offer(self, star: Star, target: Position, all: [Star]) -> Bool {
+  known_circle(target, @outer) is some(within)
+    and known_beyond(target, @inner) is some(beyond)
+    and is_in(within, star)
+    and is_in(beyond, star)
+    and (@bright_limit else star.magnitude) <= star.magnitude <= (@faint_limit else star.magnitude)
+    and not star.is_unsteady
+    and not @is_crowded(star, all)
+}
+
+spec fn Guide.is_crowded(self, star: Star, all: [Star]) -> Bool {
+  @clear is some(angle)
+    and known_circle(star.position(), angle) is some(near)
+    and any other in all {
+      other != star and is_in(near, other) and other.magnitude < star.magnitude + (@margin else 2)
+    }
 }

@@ -1,5 +1,5 @@
 // The part of the sky, or of the star numbers, that a node of a tree stands for.
-import ./sky { Point }
+import ./sky { Circle, Point }
 import ./star { Star, StarNumber }
 import ./triangle { Face, Quarter, Triangle }
 
@@ -49,6 +49,11 @@ pub fn Address.of(star: Star) -> Address {
 // Proofs can't follow the trigonometry, so to them this is none if it panics.
 pub fn known_address(star: Star) -> Address? { Address.of(star) }
 
+pub spec fn is_in(circle: Circle, star: Star) -> Bool {
+  opaque
+  known_address(star) is some(address) and circle.contains(address.point)
+}
+
 // The star belongs in this quarter of the region.
 pub spec fn Region.files_in(self, quarter: Int, star: Star) -> Bool {
   opaque
@@ -65,6 +70,14 @@ pub spec fn Region.covers(self, star: Star) -> Bool {
 pub proof fn quarter_covers(region: Region, quarter: Quarter, star: Star) {
   require region.covers(star), region.files_in(quarter, star)
   claim region.can_split() and region.quarter(quarter).covers(star)
+}
+
+pub proof fn quarter_covers_all(region: Region, quarter: Quarter, stars: [Star]) {
+  require region.can_split(),
+    every star in stars { region.covers(star) and region.files_in(quarter, star) }
+  claim every star in stars { region.quarter(quarter).covers(star) } by {
+    quarter_covers(region, quarter, star)
+  }
 }
 
 pub fn Region.quarter_of(self, address: Address) -> Quarter {

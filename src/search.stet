@@ -14,7 +14,7 @@ import ./model { Pages }
 import ./page { Link, Node }
 import ./page_file { PageNumber }
 import ./pager { Pager, reads_are_true }
-import ./region { Region, known_address }
+import ./region { Region, is_in }
 import ./shortlist { Limit, Shortlist }
 import ./sky { Circle, Point }
 import ./star { Star }
@@ -115,15 +115,18 @@ pub fn brightest(pager: Pager, criteria: Criteria, limit: Limit) -> Answer {
     (every star in result.stars { pager.stars().has(star) })
       and (every i in 1..result.stars.size { result.stars[i - 1].outshines(result.stars[i]) })
       and every star in pager.stars() {
-        if is_admitted(criteria, star) and not result.stars.has(star) {
+        if criteria.accepts(star, pager.stars()) and not result.stars.has(star) {
           result.stars.size == limit and every other in result.stars { other.outshines(star) }
         }
       }
   }
 
-  // Even in a catalog that isn't sound, an admitted star that's properly filed is left out only
-  // if the answer is full of brighter ones. `nodes` stands for whatever the pages hold, and `trail`
-  // for the way down to the star.
+  claim if succeeds and reads_are_true() and pager.is_sound() {
+    every star in result.stars { criteria.accepts(star, pager.stars()) }
+  }
+
+  // This is `brightest_in`'s claim about a catalog that isn't sound. There, nothing can be said of
+  // a star's neighbors.
   claim every nodes: Map<PageNumber, Node> {
     every trail: List<Visit> {
       every star: Star {
@@ -132,6 +135,7 @@ pub fn brightest(pager: Pager, criteria: Criteria, limit: Limit) -> Answer {
               and reads_agree(nodes)
               and starts_at_a_face(pager.header.faces, trail)
               and is_trail(nodes, trail, star, point)
+              and criteria.clearance is none
               and criteria.admits(star, point) {
             result.stars.has(star)
               or (result.stars.size == limit
@@ -150,6 +154,11 @@ pub fn brightest(pager: Pager, criteria: Criteria, limit: Limit) -> Answer {
       is_on_course(sky, criteria, best, waiting.items())
     }
 
+    invariant every star in best.kept.items() { criteria.admits(star, star.position().point()) }
+    invariant if reads_are_true() and pager.is_sound() {
+      every star in best.kept.items() { criteria.accepts(star, pager.stars()) }
+    }
+
     // Until the star has been dealt with, some part of its trail is waiting.
     invariant every nodes: Map<PageNumber, Node> {
       every trail: List<Visit> {
@@ -158,6 +167,7 @@ pub fn brightest(pager: Pager, criteria: Criteria, limit: Limit) -> Answer {
             if reads_agree(nodes)
                 and starts_at_a_face(pager.header.faces, trail)
                 and is_trail(nodes, trail, star, point)
+                and criteria.clearance is none
                 and criteria.admits(star, point) {
               is_settled(best, star) or meets(waiting, trail)
             }
@@ -184,6 +194,17 @@ pub fn brightest(pager: Pager, criteria: Criteria, limit: Limit) -> Answer {
           :leaf(stars) => {
             usable = sift(pager, criteria, best, stars, edit effort)
             consider(edit best, usable)
+            prove every star: Star {
+              best.kept.items().count_of(star)
+                <= earlier.kept.items().count_of(star) + stars.count_of(star)
+            }
+
+            prove if criteria.clearance is none {
+              every star in stars {
+                if criteria.admits(star, star.position().point()) { is_settled(best, star) }
+              }
+            }
+
             proof if reads_are_true() and pager.is_sound() {
               finished(sky, criteria, earlier, best, rest, visit)
             }
@@ -271,6 +292,28 @@ fn sift(
   stars: [Star],
   edit effort: Effort,
 ) -> List<Star> {
+  claim if succeeds {
+    every star: Star { result.count_of(star) <= stars.count_of(star) }
+  }
+
+  claim if succeeds {
+    every star in result { criteria.admits(star, star.position().point()) }
+  }
+
+  claim if succeeds and criteria.clearance is none {
+    every star in stars {
+      if best.is_improved_by(star) and criteria.admits(star, star.position().point()) {
+        result.has(star)
+      }
+    }
+  }
+
+  claim if succeeds and reads_are_true() and pager.is_sound() {
+    every star in stars {
+      result.has(star) == (best.is_improved_by(star) and criteria.accepts(star, pager.stars()))
+    }
+  }
+
   admitted =
     stars.filter(star => best.wants(star) and criteria.admits(star, star.position().point()))
   clearance = criteria.clearance else return admitted
@@ -306,16 +349,6 @@ fn consider(edit best: Shortlist, stars: [Star]) {
 
     if best.wants(star) { best.add(star) }
   }
-}
-
-spec fn is_in(circle: Circle, star: Star) -> Bool {
-  opaque
-  known_address(star) is some(address) and circle.contains(address.point)
-}
-
-spec fn is_admitted(criteria: Criteria, star: Star) -> Bool {
-  opaque
-  known_address(star) is some(address) and criteria.admits(star, address.point)
 }
 
 // Every page that has been read held what `nodes` says.

@@ -39,7 +39,7 @@ spec fn accounts_for(all: [Star], criteria: Criteria, best: Shortlist, left: [St
     best.kept.items().count_of(star) + left.count_of(star) <= all.count_of(star)
   })
     and every star in all {
-      not is_admitted(criteria, star) or is_settled(best, star) or left.count_of(star) > 0
+      not criteria.accepts(star, all) or is_settled(best, star) or left.count_of(star) > 0
     }
 }
 
@@ -113,7 +113,7 @@ proof fn finished(
   }
 
   require every star in visit.stars(sky.pages) {
-    if is_admitted(criteria, star) { is_settled(now, star) }
+    if criteria.accepts(star, sky.stars()) { is_settled(now, star) }
   }
 
   claim is_on_course(sky, criteria, now, waiting)
@@ -200,7 +200,7 @@ proof fn ended(sky: Forest, criteria: Criteria, best: Shortlist, ranked: [Star])
   claim every star in ranked { sky.stars().has(star) }
   claim every i in 1..ranked.size { ranked[i - 1].outshines(ranked[i]) }
   claim every star in sky.stars() {
-    if is_admitted(criteria, star) and not ranked.has(star) {
+    if criteria.accepts(star, sky.stars()) and not ranked.has(star) {
       ranked.size == best.limit and every other in ranked { other.outshines(star) }
     }
   }

@@ -110,6 +110,10 @@ pub fn Circle.beyond(center: Position, radius: Radius) -> Circle {
   :around(center.point().opposite(), chord(180 - radius) + rim_allowance)
 }
 
+// Proofs can't follow the trigonometry, so to them these are none if it panics.
+pub fn known_circle(center: Position, radius: Radius) -> Circle? { Circle(center, radius) }
+pub fn known_beyond(center: Position, radius: Radius) -> Circle? { Circle.beyond(center, radius) }
+
 pub fn Circle.contains(self, point: Point) -> Bool {
   match self {
     :around(center, reach) => center.squared_distance(point) <= square(reach)
