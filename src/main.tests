@@ -533,6 +533,19 @@ test "an out-of-date page is reported, though its count and brightest star are r
   })
 }
 
+test "a neighbor's page that's out of date is reported, and its star isn't offered" with scenarios {
+  with_stars(["1 10 0.001 9", "2 10 -0.001 12", "3 80 -80 1"], () => {
+    earlier = saved_pages()
+    expect guide_numbers("10 0.1 0 0.0995 --clear 0.01") == "1"
+    expect output_of("correct sky 2 --magnitude 10") == ""
+    expect guide_numbers("10 0.1 0 0.0995 --clear 0.01") == ""
+
+    restore_page(3, earlier)
+    expect guide_numbers("10 0.1 0 0.0995") == "1"
+    expect run_command("guide sky 10 0.1 0 0.0995 --clear 0.01") == failure(3, "page 3 is damaged")
+  })
+}
+
 // The first release saved this, with a capacity of 2, after stars 1 to 4 were loaded and 4 removed.
 const unstamped_pages: [u8] = embed "golden/unstamped.pages"
 

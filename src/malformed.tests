@@ -3,6 +3,7 @@ import bytes
 import system { FakeDisk }
 import ./audit
 import ./catalog
+import ./crowding { Clearance }
 import ./page { Header, Link, Node }
 import ./page_file { Damage, PageFile }
 import ./pager { Pager }
@@ -56,6 +57,18 @@ test "a face that's deeper than any can be is damage" {
   expect catalog.open("sky").list() fails Damage.page(2)
   expect audit.check(catalog.open("sky").pager) fails Damage.page(2)
   expect catalog.change("sky", (edit stars) => stars.remove(0)) fails Damage.page(2)
+  expect catalog.change("sky", (edit stars) => stars.mark(0, is_unsteady: true)) fails Damage.page(
+    2
+  )
+
+  var pages_read: Size = 0
+  clearance = Clearance { angle: 1, margin: 2 }
+  expect crowding.uncrowded(
+    catalog.open("sky").pager,
+    clearance,
+    [parse_star("1 0 0 9")],
+    edit pages_read,
+  ) fails Damage.page(2)
 }
 
 test "an index that's deeper than any can be is damage" {

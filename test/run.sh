@@ -32,7 +32,8 @@ test ! -e killed/redo
 # A reader whose output is stuck in a pipe doesn't hold up a writer.
 "$PROGRAM" create wide --capacity 4
 head -20000 stars | "$PROGRAM" load wide -
-for reader in 'list wide' 'triangles wide' 'search wide 0 0 180 -n 20000'; do
+for reader in 'list wide' 'triangles wide' 'search wide 0 0 180 -n 20000' \
+  'guide wide 0 0 0 180 -n 20000 --clear 0.01'; do
   "$PROGRAM" $reader | {
     read -r _
     timeout 20 "$PROGRAM" correct wide 1 --magnitude 3
