@@ -157,10 +157,6 @@ fn drop_crowded_by(stars: [Star], edit left: List<Candidate>) {
   claim every candidate in old left { left.has(candidate) == not candidate.is_crowded_in(stars) }
 
   for at, other in stars {
-    invariant every candidate: Candidate {
-      left.count_of(candidate) <= (old left).count_of(candidate)
-    }
-
     invariant every candidate in old left {
       left.has(candidate) == not candidate.is_crowded_in(stars[..at])
     }

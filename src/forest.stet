@@ -210,8 +210,4 @@ pub proof fn updated_stays_unique(was: [Star], now: [Star], star: Star, updated:
   claim every other: Star {
     now.has(other) == (other == updated or (was.has(other) and other.number != star.number))
   }
-
-  prove every other: Star {
-    now.count_of(other) + Int(other == star) == was.count_of(other) + Int(other == updated)
-  }
 }

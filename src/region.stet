@@ -75,9 +75,7 @@ pub proof fn quarter_covers(region: Region, quarter: Quarter, star: Star) {
 pub proof fn quarter_covers_all(region: Region, quarter: Quarter, stars: [Star]) {
   require region.can_split(),
     every star in stars { region.covers(star) and region.files_in(quarter, star) }
-  claim every star in stars { region.quarter(quarter).covers(star) } by {
-    quarter_covers(region, quarter, star)
-  }
+  claim every star in stars { region.quarter(quarter).covers(star) }
 }
 
 pub fn Region.quarter_of(self, address: Address) -> Quarter {

@@ -341,10 +341,6 @@ fn consider(edit best: Shortlist, stars: [Star]) {
         <= (old best).kept.items().count_of(kept) + stars[..at].count_of(kept)
     }
 
-    invariant every kept in best.kept.items() {
-      (old best).kept.items().has(kept) or stars.has(kept)
-    }
-
     invariant every done in stars[..at] { is_settled(best, done) }
 
     if best.wants(star) { best.add(star) }

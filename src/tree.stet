@@ -198,12 +198,6 @@ pub fn update(
     }
   }
 
-  prove if was_sound and reads_are_true() {
-    pager.is_in_order()
-      and job.has_draft(pager.pages, link.page, node)
-      and is_permutation(stars_under(pager.pages, node, region) + [star], had + [updated])
-  }
-
   write_node(edit pager, link.page, node, proof_only(job))
 }
 
