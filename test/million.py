@@ -96,7 +96,8 @@ skycat("create", "sky")
 skycat("load", "sky", "-", stdin=lines)
 assert skycat("list", "sky").stdout == lines
 
-rows = map(str.split, lines.splitlines())
+# Sorting first leaves the stars in order in memory, which makes a scan several times quicker.
+rows = map(str.split, sorted(lines.splitlines(), key=lambda line: float(line.split()[3])))
 stars = sorted((float(mag), int(number), float(ra), float(dec)) for number, ra, dec, mag in rows)
 compare_searches(stars)
 
