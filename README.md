@@ -11,6 +11,15 @@ guide stars. Build it with `stet build -o tmp/skycat`, and put that on your PATH
     2000001 83.8200000 -5.3900000 8.750 0.0222815
     463994 83.8066599 -5.0703735 14.890 0.3296932
     597030 83.9461858 -5.2750923 15.950 0.1918001
+    $ skycat guide sky 83.82 -5.39 0.1 0.5 --bright-limit 10 --clear 0.01 -n 2
+    463994 83.8066599 -5.0703735 14.890 0.3199025 357.6
+    597030 83.9461858 -5.2750923 15.950 0.1702619 47.6
+    $ skycat mark sky 463994
+    $ skycat show sky 463994
+    463994 83.8066599 -5.0703735 14.890 unsteady
+    $ skycat guide sky 83.82 -5.39 0.1 0.5 --bright-limit 10 --clear 0.01 -n 2
+    597030 83.9461858 -5.2750923 15.950 0.1702619 47.6
+    474957 83.5948589 -5.1335673 16.273 0.3406169 318.8
 
 A star is a line with its number, right ascension, declination and magnitude. A search adds its
 distance from the center. Angles are in degrees, with up to 7 decimal places, and magnitudes have up
@@ -23,11 +32,27 @@ to 3. A lower magnitude is brighter.
 | `load DIR FILE` | Adds all of a file's stars, or none. `-` is standard input |
 | `correct DIR NUMBER [--ra N] [--dec N] [--magnitude N]` | Changes a star |
 | `remove DIR NUMBER...` | Removes all of these stars, or none |
+| `mark DIR NUMBER...`, `unmark DIR NUMBER...` | Marks all of these stars as unsteady, or takes their marks off, or changes none |
 | `search DIR RA DEC RADIUS [-n N] [--explain]` | Prints the brightest N stars in a circle (5 by default). `--explain` counts the pages read and skipped |
+| `guide DIR RA DEC INNER OUTER [-n N] [--bright-limit M] [--faint-limit M] [--clear ANGLE] [--margin M] [--explain]` | Prints the brightest N usable guide stars in a ring (5 by default). `--explain` includes the pages read for neighbors |
 | `show DIR NUMBER`, `list DIR` | Prints one star, or all of them |
 | `triangles DIR` | Prints each triangle's name, kind, count of stars and brightest star |
 | `check DIR` | Reads every page, and looks for damage |
 | `invent COUNT [--seed N]` | Prints made-up stars |
+
+A star is usable as a guide if all of these hold:
+1. It's from INNER to OUTER degrees from the target, rims included.
+2. Its magnitude is at least the bright limit and at most the faint limit, where they're given.
+3. It isn't marked.
+4. With `--clear`, no other star within ANGLE of it (0 to 1 degree, rim included) has a magnitude less
+   than its own plus the margin, which is 2 by default and can't be negative. Any star can crowd it,
+   even one that's marked, outside the ring or beyond the limits.
+
+`guide` prints a search's line and then the star's position angle at the target, from north through
+east, to one decimal place. That's `-` if the target is a pole, or the distance prints as 0 or 180.
+
+`show` and `list` end a marked star's line with `unsteady`, and `load` reads that back. A mark stays
+through `correct`, and goes with `remove`. `search` and `triangles` take no notice of marks.
 
 What `load` reads has to be empty or end with LF or CR LF, whatever its last line holds. Otherwise it
 may have been cut short, and nothing is added. A cut that falls just after a line ending, or before the
@@ -49,6 +74,11 @@ Operators have to share one machine. NOTES.md says what access separate accounts
   leaf again. A branch has each quarter's count and brightest star. A second tree finds stars by number.
 - **Search** (search, shortlist). It visits triangles in order of their brightest stars, and skips
   those that are outside the circle or too faint to matter.
+- **Guide stars** (guide, criteria, crowding). A guide is the same search with more criteria. Before a
+  leaf's stars go on the shortlist, one more walk from the top looks for all of their neighbors.
+- **Marks** (star). A mark is saved as part of its star, in both trees. A catalog from before marks opens
+  with none, and its pages take the new layout as they're next written. After any change to its
+  stars, the older `skycat` reports it as damaged.
 - **The redo log** (page_file). A change saves its new pages in `DIR/redo`, then writes them into
   `DIR/pages`, and then removes the log. After a crash, readers use the log and the next writer redoes
   it, so never delete it or copy a catalog without it, and restore a backup as a whole folder. Writers
@@ -58,10 +88,10 @@ Operators have to share one machine. NOTES.md says what access separate accounts
   later change would have written. A catalog from before stamps still opens, and its pages get them as
   they're next written. The older `skycat` can't read it after that.
 
-| Measured with | Load | Memory for the load | Disk | A search of half a degree |
-|-|-|-|-|-|
-| 1 million stars | 3 s | 200 MB | 175 MB | 7 pages, under 10 ms |
-| 10 million stars | 53 s | 1.9 GB | 2.1 GB | 23 pages, under 10 ms |
+| Measured with | Load | Memory for the load | Disk | A search of half a degree | A guide from 0.1 to 0.5, with `--clear 0.01` |
+|-|-|-|-|-|-|
+| 1 million stars | 6 s | 210 MB | 175 MB | 7 pages, under 10 ms | 13 pages, under 10 ms |
+| 10 million stars | 70 s | 2.2 GB | 2.1 GB | 23 pages, under 10 ms | 77 pages, under 10 ms |
 
 ## What's proved
 A catalog is *sound* if:
@@ -71,8 +101,8 @@ A catalog is *sound* if:
 - each page is either free or in exactly one place in one tree, and no leaf has more than 144 stars
 
 **Changes** (catalog, tree, pager; "sound" is defined in model, layout and forest)
-- A new catalog's header, with no other pages, is sound. Each add, correction or removal that succeeds
-  leaves a sound catalog sound, whatever it splits, rejoins, frees or uses again.
+- A new catalog's header, with no other pages, is sound. Each add, correction, removal or change of a
+  mark that succeeds leaves a sound catalog sound, whatever it splits, rejoins, frees or uses again.
 - It adds, replaces or removes just the star that was named, and no other is lost, repeated or altered.
   Adding a number that's taken never succeeds, and nor does correcting or removing one that isn't there.
   None of them is refused for any other reason.
@@ -80,13 +110,19 @@ A catalog is *sound* if:
   number, the reason is true of the request and of the catalog as it was: the number was there already,
   or wasn't there, or is given twice. That it's the first such number, the counting of lines and the
   message's words are only tested.
+- A `mark` or an `unmark` that succeeds sets the marks of just the named stars, and changes nothing else
+  about any star. If it's refused for a number, the reason is true in the same way. Applying a
+  correction to a star keeps its number and its mark.
 - A change succeeds only if it has committed, and a commit saves the header and just the changed pages
   in the catalog's log. A header or a node decodes to what was encoded.
 
-**Answers** (search, catalog, star, triangle)
+**Answers** (search, guide, crowding, catalog, star, triangle)
 - A search of a sound catalog gives exactly what a full scan would. Each star in the answer is in the
   catalog and the circle, and is there once. They're in order, there are no more than were asked for,
   and a star in the circle is left out only if the answer is full of stars that come before it.
+- A guide in a sound catalog gives exactly what a full scan by the four rules would, in the same sense.
+  So it never offers a marked or crowded star, wherever the neighbor is filed, and unusable stars never
+  use up its places.
 - That order is by magnitude, and then by number, with the lower first.
 - A search skips a triangle only if it can't improve the answer. Even in a catalog that isn't sound, it
   doesn't miss a star that could, if the triangles above that star cover it and remember one as bright.
@@ -108,15 +144,15 @@ A catalog is *sound* if:
 - A reader takes the folder's lock before it looks at the log, and a writer takes that same lock for
   itself alone. Every commit comes after a writer's lock.
 - Whatever the files hold, no index is out of range and no sum overflows in page_file, pager, tree,
-  catalog, search, outline or audit, apart from their counters.
+  catalog, search, guide, criteria, crowding, outline or audit, apart from their counters.
 
 ### Where the proofs stop
 - **At the disk.** The proofs of changes and answers suppose that the catalog was sound when it was
   opened, and that a page which passes its checks holds what was last committed there.
 - **At calls that return.** They don't rule out a panic that's written in the code or is in another
   module, or a report of damage in a sound catalog.
-- **At points.** They take as given the turning of degrees into points and circles, and the test of
-  whether a point is in a circle.
+- **At points.** They take as given the turning of degrees into points and circles, including both
+  rims of a ring, and the test of whether a point is in a circle.
 - **At the command line.** They don't cover reading arguments or printing, or that a command asks for the
   changes that its arguments name.
 
@@ -128,6 +164,10 @@ A catalog is *sound* if:
 - That a tree that's too deep, or a count at its limit, is reported as damage.
 - That a change is all or nothing through a kill, a power cut or a failing disk at each file operation,
   that a refused one saves nothing, and that commands which overlap act as if they took turns.
+- That marks follow their stars through whole commands, that a new star has none, that marking splits
+  and rejoins nothing, and that a refused `mark` or `unmark` names the first number that's at fault.
+- That older catalogs open with nothing marked, and that each star in a full page of one can be marked.
+- Position angles, which are compared with spherical trigonometry, and how many pages a guide reads.
 - That a refused load or removal leaves the pages as they were, and names the first number that can't be
   added or removed. Generated requests are compared with a plain list.
 - That a change waits only for the reads that began before it.
@@ -137,7 +177,7 @@ A catalog is *sound* if:
 - Turning degrees into points and circles. It's compared with spherical trigonometry, and tried on the
   rim and one last decimal place beyond it.
 - The whole program's answers, on a million stars against a separate scan in Python.
-- Reading and printing stars, with generated files cut at every byte, and the commands `triangles` and
+- Reading and printing stars and their marks, with generated files cut at every byte, and the commands `triangles` and
   `check`.
 
 ## What's checked at run time
