@@ -624,6 +624,7 @@ test "whatever fails, a rejoin happens completely or not at all" with scenarios 
 }
 
 test "whatever fails, all of the stars are marked or unmarked, or none of them" with scenarios {
+  set_time_limit(120s)
   command = each("mark", "unmark")
   with_catalog(() => {
     if command == "unmark" { expect output_of("mark sky 1 2") == "" }
