@@ -1,7 +1,9 @@
 # Notes
 
 ## Open questions about the spec
-None.
+- Should `load --replace` take the mark off a star whose line doesn't say `unsteady`? Its ticket says
+  that the line takes the old star's place, and doesn't mention marks. Rule 11 says that a mark stays,
+  and a list of measurements knows nothing of our marks, so it stays.
 
 ## Rules that must always hold
 1. A search gives me exactly what a full scan would: the brightest stars in my circle, with a tie
@@ -22,6 +24,9 @@ None.
 10. `guide` gives exactly what a full scan by its rules would, so it never offers a marked or crowded
     star, whichever triangle the neighbor is in.
 11. A mark stays with its star, and no other, until I unmark or remove that star.
+12. After `load --replace` succeeds, each star in the file is in the catalog once, with its line's
+    position and magnitude, and no search finds it at a place that it has left. Stars that the file
+    doesn't name are as they were. A refused one changes nothing.
 
 ## Other rules
 - A star's number is from 0 to 2^63 - 1, and can't be corrected. It's free again once it's removed.
@@ -39,14 +44,17 @@ None.
   bright. Its `--explain` counts a page each time that it's read, and only the ring's skipped triangles.
 - A position angle that's exactly halfway between two tenths of a degree may be rounded either way.
 - Marking or unmarking a star never splits or rejoins a triangle.
-- `load` skips blank lines and those that begin with `#`. It never replaces a star. Lines end with LF
-  or CR LF, and one with a CR in the middle is refused, even if it's a comment.
+- `load` skips blank lines and those that begin with `#`. It replaces a star only with `--replace`. Lines
+  end with LF or CR LF, and one with a CR in the middle is refused, even if it's a comment.
+- With `--replace`, a line that says `unsteady` marks its star. One that leaves its star's position and
+  magnitude as they are splits and rejoins nothing.
 - A line's fifth field has to be `unsteady`, in lower case. Any other, or a sixth, is malformed.
 - `load` reports the first faulty line. On a last line with no ending, a CR in the middle is reported
   as that, and any other fault as the missing ending. A byte-order mark at the start is skipped, but
   an input that has only that isn't empty, so it's refused.
 - `load`, `remove`, `mark` and `unmark` refuse a number that's given twice, and say so. The first number
-  that's at fault decides the message, so `remove sky 9 9` with no star 9 says that there's none.
+  that's at fault decides the message, so `remove sky 9 9` with no star 9 says that there's none. With
+  `--replace`, a number is at fault only where it's repeated, whether or not the catalog has it.
 - `load` names the line of that number, counting from 1 with blank lines and comments. A malformed or
   unended line, anywhere in the file, is reported instead.
 - A change is held in memory until it commits, and needs room on the disk for its log, even if it only
