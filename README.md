@@ -29,7 +29,7 @@ to 3. A lower magnitude is brighter.
 |-|-|
 | `create DIR [--capacity N]` | Makes an empty catalog, with up to N stars in a page (144 at most, and by default) |
 | `add DIR NUMBER RA DEC MAGNITUDE` | Adds a star |
-| `load DIR FILE` | Adds all of a file's stars, or none. `-` is standard input |
+| `load DIR FILE [--replace]` | Adds all of a file's stars, or none. `-` is standard input. With `--replace`, a line whose number is taken replaces that star, and isn't refused |
 | `correct DIR NUMBER [--ra N] [--dec N] [--magnitude N]` | Changes a star |
 | `remove DIR NUMBER...` | Removes all of these stars, or none |
 | `mark DIR NUMBER...`, `unmark DIR NUMBER...` | Marks all of these stars as unsteady, or takes their marks off, or changes none |
@@ -53,6 +53,10 @@ east, to one decimal place. That's `-` if the target is a pole, or the distance 
 
 `show` and `list` end a marked star's line with `unsteady`, and `load` reads that back. A mark stays
 through `correct`, and goes with `remove`. `search` and `triangles` take no notice of marks.
+
+`load --replace` takes in a revised list as one change. Each star that it names gets its line's position
+and magnitude, and the others stay as they are. A marked star keeps its mark, even if its line doesn't
+say `unsteady`. A number that's in the file twice is refused, even if the two lines are the same.
 
 What `load` reads has to be empty or end with LF or CR LF, whatever its last line holds. Otherwise it
 may have been cut short, and nothing is added. A cut that falls just after a line ending, or before the

@@ -200,6 +200,15 @@ pub fn Catalog.mark(edit self, number: StarNumber, is_unsteady: Bool) {
   }
 }
 
+// Adds this star, or corrects the one that has its number. That may gain a mark, but never loses
+// one.
+fn Catalog.revise(edit self, star: Star) {
+  held = tree.find(@pager, star.number) else return @add(star)
+  corrected = Star { ..star, is_unsteady: held.is_unsteady }
+  if corrected != held { @correct(corrected) }
+  if star.is_unsteady and not held.is_unsteady { @mark(star.number, is_unsteady: true) }
+}
+
 // Stops at the first line whose star can't be added.
 pub fn Catalog.add_all(edit self, lines: [StarLine]) {
   spec was_sound = (old @pager).is_sound()
@@ -232,6 +241,25 @@ pub fn Catalog.add_all(edit self, lines: [StarLine]) {
       refusal: Refusal = if is_repeat { :given_twice(number) } else { :number_taken(number) }
       fail RefusedLine { line_number: line.line_number, refusal }
     }
+  }
+}
+
+// Adds each line's star, or revises the one that has its number.
+pub fn Catalog.revise_all(edit self, lines: [StarLine]) {
+  check_no_repeats(lines)
+  for line in lines { @revise(line.star) }
+}
+
+// Refuses the first line that has an earlier one's number.
+fn check_no_repeats(lines: [StarLine]) {
+  var seen = Set<StarNumber>()
+  for line in lines {
+    number = line.star.number
+    if seen.has(number) {
+      fail RefusedLine { line_number: line.line_number, refusal: :given_twice(number) }
+    }
+
+    seen.add(number)
   }
 }
 

@@ -37,7 +37,7 @@ type Command =
     dec: Declination,
     magnitude: Magnitude,
   )
-  | load(dir: cli.File, file: cli.FileOrDash)  // add all of a file's stars, or none
+  | load(dir: cli.File, file: cli.FileOrDash, Load)  // add all of a file's stars, or none
   | correct(dir: cli.File, number: StarNumber, Correction)  // change a star's position or magnitude
   | remove(dir: cli.File, numbers: Numbers)  // remove all of these stars, or none
   | mark(dir: cli.File, numbers: Numbers)  // mark all of these stars as unsteady, or none
@@ -54,6 +54,10 @@ type Command =
 
 data Create {
   capacity: Capacity = max_capacity,  // the most stars in a page
+}
+
+data Load {
+  replace: Bool,  // let a line replace the star that has its number, keeping any mark
 }
 
 data Correction {
@@ -157,9 +161,11 @@ fn run(command: Command) {
       star = Star { number, ra, dec, magnitude }
       catalog.change(dir.path(), (edit stars) => stars.add(star))
     }
-    :load(dir, file) => {
+    :load(dir, file, options) => {
       loaded = read_stars(io.reader_or_stdin(file.path()))
-      catalog.change(dir.path(), (edit stars) => stars.add_all(loaded))
+      catalog.change(dir.path(), (edit stars) => {
+        if options.replace { stars.revise_all(loaded) } else { stars.add_all(loaded) }
+      })
     }
     :correct(dir, number, correction) => catalog.change(dir.path(), (edit stars) => {
       stars.correct(correction.applied_to(stars.get(number)))
