@@ -3,7 +3,7 @@ import server/scenarios {
   CommandResult, check_all_or_nothing, check_concurrent, main_host, read_file_bytes, run_command,
   set_disk_fault, write_file,
 }
-import ./samples { Spot }
+import ./samples { Sample, SmallCapacity, Spot }
 
 fn with_tool(scene: fn()) { scenarios.run(main, autostart: false, scene) }
 
@@ -517,10 +517,61 @@ test "a refused load or removal changes nothing, and what it says is true" (requ
   )
 }
 
+type RevisedList = List<Sample> where it.size <= 10
+type RevisedLists = List<RevisedList> where it.size <= 5
+
+// Revises a plain list, and returns what the command should say.
+fn revise_model(edit model: List<Star>, revised: [Star]) -> CommandResult {
+  for at, star in revised {
+    if revised[..at].any(earlier => earlier.number == star.number) {
+      return failure(1, "line {at + 1}: star {star.number} is given twice")
+    }
+  }
+
+  for star in revised {
+    was_marked = model.any(held => held.number == star.number and held.is_unsteady)
+    model.retain(held => held.number != star.number)
+    model.push(Star { ..star, is_unsteady: star.is_unsteady or was_marked })
+  }
+
+  model.sort_by(star => star.number)
+  CommandResult {}
+}
+
+fn listing_of(stars: [Star]) -> Text { stars.map(star => "{star.listing()}\n").join("") }
+
+test "revised lists agree with a plain list, and no star is found where it was" (
+  capacity: SmallCapacity,
+  lists: RevisedLists,
+) with scenarios {
+  set_time_limit(120s)
+  with_tool(() => {
+    expect output_of("create sky --capacity {capacity}") == ""
+    var model = List<Star>()
+    for list in lists {
+      (before, pages) = (copy model, saved_pages())
+      revised = list.map(sample => sample.star())
+      expected = revise_model(edit model, revised)
+      expect load_revised(listing_of(revised)) == expected
+      is_untouched = saved_pages() == pages
+      expect expected.exit_code == 0 or is_untouched
+      expect output_of("list sky") == listing_of(model)
+      expect output_of("check sky").starts_with("sound: ")
+
+      for left in before.filter(star => not model.has(star)) {
+        for line in output_of("search sky {left.ra} {left.dec} 0 -n 50").lines() {
+          expect model.any(star => line == "{star.text()} 0.0000000")
+        }
+      }
+    }
+  })
+}
+
 type Edit =
   | add(Few)
   | remove(Few)
   | move(Few, Spot)
+  | revise(Few, Spot)
   | mark(first: Few, rest: List<Few>, is_unsteady: Bool)
 
 type Edits = List<Edit> where it.size <= 12
@@ -540,6 +591,10 @@ test "a mark stays with its star and no other, until it's unmarked or removed" (
           _ = run_command(
             "correct sky {number} --ra {spot.position().ra} --dec {spot.position().dec}"
           )
+        }
+        :revise(number, spot) => {
+          expect load_revised("{number} {spot.position().ra} {spot.position().dec} 0\n")
+            == CommandResult {}
         }
         :mark(first, rest, is_unsteady) => {
           numbers = [first] + rest.first_items(2)
@@ -588,6 +643,9 @@ test "damage is reported" with scenarios {
     for command in ["check sky", "search sky 0 0 180", "remove sky 1"] {
       expect run_command(command) == failure(3, "page 1 is damaged")
     }
+
+    expect load_revised("3 0 0 0\n1 0 0 0\n") == failure(3, "page 1 is damaged")
+    expect saved_pages() == pages
 
     write_file("sky/redo", "")
     expect run_command("show sky 1") == failure(3, "the redo log is damaged")
@@ -730,6 +788,14 @@ test "whatever fails, all of a file is loaded or none of it" with scenarios {
   )
 }
 
+// It moves one star to another face, brightens the other and adds a third.
+const revision = "1 80 60 9\n2 10 -20.5 3\n3 45 -80 5\n"
+
+test "whatever fails, all of a revised list is loaded or none of it" with scenarios {
+  set_time_limit(120s)
+  with_catalog(() => check_all_or_nothing("load sky - --replace", input: revision, reads: reads))
+}
+
 // Leaves a split in the redo log, with only some of its pages written in place.
 fn interrupt_a_split() {
   main_host().edit_disk(disk => disk.max_file_size = 3 * page_file.page_size)
@@ -827,4 +893,22 @@ test "a mark isn't lost to another change at the same time, or put on half of it
   set_time_limit(120s)
   other = each(Concurrent.move, Concurrent.unmark, Concurrent.list)
   with_catalog(() => check_concurrent(Concurrent.mark.arguments, other.arguments, reads: reads))
+}
+
+test "a revised list loses no other change at the same time, and is never seen half loaded"
+    with scenarios {
+  set_time_limit(120s)
+  revise = "load sky revised --replace"
+  (first, second) = each(
+    (revise, Concurrent.mark.arguments),
+    (revise, Concurrent.add.arguments),
+    (revise, Concurrent.search.arguments),
+    (Concurrent.search.arguments, revise),
+    (revise, "load sky other --replace"),
+  )
+  with_catalog(() => {
+    write_file("revised", revision)
+    write_file("other", "2 200 10 8 unsteady\n3 45 -81 6\n4 0 0 1\n")
+    check_concurrent(first, second, reads: reads)
+  })
 }
