@@ -203,6 +203,21 @@ pub fn Catalog.mark(edit self, number: StarNumber, is_unsteady: Bool) {
 // Adds this star, or corrects the one that has its number. That may gain a mark, but never loses
 // one.
 fn Catalog.revise(edit self, star: Star) {
+  spec was_sound = (old @pager).is_sound()
+  claim if succeeds and was_sound and reads_are_true() {
+    @pager.is_sound() and every other: Star {
+      @pager.stars().has(other)
+        == if other.number == star.number {
+          other == (old self).as_revised(star)
+        } else {
+          (old @pager).stars().has(other)
+        }
+    }
+  }
+
+  claim if was_sound and reads_are_true() { never fails Refusal | LostStar }
+
+  proof if was_sound { forest.root_is_tree(@pager.forest(), index_root) }
   held = tree.find(@pager, star.number) else return @add(star)
   corrected = Star { ..star, is_unsteady: held.is_unsteady }
   if corrected != held { @correct(corrected) }
@@ -246,14 +261,57 @@ pub fn Catalog.add_all(edit self, lines: [StarLine]) {
 
 // Adds each line's star, or revises the one that has its number.
 pub fn Catalog.revise_all(edit self, lines: [StarLine]) {
+  spec was_sound = (old @pager).is_sound()
+
+  // The stars with these numbers are just as their lines have them, and nothing else changes.
+  claim if succeeds and was_sound and reads_are_true() { @has_revised(old self, lines) }
+
+  // No star is left at a place that it has moved from, or with its old magnitude.
+  claim if succeeds and was_sound and reads_are_true() {
+    every line in lines {
+      @has_number(line.star.number) and every star in @pager.stars() {
+        if star.number == line.star.number {
+          star.position() == line.star.position() and star.magnitude == line.star.magnitude
+        }
+      }
+    }
+  }
+
+  // No star loses its mark, whatever the lines say.
+  claim if succeeds and was_sound and reads_are_true() {
+    every star in (old @pager).stars() {
+      if star.is_unsteady { @has_mark(star.number) }
+    }
+  }
+
+  // A repeated number is always refused, before anything has changed, and nothing else is.
+  claim if succeeds { not has_repeat(lines) }
+  claim if fails RefusedLine(refused) {
+    is_first_repeat(lines, refused) and identical(self, old self)
+  }
+
+  claim if was_sound and reads_are_true() { never fails Refusal | LostStar }
+
   check_no_repeats(lines)
-  for line in lines { @revise(line.star) }
+  for at, line in lines {
+    invariant if was_sound and reads_are_true() {
+      @pager.is_sound() and @has_revised(old self, lines[..at])
+    }
+
+    @revise(line.star)
+  }
 }
 
 // Refuses the first line that has an earlier one's number.
 fn check_no_repeats(lines: [StarLine]) {
+  claim if succeeds { not has_repeat(lines) }
+  claim if fails RefusedLine(refused) { is_first_repeat(lines, refused) }
+
   var seen = Set<StarNumber>()
-  for line in lines {
+  for at, line in lines {
+    invariant every other: StarNumber { seen.has(other) == names(lines[..at], other) }
+    invariant not has_repeat(lines[..at])
+
     number = line.star.number
     if seen.has(number) {
       fail RefusedLine { line_number: line.line_number, refusal: :given_twice(number) }
@@ -327,10 +385,30 @@ spec fn Catalog.has_number(self, number: StarNumber) -> Bool {
   any star in @pager.stars() { star.number == number }
 }
 
+spec fn Catalog.has_mark(self, number: StarNumber) -> Bool {
+  any star in @pager.stars() { star.number == number and star.is_unsteady }
+}
+
 spec fn Catalog.has_gained(self, was: Catalog, lines: [StarLine]) -> Bool {
   (every line in lines { not was.has_number(line.star.number) }) and every star: Star {
     @pager.stars().has(star)
       == (was.pager.stars().has(star) or any line in lines { line.star == star })
+  }
+}
+
+// A revised star is marked if its line says so, or if it was before.
+spec fn Catalog.as_revised(self, star: Star) -> Star {
+  Star { ..star, is_unsteady: star.is_unsteady or @has_mark(star.number) }
+}
+
+spec fn Catalog.has_revised(self, was: Catalog, lines: [StarLine]) -> Bool {
+  every star: Star {
+    @pager.stars().has(star)
+      == if names(lines, star.number) {
+        any line in lines { star == was.as_revised(line.star) }
+      } else {
+        was.pager.stars().has(star)
+      }
   }
 }
 
@@ -350,5 +428,22 @@ spec fn Catalog.has_marked(self, was: Catalog, numbers: [StarNumber], is_unstead
       } else {
         was.pager.stars().has(star)
       }
+  }
+}
+
+spec fn names(lines: [StarLine], number: StarNumber) -> Bool {
+  any line in lines { line.star.number == number }
+}
+
+spec fn has_repeat(lines: [StarLine]) -> Bool {
+  any at, line in lines { names(lines[..at], line.star.number) }
+}
+
+spec fn is_first_repeat(lines: [StarLine], refused: RefusedLine) -> Bool {
+  any at, line in lines {
+    refused.line_number == line.line_number
+      and refused.refusal == :given_twice(line.star.number)
+      and names(lines[..at], line.star.number)
+      and not has_repeat(lines[..at])
   }
 }
