@@ -19,6 +19,12 @@ def distance(ra, dec, other_ra, other_dec):
     return degrees(2 * asin(min(1, sqrt(north + east))))
 
 
+def brightest_first(lines):
+    # Sorting first leaves the stars in order in memory, which makes a scan several times quicker.
+    rows = map(str.split, sorted(lines.splitlines(), key=lambda line: float(line.split()[3])))
+    return sorted((float(mag), int(number), float(ra), float(dec)) for number, ra, dec, mag in rows)
+
+
 def full_scan(stars, ra, dec, radius, count):
     found = []
     for _, number, star_ra, star_dec in stars:
@@ -96,9 +102,7 @@ skycat("create", "sky")
 skycat("load", "sky", "-", stdin=lines)
 assert skycat("list", "sky").stdout == lines
 
-# Sorting first leaves the stars in order in memory, which makes a scan several times quicker.
-rows = map(str.split, sorted(lines.splitlines(), key=lambda line: float(line.split()[3])))
-stars = sorted((float(mag), int(number), float(ra), float(dec)) for number, ra, dec, mag in rows)
+stars = brightest_first(lines)
 compare_searches(stars)
 
 marked = set(range(1, 1_000_000, 20))
@@ -122,3 +126,13 @@ assert {int(line.split()[0]) for line in listed if line.endswith(" unsteady")} =
 
 summary = skycat("check", "sky").stdout
 assert summary.startswith(f"sound: {len(stars):,} stars") and " 0 free" not in summary, summary
+
+# A revised list gives a million stars new places, and brings back those that were removed.
+revised = skycat("invent", 1_000_000, "--seed", 2).stdout
+skycat("load", "sky", "-", "--replace", stdin=revised)
+kept = marked - gone
+assert skycat("list", "sky").stdout.splitlines() == [
+    line + " unsteady" * (number in kept) for number, line in enumerate(revised.splitlines(), 1)
+]
+compare_searches(brightest_first(revised))
+assert skycat("check", "sky").stdout.startswith("sound: 1,000,000 stars")
