@@ -20,6 +20,9 @@ guide stars. Build it with `stet build -o tmp/skycat`, and put that on your PATH
     $ skycat guide sky 83.82 -5.39 0.1 0.5 --bright-limit 10 --clear 0.01 -n 2
     597030 83.9461858 -5.2750923 15.950 0.1702619 47.6
     474957 83.5948589 -5.1335673 16.273 0.3406169 318.8
+    $ echo 463994 83.81 -5.07 14.9 | skycat load sky - --replace
+    $ skycat show sky 463994
+    463994 83.8100000 -5.0700000 14.900 unsteady
 
 A star is a line with its number, right ascension, declination and magnitude. A search adds its
 distance from the center. Angles are in degrees, with up to 7 decimal places, and magnitudes have up
@@ -97,6 +100,9 @@ Operators have to share one machine. NOTES.md says what access separate accounts
 | 1 million stars | 6 s | 210 MB | 175 MB | 7 pages, under 10 ms | 13 pages, under 10 ms |
 | 10 million stars | 70 s | 2.2 GB | 2.1 GB | 23 pages, under 10 ms | 77 pages, under 10 ms |
 
+Moving every star with `load --replace` took 0.1 s for 20,000 stars, 11 s for a million and 3 minutes for
+ten million, in about as much memory as the load. A million lines that changed nothing took 14 s.
+
 ## What's proved
 A catalog is *sound* if:
 - each star is in exactly one leaf of the triangles, under the face and the quarters chosen for it
@@ -114,6 +120,10 @@ A catalog is *sound* if:
   number, the reason is true of the request and of the catalog as it was: the number was there already,
   or wasn't there, or is given twice. That it's the first such number, the counting of lines and the
   message's words are only tested.
+- After a `load --replace` succeeds, each of its stars is in the catalog once, with its line's position
+  and magnitude, so no search finds it where it was. It's marked just if its line says so or it was
+  before, and the other stars are as they were. A repeated number is always refused, at the first line
+  that repeats one and before anything has changed, and no other number is.
 - A `mark` or an `unmark` that succeeds sets the marks of just the named stars, and changes nothing else
   about any star. If it's refused for a number, the reason is true in the same way. Applying a
   correction to a star keeps its number and its mark.
@@ -174,6 +184,8 @@ A catalog is *sound* if:
 - Position angles, which are compared with spherical trigonometry, and how many pages a guide reads.
 - That a refused load or removal leaves the pages as they were, and names the first number that can't be
   added or removed. Generated requests are compared with a plain list.
+- That `load --replace` leaves the pages as they were for a faulty line, and that a line which corrects
+  nothing splits and rejoins nothing. Generated lists are compared with a plain list, as are the messages.
 - That a change waits only for the reads that began before it.
 - That fair requests succeed, that a page splits when it's over the catalog's capacity and rejoins at
   half, and that every free page can be used again. Generated changes are compared with a plain list,
