@@ -341,6 +341,7 @@ fn consider(edit best: Shortlist, stars: [Star]) {
         <= (old best).kept.items().count_of(kept) + stars[..at].count_of(kept)
     }
 
+    // A later star can push an earlier one off the shortlist, but never makes it wanted again.
     invariant every done in stars[..at] { is_settled(best, done) }
 
     if best.wants(star) { best.add(star) }
