@@ -117,18 +117,18 @@ A catalog is *sound* if:
   Adding a number that's taken never succeeds, and nor does correcting or removing one that isn't there.
   None of them is refused for any other reason.
 - A load or a removal of several stars that succeeds adds or removes just those. If it's refused for a
-  number, the reason is true of the request and of the catalog as it was: the number was there already,
-  or wasn't there, or is given twice. That it's the first such number, the counting of lines and the
-  message's words are only tested.
+  number, the reason is true: the number was in the catalog already, or wasn't, or is given twice.
+  That it names the first such number is only tested.
 - After a `load --replace` succeeds, each of its stars is in the catalog once, with its line's position
-  and magnitude, so no search finds it where it was. It's marked just if its line says so or it was
-  before, and the other stars are as they were. A repeated number is always refused, at the first line
-  that repeats one and before anything has changed, and no other number is.
+  and magnitude, so no search finds it at a place that it has left. It keeps any mark, and gains one
+  only if its line says so. The other stars are as they were.
+- `load --replace` always refuses a repeated number, at the first line that repeats one and before
+  anything has changed. It refuses no other number.
 - A `mark` or an `unmark` that succeeds sets the marks of just the named stars, and changes nothing else
   about any star. If it's refused for a number, the reason is true in the same way. Applying a
   correction to a star keeps its number and its mark.
 - A change succeeds only if it has committed, and a commit saves the header and just the changed pages
-  in the catalog's log. A header or a node decodes to what was encoded.
+  in the catalog's log. A header, a leaf or a branch that's turned into bytes reads back the same.
 
 **Answers** (search, guide, crowding, catalog, star, triangle)
 - A search of a sound catalog gives exactly what a full scan would. Each star in the answer is in the
@@ -137,9 +137,10 @@ A catalog is *sound* if:
 - A guide in a sound catalog gives exactly what a full scan by the four rules would, in the same sense.
   So it never offers a marked or crowded star, wherever the neighbor is filed, and unusable stars never
   use up its places.
-- That order is by magnitude, and then by number, with the lower first.
+- Both put their answers in order of magnitude, and then of number, with the lower first.
 - A search skips a triangle only if it can't improve the answer. Even in a catalog that isn't sound, it
-  doesn't miss a star that could, if the triangles above that star cover it and remember one as bright.
+  doesn't miss a star that could, so long as each triangle on the way down to that star covers it, and
+  remembers a star that's at least as bright.
 - In a sound catalog, looking up a number gives its star if there is one, and a list has each star
   once, in order of number.
 - Every point is covered by the face that's chosen for it, and by the quarter that's chosen at each
@@ -147,28 +148,36 @@ A catalog is *sound* if:
   inside a face or a quarter other than the chosen one.
 
 **Files** (page_file, pager, star, main)
+
+For the log and the lock, what's proved is the order of the steps. That those steps keep a change whole
+through a crash, and keep operators apart, is only tested.
 - Reading a file of stars succeeds only if it's empty or its last byte is LF, so long as it doesn't
-  change meanwhile. Splitting it into lines, and accepting a good one, are only tested.
-- A node or a free page from the disk is used only if it has the stamp that its link has. A change's
-  stamp is one more than that of the header it read.
-- A commit succeeds only once its log is saved. A commit writes in place only after saving that same
-  change as the log, and a redo only after syncing the log that it read. Each removes the log only after
-  it has written a page in the place of each of the log's, and then synced. What those pages hold is
-  only tested.
+  change meanwhile.
+- A leaf, a branch or a free page from the disk is used only if it has the stamp that its link has. A
+  change's stamp is one more than that of the header it read.
+- A commit succeeds only once its log is saved. Neither a commit nor a redo writes to `DIR/pages` until
+  the log is safely on the disk. The log is removed only after each page that it names has been written
+  and synced. That the right bytes are written there is only tested.
 - A reader takes the folder's lock before it looks at the log, and a writer takes that same lock for
-  itself alone. Every commit comes after a writer's lock.
-- Whatever the files hold, no index is out of range and no sum overflows in page_file, pager, tree,
-  catalog, search, guide, criteria, crowding, outline or audit, apart from their counters.
+  itself alone. Every commit comes after a writer's lock. That the lock is held until the work is done
+  is only tested.
+- Whatever the files hold, nothing reads past the end of a list, and no sum overflows, in page_file,
+  pager, tree, catalog, search, guide, criteria, crowding, outline or audit. That leaves out simple
+  tallies, such as the count of pages read.
 
 ### Where the proofs stop
 - **At the disk.** The proofs of changes and answers suppose that the catalog was sound when it was
   opened, and that a page which passes its checks holds what was last committed there.
-- **At calls that return.** They don't rule out a panic that's written in the code or is in another
-  module, or a report of damage in a sound catalog.
+- **At the folder's name.** They suppose that DIR is the same folder from a command's start to its end,
+  and nothing checks that. So let every command finish before you move a catalog or restore a backup.
+  Otherwise a saved change can be lost without warning (bug 1 in REVIEWS.md).
+- **At commands that finish.** They don't rule out every panic, or a false report of damage in a sound
+  catalog.
 - **At points.** They take as given the turning of degrees into points and circles, including both
   rims of a ring, and the test of whether a point is in a circle.
-- **At the command line.** They don't cover reading arguments or printing, or that a command asks for the
-  changes that its arguments name.
+- **At the command line.** They begin with stars that have already been read, and end before anything is
+  printed. So they don't cover turning arguments or a file's lines into stars, counting those lines,
+  printing stars, distances or messages, or that a command asks for just what its arguments name.
 
 ## What's only tested
 - That pages and the log read back as they were committed, and that a full page fits in 4 KB.
@@ -186,7 +195,8 @@ A catalog is *sound* if:
   added or removed. Generated requests are compared with a plain list.
 - That `load --replace` leaves the pages as they were for a faulty line, and that a line which corrects
   nothing splits and rejoins nothing. Generated lists are compared with a plain list, as are the messages.
-- That a change waits only for the reads that began before it.
+- That a change waits only for the reads that began before it. That's tested with one change at a time,
+  and can fail when one waits behind another (bug 2 in REVIEWS.md).
 - That fair requests succeed, that a page splits when it's over the catalog's capacity and rejoins at
   half, and that every free page can be used again. Generated changes are compared with a plain list,
   and audited as `check` does.
