@@ -189,6 +189,18 @@ test "a log is redone over a first page that's torn" {
   expect read_text(0) == "new" and not Fs.files.has("sky/redo")
 }
 
+test "a change that's under way during a restore doesn't undo one that the backup has saved" {
+  interrupt_a_change()
+  io.rename("sky", "backup")
+  create("sky", "old".bytes)
+  writer = PageFile.open_to_edit("sky")
+  io.rename("sky", "old")
+  io.rename("backup", "sky")
+
+  writer.commit(1, Map.of_pairs([(0, copy "wrong".bytes)])) catch _ {}
+  expect read_text(0) == "new" and read_text(1) == "added"
+}
+
 test "a writer isn't kept out by readers who keep overlapping" {
   create("sky", "old".bytes)
   start = Clock.monotonic()
