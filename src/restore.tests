@@ -1,7 +1,10 @@
 // A catalog's folder is moved, deleted or replaced under the real main, on a simulated machine.
+import file_details
 import io
-import server/scenarios { CommandResult, main_host, run_command, start_command, wait }
+import sim
+import server/scenarios { CommandResult, main_host, run_command, start_command, wait, write_file }
 import ./main
+import ./page_file
 
 // Runs a test on two catalogs, `sky` and `backup`, that have had as many changes.
 fn with_backup(scene: fn()) {
@@ -32,5 +35,78 @@ test "a load that began before a restore doesn't get into the restored catalog" 
     loader.close_input()
     expect loader.wait_for_exit(1s) is not none
     expect run_command("show sky 7").stdout == "7 10.0000000 20.0000000 2.000 unsteady\n"
+  })
+}
+
+// Makes a catalog whose last change is only in its log, so losing that or reading another shows.
+fn create_logged(name: Str, magnitude: Int) {
+  expect run_command("create {name}") == CommandResult {}
+  main_host().edit_disk(disk => disk.max_file_size = page_file.page_size)
+  expect run_command("add {name} 7 10 20 {magnitude}").stderr.contains("only in the redo log")
+  main_host().edit_disk(disk => disk.max_file_size = 1 << 30)
+}
+
+// What becomes of the catalog that's called `sky`. If it survives, it's called `old`.
+table Upheaval     | keeps_old: Bool | restores: Bool {
+  moved            | true            | false
+  deleted          | false           | false
+  moved_for_backup | true            | true
+  lost_for_backup  | false           | true
+  relinked         | true            | true
+}
+
+fn Upheaval.happen(self) {
+  main_host().run_function(() => {
+    if self == :relinked {
+      io.remove("sky")
+    } else if @keeps_old {
+      io.rename("sky", "old")
+    } else {
+      io.remove_tree("sky")
+    }
+
+    if @restores { io.rename("backup", "sky") }
+  })
+}
+
+fn listing(name: Str) -> CommandResult { run_command("list {name}") }
+
+const last_operation = 60
+
+test "whenever its folder goes, a command keeps to one catalog, or fails and changes nothing"
+    with scenarios {
+  set_time_limit(120s)
+  command = each("mark DIR 7", "load DIR revised --replace", "list DIR")
+  upheaval = each(Upheaval.all)
+  operation = each(2..=last_operation)  // Before its first, a command has no catalog yet.
+  scenarios.run(main.main, autostart: false, () => {
+    write_file("revised", "7 10 20 5\n")
+    create_logged(if upheaval == :relinked { "old" } else { "sky" }, 1)
+    if upheaval == :relinked {
+      main_host().run_function(() => file_details.make_symlink("old", "sky"))
+    }
+
+    create_logged("backup", 2)
+    create_logged("twin", 1)
+    (before, backup) = (listing("sky"), listing("backup"))
+    undisturbed = run_command(command.replace("DIR", "twin"))
+
+    (result, happened) = sim.pause_at_file_operation(
+      operation,
+      1m,
+      () => run_command(command.replace("DIR", "sky")),
+      _ => upheaval.happen(),
+    )
+
+    if operation == last_operation { expect happened is none }
+    if happened is none { return }
+    if upheaval.restores { expect listing("sky") == backup }
+    if result.exit_code == 0 {
+      expect result.stdout == undisturbed.stdout
+      if upheaval.keeps_old { expect listing("old") == listing("twin") }
+    } else {
+      expect result.stdout == "" and result.stderr.starts_with("skycat: ")
+      if upheaval.keeps_old { expect result.exit_code == 2 and listing("old") == before }
+    }
   })
 }
