@@ -634,6 +634,42 @@ test "a refused command says why, and changes nothing" with scenarios {
   })
 }
 
+test "a folder's name may end with /." with scenarios {
+  with_tool(() => {
+    expect output_of("create sky/. --capacity 2") == ""
+    stars = [
+      "1 201.49 -46.97 9",
+      "2 201.5 -46.98 4",
+      "3 201.48 -46.96 12",
+      "4 201.7 -47.5 3",
+      "5 201.71 -47.51 10",
+      "6 201.51 -46.95 7 unsteady",
+    ]
+    expect run_command("load sky/. -", input: stars.join("\n") + "\n") == CommandResult {}
+    expect output_of("guide sky 201.49 -46.97 0 0.2 --clear 0.5")
+      == "2 201.5000000 -46.9800000 4.000 0.0121060 145.7\n"
+    expect output_of("guide sky/. 201.49 -46.97 0 0.2 --clear 0.6") == ""
+    expect run_command("load ./sky/./. - --replace", input: "6 201.51 -46.95 7.5\n")
+      == CommandResult {}
+    expect output_of("show sky/. 6") == "6 201.5100000 -46.9500000 7.500 unsteady\n"
+    expect run_command("create sky/.") == failure(1, "that folder already has a catalog")
+    expect run_command("mark nowhere/. 1") == failure(2, "that folder has no catalog")
+
+    for change in [
+      "add sky/. 7 0 0 0",
+      "correct sky/. 7 --ra 1",
+      "unmark sky/. 6",
+      "remove sky/. 1",
+    ] {
+      expect output_of(change) == ""
+    }
+
+    for read in ["list DIR", "search DIR 0 0 180", "triangles DIR", "check DIR"] {
+      expect output_of(read.replace("DIR", "sky/.")) == output_of(read.replace("DIR", "sky"))
+    }
+  })
+}
+
 test "damage is reported" with scenarios {
   with_catalog(() => {
     var pages = saved_pages()
