@@ -27,6 +27,9 @@
 12. After `load --replace` succeeds, each star in the file is in the catalog once, with its line's
     position and magnitude, and no search finds it at a place that it has left. Stars that the file
     doesn't name are as they were. A refused one changes nothing.
+13. A change that's meant for one catalog never gets into another, and never undoes a saved change
+    there. If the folder is moved, deleted or replaced while a command runs or waits, that command
+    works on one catalog throughout, or else fails with a message and changes nothing.
 
 ## Other rules
 - A star's number is from 0 to 2^63 - 1, and can't be corrected. It's free again once it's removed.
@@ -63,6 +66,10 @@
   succeeds. Later changes, even removals, fail until the pages can be written.
 - A change waits for the commands that are under way, however long they take. Searches and other reads
   that begin meanwhile wait for that change, so one slow or suspended `check` can hold up both.
+- A command's catalog is the one that DIR names when it starts, before `load` reads its input. If that
+  has gone by the time of its turn, or of its commit, it exits with 2. Past that point it finishes in the
+  catalog that it began in, wherever that now is. Copying over a catalog's own files isn't noticed.
+- DIR may be a symbolic link, but `DIR/pages` and `DIR/redo` may not.
 - Operators share one machine, since the lock may not reach across machines. If they have separate
   accounts, each has to be able to write the folder and its pages, and to read a log that another leaves.
 - With a capacity of 1, half a page is no stars, so a branch goes only once it's empty.

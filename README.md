@@ -90,6 +90,8 @@ Operators have to share one machine. NOTES.md says what access separate accounts
   `DIR/pages`, and then removes the log. After a crash, readers use the log and the next writer redoes
   it, so never delete it or copy a catalog without it, and restore a backup as a whole folder. Writers
   take turns, and readers share a lock, but queue behind a writer who's waiting.
+- **The folder** (home). A command opens DIR once, and reaches every file through what it opened. When
+  its turn comes, and again before it commits, it checks that DIR is still that catalog.
 - **Stamps** (page_file, pager). Each page has the number of the change that wrote it, and so does the
   link to it, so a page whose write was lost is noticed. The header is checked against a page that any
   later change would have written. A catalog from before stamps still opens, and its pages get them as
@@ -147,7 +149,7 @@ A catalog is *sound* if:
   split, even on an edge or at a pole. Quarters stay inside their triangle, and no point is strictly
   inside a face or a quarter other than the chosen one.
 
-**Files** (page_file, pager, star, main)
+**Files** (home, page_file, pager, star, main)
 
 For the log and the lock, what's proved is the order of the steps. That those steps keep a change whole
 through a crash, and keep operators apart, is only tested.
@@ -158,19 +160,18 @@ through a crash, and keep operators apart, is only tested.
 - A commit succeeds only once its log is saved. Neither a commit nor a redo writes to `DIR/pages` until
   the log is safely on the disk. The log is removed only after each page that it names has been written
   and synced. That the right bytes are written there is only tested.
+- A log is saved only in the folder that the command opened, and only after a check that the catalog
+  hasn't moved. That the check notices a move is only tested.
 - A reader takes the folder's lock before it looks at the log, and a writer takes that same lock for
   itself alone. Every commit comes after a writer's lock. That the lock is held until the work is done
   is only tested.
-- Whatever the files hold, nothing reads past the end of a list, and no sum overflows, in page_file,
-  pager, tree, catalog, search, guide, criteria, crowding, outline or audit. That leaves out simple
-  tallies, such as the count of pages read.
+- Whatever the files hold, nothing reads past the end of a list, and no sum overflows, in home,
+  page_file, pager, tree, catalog, search, guide, criteria, crowding, outline or audit. That leaves out
+  simple tallies, such as the count of pages read.
 
 ### Where the proofs stop
 - **At the disk.** The proofs of changes and answers suppose that the catalog was sound when it was
   opened, and that a page which passes its checks holds what was last committed there.
-- **At the folder's name.** They suppose that DIR is the same folder from a command's start to its end,
-  and nothing checks that. So let every command finish before you move a catalog or restore a backup.
-  Otherwise a saved change can be lost without warning (bug 1 in REVIEWS.md).
 - **At commands that finish.** They don't rule out every panic, or a false report of damage in a sound
   catalog.
 - **At points.** They take as given the turning of degrees into points and circles, including both
@@ -187,6 +188,8 @@ through a crash, and keep operators apart, is only tested.
 - That a tree that's too deep, or a count at its limit, is reported as damage.
 - That a change is all or nothing through a kill, a power cut or a failing disk at each file operation,
   that a refused one saves nothing, and that commands which overlap act as if they took turns.
+- That a command keeps to one catalog, or fails and changes nothing, when its folder is moved, deleted,
+  replaced or relinked before each of its file operations.
 - That marks follow their stars through whole commands, that a new star has none, that marking splits
   and rejoins nothing, and that a refused `mark` or `unmark` names the first number that's at fault.
 - That older catalogs open with nothing marked, and that each star in a full page of one can be marked.

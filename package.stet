@@ -5,3 +5,4 @@ limits src/main.stet
   may read args
   may edit $1
   only src/page_file may use io.File.write_at, io.File.resize, io.save, io.remove
+  only src/page_file may use io.Folder.save, io.Folder.remove

@@ -2,6 +2,7 @@ import system { FakeDisk }
 import ./catalog
 import ./page_file { PageFile }
 import ./star { parse_star }
+import ./home { Home }
 
 with Fs, Disk, FileInfo, FileControl = FakeDisk.new()
 
@@ -12,7 +13,7 @@ fn check_after<E>(meddle: fn(edit Pager) fails E) -> Summary {
     for line in ["1 5 5 9", "2 85 5 8", "3 45 85 7"] { stars.add(parse_star(line)) }
   })
 
-  var pages = Pager(PageFile.open_to_edit("sky"))
+  var pages = Pager(PageFile.open_to_edit(Home.open_to_edit("sky")))
   meddle(edit pages)
   pages.commit()
   check(catalog.open("sky").pager)

@@ -2,6 +2,7 @@
 must only panic explicitly
 
 import ./forest { index_root }
+import ./home { Home }
 import ./page { Header }
 import ./page_file { PageFile }
 import ./pager { Pager, reads_are_true }
@@ -20,13 +21,21 @@ pub type Refusal = number_taken(StarNumber) | no_such_star(StarNumber) | given_t
 pub data RefusedLine { line_number: Size, refusal: Refusal }
 
 // Writers wait until the result is dropped.
-pub fn open(folder: Path) -> Catalog { Catalog { pager: Pager(PageFile.open_to_read(folder)) } }
+pub fn open(folder: Path) -> Catalog {
+  Catalog { pager: Pager(PageFile.open_to_read(Home.open_to_read(folder))) }
+}
 
-// Commits all that `work` does, or nothing if it fails. Everyone else waits meanwhile.
 pub fn change<E>(folder: Path, work: fn(edit Catalog) fails E) {
   claim if succeeds { Pager.commit returned _ }
 
-  var catalog = Catalog { pager: Pager(PageFile.open_to_edit(folder)) }
+  change_in(Home.open_to_edit(folder), work)
+}
+
+// Commits all that `work` does, or nothing if it fails. Everyone else waits meanwhile.
+pub fn change_in<E>(take home: Home, work: fn(edit Catalog) fails E) {
+  claim if succeeds { Pager.commit returned _ }
+
+  var catalog = Catalog { pager: Pager(PageFile.open_to_edit(home)) }
   work(edit catalog)
   (take catalog.pager).commit()
 }

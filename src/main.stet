@@ -7,10 +7,11 @@ import system
 import ./audit { Summary }
 import ./catalog { Refusal, RefusedLine }
 import ./guide { Guide }
+import ./home { FolderProblem, Home }
 import ./invent
 import ./outline
 import ./page { Capacity, max_capacity }
-import ./page_file { Damage, FolderProblem, Unconfirmed }
+import ./page_file { Damage, Unconfirmed }
 import ./pager
 import ./search { Effort }
 import ./shortlist { Limit }
@@ -18,10 +19,10 @@ import ./sky { Circle, Declination, Position, Radius, RightAscension }
 import ./star { BadLine, Magnitude, Star, StarNumber, read_stars }
 import ./tree { LostStar }
 
-// Whatever a command changes goes through `catalog.change`, with the lock that keeps others out.
-claim never uses page_file.PageFile.commit except [catalog.change]
+// Whatever a command changes goes through `catalog.change_in`, which locks others out.
+claim never uses page_file.PageFile.commit except [catalog.change_in]
 
-claim before page_file.PageFile.commit(_, _, _) inside catalog.change {
+claim before page_file.PageFile.commit(_, _, _) inside catalog.change_in {
   page_file.PageFile.open_to_edit returned _ and page_file.PageFile.open_to_read never called
 }
 
@@ -94,6 +95,19 @@ fn Correction.applied_to(self, star: Star) -> Star {
   }
 }
 
+fn load(folder: Path, file: Path?, options: Load) {
+  // The catalog is found first, since another may have its name by the time that the input ends.
+  home = Home.open_to_edit(folder) catch e {
+    _ = read_stars(io.reader_or_stdin(file))  // A fault in the input is reported before this one.
+    fail e
+  }
+
+  loaded = read_stars(io.reader_or_stdin(file))
+  catalog.change_in(home, (edit stars) => {
+    if options.replace { stars.revise_all(loaded) } else { stars.add_all(loaded) }
+  })
+}
+
 fn print_search(folder: Path, center: Position, radius: Radius, options: Search) {
   answer = search.brightest_in(catalog.open(folder).pager, Circle(center, radius), options.count)
   for star in answer.stars { Console.print("{star.text()} {distance_text(center, star)}") }
@@ -161,12 +175,7 @@ fn run(command: Command) {
       star = Star { number, ra, dec, magnitude }
       catalog.change(dir.path(), (edit stars) => stars.add(star))
     }
-    :load(dir, file, options) => {
-      loaded = read_stars(io.reader_or_stdin(file.path()))
-      catalog.change(dir.path(), (edit stars) => {
-        if options.replace { stars.revise_all(loaded) } else { stars.add_all(loaded) }
-      })
-    }
+    :load(dir, file, options) => load(dir.path(), file.path(), options)
     :correct(dir, number, correction) => catalog.change(dir.path(), (edit stars) => {
       stars.correct(correction.applied_to(stars.get(number)))
     })
@@ -214,6 +223,8 @@ fn main() -> u8 {
       BadLine(bad) => report(:refused, "line {bad.line_number}: {bad.problem.message}")
       FolderProblem(:has_catalog) => report(:refused, "that folder already has a catalog")
       FolderProblem(:no_catalog) => report(:unusable, "that folder has no catalog")
+      FolderProblem(:moved) =>
+        report(:unusable, "the catalog was moved, deleted or replaced, so nothing was done")
       io.Error(cause) => report(:unusable, "{cause}")
       Damage(:log) => report(:damaged, "the redo log is damaged")
       Damage(:page(page)) => report(:damaged, "page {page} is damaged")

@@ -273,6 +273,13 @@ test "one bad line keeps a whole file out" with scenarios {
   })
 }
 
+test "a bad line is reported before a missing catalog" with scenarios {
+  with_tool(() => {
+    expect run_command("load sky -", input: "3 0 0 0") == unended(1)
+    expect run_command("load sky -", input: "3 0 0 0\n") == failure(2, "that folder has no catalog")
+  })
+}
+
 test "a comment that ends with just a CR doesn't hide the stars after it" with scenarios {
   with_catalog(() => {
     expect run_command("load sky -", input: "# new stars\r3 0 0 0\r4 1 1 1\r")

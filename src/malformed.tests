@@ -10,6 +10,7 @@ import ./pager { Pager }
 import ./search
 import ./sky { Circle }
 import ./star { Star, parse_star }
+import ./home { Home }
 
 with Fs, Disk, FileInfo, FileControl = FakeDisk.new()
 
@@ -18,7 +19,7 @@ fn corner_star() -> Star { parse_star("0 0 0 5") }
 
 fn create_with<E>(meddle: fn(edit Pager) fails E) {
   pager.create("sky", 1)
-  var pages = Pager(PageFile.open_to_edit("sky"))
+  var pages = Pager(PageFile.open_to_edit(Home.open_to_edit("sky")))
   meddle(edit pages)
   pages.commit()
 }
@@ -97,6 +98,7 @@ test "a count of pages that can't go higher is damage" {
 
 test "a stamp that can't go higher is damage" {
   pager.create("sky", 1)
-  PageFile.open_to_edit("sky").commit(1 << 56, Map.of_pairs([(0, bytes.encode(Header(1)))]))
+  PageFile.open_to_edit(Home.open_to_edit("sky"))
+    .commit(1 << 56, Map.of_pairs([(0, bytes.encode(Header(1)))]))
   expect catalog.open("sky") fails Damage.page(0)
 }

@@ -8,6 +8,7 @@ must only panic explicitly
 import bytes { Bytes }
 import crc
 import io
+import ./home { FolderProblem, Home, pages_name }
 
 pub const page_size = 4096
 
@@ -27,7 +28,6 @@ pub type Stamp = Size
 
 pub data Page { stamp: Stamp, contents: List<u8> }
 
-pub type FolderProblem = no_catalog | has_catalog
 pub type Damage = log | page(PageNumber)
 
 // What the log holds, after its checksum. `old_size` is the size of the file before the change.
@@ -38,117 +38,110 @@ Change is Bytes { is_saved = true }
 pub data Unconfirmed { cause: io.Error }
 
 // It holds the folder's lock until it's dropped. Readers share that, and a writer has it alone.
-pub type PageFile { folder: Path, file: io.File, logged: Change?, _lock: io.Lock }
+pub type PageFile { home: Home, logged: Change?, _lock: io.Lock }
 
-fn lock_path(folder: Path) -> Path { "{folder}/" }
-fn pages_path(folder: Path) -> Path { "{folder}/pages" }
-fn log_path(folder: Path) -> Path { "{folder}/redo" }
+const log_name = "redo"
 
 // Makes a file with one page.
-pub fn create(folder: Path, first_page: Contents) {
-  io.make_folders(folder)
-  _lock = io.lock(lock_path(folder))
+pub fn create(path: Path, first_page: Contents) {
+  folder = io.Folder.open_or_create(path)
+  _lock = folder.lock()
 
   // A log without its pages would be applied to the new ones.
-  if io.exists(pages_path(folder)) or io.exists(log_path(folder)) { fail FolderProblem.has_catalog }
-  io.save_new(pages_path(folder), seal_page(0, 0, first_page))
+  if folder.exists(pages_name) or folder.exists(log_name) { fail FolderProblem.has_catalog }
+  folder.save_new(pages_name, seal_page(0, 0, first_page))
 }
 
-pub fn PageFile.open_to_read(folder: Path) -> PageFile {
+pub fn PageFile.open_to_read(take home: Home) -> PageFile {
   // A reader takes the folder's lock before it looks at the log, keeps it, and writes nothing.
-  claim before read_log(_, _) { io.lock(lock_path(folder)) returned _ }
+  claim before read_log(_) { io.Folder.lock(home.folder, _, _) returned _ }
   claim if succeeds {
-    any io.lock(path, _, _) returned held {
-      path == lock_path(folder) and identical(held, result._lock)
+    any io.Folder.lock(folder, _, _) returned held {
+      identical(folder, result.home.folder) and identical(held, result._lock)
     }
   }
 
-  claim never uses files except [files.read, io.lock, io.File.lock]
+  claim never uses files except [files.read, io.Folder.lock, io.File.lock, io.File.unlock]
 
-  lock = lock_to_read(folder)
-  file = io.open(pages_path(folder))
-  PageFile { folder, file, logged: read_log(folder, file), _lock: lock }
+  lock = lock_to_read(home)
+  logged = read_log(home)
+  PageFile { home, logged, _lock: lock }
 }
 
-pub fn PageFile.open_to_edit(folder: Path) -> PageFile {
+pub fn PageFile.open_to_edit(take home: Home) -> PageFile {
   // A writer takes the folder's lock for itself alone before it looks at the log, and keeps it.
-  claim before read_log(_, _) { io.lock(lock_path(folder), shared: false) returned _ }
+  claim before read_log(_) { io.Folder.lock(home.folder, shared: false) returned _ }
   claim if succeeds {
-    any io.lock(path, _, shared) returned held {
-      path == lock_path(folder) and not shared and identical(held, result._lock)
+    any io.Folder.lock(folder, _, shared) returned held {
+      identical(folder, result.home.folder) and not shared and identical(held, result._lock)
     }
   }
 
-  claim before write_in_place(_, _, written) {
-    any read_log(_, _) returned some(logged) { identical(logged, written) }
+  claim before write_in_place(_, written) {
+    any read_log(_) returned some(logged) { identical(logged, written) }
   }
 
   claim before io.File.write_at(_, _, _) {
-    sync_log(folder) returned _ and io.File.sync never called
+    sync_log(home.folder) returned _ and io.File.sync never called
   }
 
   claim before io.File.resize(_, _) {
-    sync_log(folder) returned _ and io.File.write_at never called
+    sync_log(home.folder) returned _ and io.File.write_at never called
   }
 
-  claim before io.remove(_, _) { io.File.sync returned _ }
+  claim before io.Folder.remove(_, _, _) { io.File.sync returned _ }
 
   // A redo writes no file but the pages, so it needs no other room, and the log may be anyone's.
-  claim io.open_to_write.calls.size <= 1
   claim never uses files except [
     files.read,
-    io.lock,
-    io.open_to_write,
-    io.sync,
-    io.sync_parent,
+    io.Folder.lock,
+    io.File.lock,
+    io.File.unlock,
+    io.Folder.sync,
     io.File.resize,
     io.File.write_at,
     io.File.sync,
-    io.remove,
+    io.Folder.remove,
   ]
 
-  lock = lock_to_edit(folder)
-  file = io.open_to_write(pages_path(folder), create: false)
-  if read_log(folder, file) is some(change) {
+  lock = lock_to_edit(home)
+  if read_log(home) is some(change) {
     // Whoever saved the log may have been stopped before it was durable.
-    sync_log(folder)
+    sync_log(home.folder)
 
     // After a failed sync, the blocks that it would have added can only be saved by adding them
     // anew.
-    file.resize(change.old_size)
-    write_in_place(folder, file, change)
+    home.pages.resize(change.old_size)
+    write_in_place(home, change)
   }
 
-  PageFile { folder, file, logged: none, _lock: lock }
+  PageFile { home, logged: none, _lock: lock }
 }
 
 // Readers who keep overlapping would never let a writer have the folder's lock. So while a command
 // waits for that, it holds a lock on the pages as a turnstile, and a writer's stops later readers.
-fn lock_to_edit(folder: Path) -> io.Lock {
-  check_has_catalog(folder)
-  _turnstile = io.lock(pages_path(folder))
-  io.lock(lock_path(folder))
+fn lock_to_edit(home: Home) -> io.Lock {
+  home.pages.lock()
+  lock = home.folder.lock()
+  home.pages.unlock()
+  lock
 }
 
-fn lock_to_read(folder: Path) -> io.Lock {
-  check_has_catalog(folder)
-  turnstile = io.open(pages_path(folder))  // `io.lock` would need leave to write it.
-  turnstile.lock(shared: true)
-  io.lock(lock_path(folder), shared: true)
+fn lock_to_read(home: Home) -> io.Lock {
+  home.pages.lock(shared: true)
+  lock = home.folder.lock(shared: true)
+  home.pages.unlock()
+  lock
 }
 
-fn check_has_catalog(folder: Path) {
-  if not io.exists(pages_path(folder)) { fail FolderProblem.no_catalog }
-}
-
-pub fn PageFile.has(self, number: PageNumber) -> Bool { number * page_size < @file.size() }
+pub fn PageFile.has(self, number: PageNumber) -> Bool { number * page_size < @home.pages.size() }
 
 pub fn PageFile.read(self, number: PageNumber) -> Page {
   if @logged is some(change) and change.pages.get(number) is some(contents) {
     return Page { stamp: change.stamp, contents }
   }
 
-  read_in_place(@file, number)
+  read_in_place(@home.pages, number)
 }
 
 fn read_in_place(file: io.File, number: PageNumber) -> Page {
@@ -165,28 +158,28 @@ fn read_in_place(file: io.File, number: PageNumber) -> Page {
 // replace a log that's still needed.
 pub fn PageFile.commit(take self, stamp: Stamp, take pages: Map<PageNumber, List<u8>>) {
   claim if succeeds { save_log returned _ }
-  claim before save_log(folder, logged) {
-    folder == @folder and logged.stamp == stamp and identical(logged.pages, pages)
+  claim before save_log(home, logged) {
+    identical(home, @home) and logged.stamp == stamp and identical(logged.pages, pages)
   }
 
-  claim before write_in_place(_, _, written) {
+  claim before write_in_place(_, written) {
     last save_log(_, logged) returned _ and identical(logged, written)
   }
 
   claim before io.File.write_at(_, _, _) { save_log returned _ and io.File.sync never called }
-  claim before io.remove(_, _) { io.File.sync returned _ }
+  claim before io.Folder.remove(_, _, _) { io.File.sync returned _ }
 
-  change = Change { old_size: @file.size(), pages, stamp }
+  change = Change { old_size: @home.pages.size(), pages, stamp }
   if not change.pages_fit() { panic("a page that's too long could never be redone") }
-  save_log(@folder, change) catch cause { fail Unconfirmed { cause } }
-  write_in_place(@folder, @file, change) catch e {
+  save_log(@home, change)
+  write_in_place(@home, change) catch e {
     Log.line("skycat: the change is saved, but only in the redo log so far: {e}")
   }
 }
 
-fn write_in_place(folder: Path, file: io.File, change: Change) {
+fn write_in_place(home: Home, change: Change) {
   // The log is removed only once each of its pages has been written.
-  claim before io.remove(_, _) {
+  claim before io.Folder.remove(_, _, _) {
     every number, _ in change.pages { was_written(number) }
   }
 
@@ -196,13 +189,13 @@ fn write_in_place(folder: Path, file: io.File, change: Change) {
 
     contents = change.pages.get(number) else panic("it's one of the keys")
     if contents.size > max_contents_size { panic("a log's pages fit") }
-    file.write_at(number * page_size, seal_page(number, change.stamp, contents))
+    home.pages.write_at(number * page_size, seal_page(number, change.stamp, contents))
   }
 
-  file.sync()
+  home.pages.sync()
 
   // If a power cut brings the log back, redoing it does no harm.
-  io.remove(log_path(folder), durable: false)
+  home.folder.remove(log_name, durable: false)
 }
 
 spec fn was_written(number: PageNumber) -> Bool {
@@ -227,35 +220,43 @@ fn seal_page(number: PageNumber, stamp: Stamp, contents: Contents) -> List<u8> {
   page
 }
 
-fn save_log(folder: Path, change: Change) {
+fn save_log(home: Home, change: Change) {
   claim if succeeds {
-    any io.save(path, saved, durable) returned _ {
-      path == log_path(folder) and durable and bytes.spells(saved[checksum_size..], change)
+    any io.Folder.save(folder, name, saved, _, durable) returned _ {
+      identical(folder, home.folder)
+        and name == log_name
+        and durable
+        and bytes.spells(saved[checksum_size..], change)
     }
   }
+
+  claim before io.Folder.save(_, _, _, _, _) { Home.check_not_moved(home) returned _ }
 
   var log = List.filled(checksum_size, u8(0))
   bytes.encode_to(change, edit log)
   log.store_le32(0, crc.crc32c(0, log[checksum_size..]))
-  io.save(log_path(folder), log)
+  home.check_not_moved()
+  home.folder.save(log_name, log) catch cause { fail Unconfirmed { cause } }
 }
 
-fn sync_log(folder: Path) {
+fn sync_log(folder: io.Folder) {
   claim if succeeds {
-    io.sync(log_path(folder)) returned _ and io.sync_parent(log_path(folder)) returned _
+    io.Folder.sync(folder, log_name) returned _ and io.Folder.sync(folder, "") returned _
   }
 
-  io.sync(log_path(folder))
-  io.sync_parent(log_path(folder))
+  folder.sync(log_name)
+  folder.sync()
 }
 
 // The log gets its name only once it's whole, so a bad one is damage, and never a torn write.
-fn read_log(folder: Path, file: io.File) -> Change? {
-  log = io.read(log_path(folder)) catch io.Error { reason: :missing, .. } { return none }
+fn read_log(home: Home) -> Change? {
+  found: List<u8>? = home.folder.read(log_name) catch io.Error { reason: :missing, .. } { none }
+  home.check_not_moved()  // If the pages have gone, their log may have too, or this is another's.
+  log = try found
   checksum = log.le32(0) else fail Damage.log
   if checksum != crc.crc32c(0, log[checksum_size..]) { fail Damage.log }
   change = bytes.try_decode<Change>(log[checksum_size..]) else fail Damage.log
-  if not (change.pages_fit() and change.belongs_with(file)) { fail Damage.log }
+  if not (change.pages_fit() and change.belongs_with(home.pages)) { fail Damage.log }
   change
 }
 

@@ -4,17 +4,18 @@ import tasks
 
 with Fs, Disk, FileInfo, FileControl = FakeDisk.new()
 
+fn open_to_read() -> PageFile { PageFile.open_to_read(Home.open_to_read("sky")) }
+fn open_to_edit() -> PageFile { PageFile.open_to_edit(Home.open_to_edit("sky")) }
+
 fn commit_texts(texts: [Str]) {
   var pages = Map<PageNumber, List<u8>>()
   for number, text in texts { pages[number] = copy text.bytes }
-  PageFile.open_to_edit("sky").commit(1, pages)
+  open_to_edit().commit(1, pages)
 }
 
-fn read_text(number: PageNumber) -> Text {
-  PageFile.open_to_read("sky").read(number).contents.utf8_lossy()
-}
+fn read_text(number: PageNumber) -> Text { open_to_read().read(number).contents.utf8_lossy() }
 
-fn read_stamp(number: PageNumber) -> Stamp { PageFile.open_to_read("sky").read(number).stamp }
+fn read_stamp(number: PageNumber) -> Stamp { open_to_read().read(number).stamp }
 
 // Leaves a change in the log, with only its first page written in place.
 fn interrupt_a_change() {
@@ -36,7 +37,7 @@ test "a commit replaces and adds pages, and leaves no log" {
 }
 
 test "a catalog is never made by accident, or made over another" {
-  expect PageFile.open_to_edit("sky") fails FolderProblem.no_catalog
+  expect open_to_edit() fails FolderProblem.no_catalog
   create("sky", "old".bytes)
   expect create("sky", "new".bytes) fails FolderProblem.has_catalog
   expect read_text(0) == "old"
@@ -46,7 +47,7 @@ test "a reader sees a change that's only in the log, and a writer redoes it" {
   interrupt_a_change()
   expect read_text(1) == "added" and read_stamp(1) == 1 and Fs.files.has("sky/redo")
 
-  _ = PageFile.open_to_edit("sky")
+  _ = open_to_edit()
   expect read_text(1) == "added" and read_stamp(1) == 1 and not Fs.files.has("sky/redo")
 }
 
@@ -55,7 +56,7 @@ test "a log is redone on a disk that has room for just its pages" {
   Fs.free_bytes = 0
   Fs.files["sky/pages"].grow_to(2 * page_size, 0)
 
-  _ = PageFile.open_to_edit("sky")
+  _ = open_to_edit()
   expect read_text(1) == "added" and not Fs.files.has("sky/redo")
 }
 
@@ -63,7 +64,7 @@ test "a log that can only be read, as another operator's may, is redone" {
   interrupt_a_change()
   file_details.chmod("sky/redo", 0o444)
 
-  _ = PageFile.open_to_edit("sky")
+  _ = open_to_edit()
   expect read_text(1) == "added" and not Fs.files.has("sky/redo")
 }
 
@@ -99,7 +100,7 @@ test "a power cut during the redo of a log that wasn't durable leaves all of it 
   Fs.syncs_before_failure = none
   Disk.power_loss_after = each(0..12)
   was_redone = {
-    _ = PageFile.open_to_edit("sky")
+    _ = open_to_edit()
     true
   } catch _ {
     false
@@ -121,7 +122,7 @@ test "a change whose pages fail to sync is redone for good" {
   expect Fs.files.has("sky/redo")
 
   Fs.syncs_before_failure = none
-  _ = PageFile.open_to_edit("sky")
+  _ = open_to_edit()
   io.sync("sky")
   Disk.restart(each(0..10))
   expect read_text(0) == "new" and read_text(1) == "added" and not Fs.files.has("sky/redo")
@@ -148,7 +149,7 @@ test "a damaged log is reported, and isn't applied" (at: u8, is_cut: Bool) {
   Fs.files["sky/redo"] = log
 
   expect read_text(0) fails Damage.log
-  expect PageFile.open_to_edit("sky") fails Damage.log
+  expect open_to_edit() fails Damage.log
 }
 
 data UncheckedChange { old_size: Int, pages: Map<Int, List<u8>>, stamp: Int }
@@ -165,18 +166,18 @@ test "a log with a good checksum is damaged if its page is too long" {
 
   Fs.files["sky/redo"] = concat([crc.crc32c(0, change).le_bytes(), change])
 
-  expect PageFile.open_to_edit("sky") fails Damage.log
+  expect open_to_edit() fails Damage.log
 }
 
 test "a log that's older than the pages is reported, and isn't applied" {
   interrupt_a_change()
   old_log = copy Fs.files["sky/redo"]
-  PageFile.open_to_edit("sky").commit(2, Map.of_pairs([(0, copy "newer".bytes)]))
+  open_to_edit().commit(2, Map.of_pairs([(0, copy "newer".bytes)]))
   latest = copy Fs.files["sky/pages"]
   Fs.files["sky/redo"] = old_log
 
   expect read_text(0) fails Damage.log
-  expect PageFile.open_to_edit("sky") fails Damage.log
+  expect open_to_edit() fails Damage.log
   expect Fs.files["sky/pages"] == latest
 }
 
@@ -185,7 +186,7 @@ test "a log is redone over a first page that's torn" {
   Fs.files["sky/pages"][page_size - 8] = 255
   expect read_text(0) == "new"
 
-  _ = PageFile.open_to_edit("sky")
+  _ = open_to_edit()
   expect read_text(0) == "new" and not Fs.files.has("sky/redo")
 }
 
@@ -193,12 +194,22 @@ test "a change that's under way during a restore doesn't undo one that the backu
   interrupt_a_change()
   io.rename("sky", "backup")
   create("sky", "old".bytes)
-  writer = PageFile.open_to_edit("sky")
+  writer = open_to_edit()
   io.rename("sky", "old")
   io.rename("backup", "sky")
 
-  writer.commit(1, Map.of_pairs([(0, copy "wrong".bytes)])) catch _ {}
+  expect writer.commit(1, Map.of_pairs([(0, copy "wrong".bytes)])) fails FolderProblem.moved
   expect read_text(0) == "new" and read_text(1) == "added"
+}
+
+test "a change fails if other pages are moved into its folder" {
+  create("backup", "restored".bytes)
+  create("sky", "old".bytes)
+  writer = open_to_edit()
+  io.rename("backup/pages", "sky/pages")
+
+  expect writer.commit(1, Map.of_pairs([(0, copy "wrong".bytes)])) fails FolderProblem.moved
+  expect read_text(0) == "restored"
 }
 
 test "a writer isn't kept out by readers who keep overlapping" {
@@ -213,7 +224,7 @@ test "a writer isn't kept out by readers who keep overlapping" {
     }
 
     for _ in 0..8 {
-      _reader = PageFile.open_to_read("sky")
+      _reader = open_to_read()
       _ = tasks.sleep(1s)
     }
   })
@@ -241,7 +252,7 @@ test "a writer waits only for the reads that began before it, and no reader is t
 
     _ = tasks.sleep(100ms * reader.arrives_at)
     for _ in 0..5 {
-      file = PageFile.open_to_read("sky")
+      file = open_to_read()
       seen = file.read(0)
       _ = tasks.sleep(100ms * reader.reads_for)
       expect file.read(0) == seen

@@ -1,9 +1,10 @@
 import system { FakeDisk }
 import ./star { parse_star }
+import ./home { Home }
 
 with Fs, Disk, FileInfo, FileControl = FakeDisk.new()
 
-fn open() -> Pager { Pager(PageFile.open_to_edit("sky")) }
+fn open() -> Pager { Pager(PageFile.open_to_edit(Home.open_to_edit("sky"))) }
 
 // Writes a new leaf with one star.
 fn add_leaf(edit pager: Pager, line: Str) -> Link {

@@ -33,7 +33,10 @@ test "a load that began before a restore doesn't get into the restored catalog" 
     expect run_command("mark sky 7") == CommandResult {}
     loader.type_text("7 10 20 5\n")
     loader.close_input()
-    expect loader.wait_for_exit(1s) is not none
+    expect loader.wait_for_exit(1s) == 2
+    expect loader.stderr()
+      == "skycat: the catalog was moved, deleted or replaced, so nothing was done\n"
+    expect run_command("show old 7").stdout == "7 10.0000000 20.0000000 1.000\n"
     expect run_command("show sky 7").stdout == "7 10.0000000 20.0000000 2.000 unsteady\n"
   })
 }

@@ -9,6 +9,7 @@ import ./pager
 import ./search
 import ./sky { Circle, Position }
 import ./star { Star }
+import ./home { Home }
 
 with Fs, Disk, FileInfo, FileControl = FakeDisk.new()
 
@@ -116,7 +117,7 @@ fn record_versions(count: Int) -> List<Version> {
     change_a_star(edit rng, edit model)
     Fs.syncs_before_failure = none
     log = copy Fs.files["sky/redo"]
-    _ = PageFile.open_to_edit("sky")
+    _ = PageFile.open_to_edit(Home.open_to_edit("sky"))
     stars = model.values().sorted_by(star => star.number)
     versions.push(Version { pages: Fs.files["sky/pages"], log, stars })
   }
@@ -126,14 +127,14 @@ fn record_versions(count: Int) -> List<Version> {
 
 fn expect_log_is_redone(version: Version) {
   expect catalog.open("sky").list() == version.stars
-  _ = PageFile.open_to_edit("sky")
+  _ = PageFile.open_to_edit(Home.open_to_edit("sky"))
   expect Fs.files["sky/pages"] == version.pages and not Fs.files.has("sky/redo")
 }
 
 fn expect_log_is_refused() {
   before = copy Fs.files["sky/pages"]
   expect catalog.open("sky") fails Damage.log
-  expect PageFile.open_to_edit("sky") fails Damage.log
+  expect PageFile.open_to_edit(Home.open_to_edit("sky")) fails Damage.log
   expect Fs.files["sky/pages"] == before
 }
 
