@@ -261,3 +261,19 @@ test "a writer waits only for the reads that began before it, and no reader is t
 
   expect read_text(0) == "new"
 }
+
+test "a read waits for a change that's in line behind another read" {
+  create("sky", "old".bytes)
+  _ = tasks.map_index(4, operator => {
+    _ = tasks.sleep(1s * operator)
+    match operator {
+      0 => {
+        _slow_writer = open_to_edit()
+        _ = tasks.sleep(5s)
+      }
+      1 => { _ = read_text(0) }
+      2 => commit_texts(["marked"])
+      else => { expect read_text(0) == "marked" }
+    }
+  })
+}
