@@ -277,3 +277,35 @@ test "a read waits for a change that's in line behind another read" {
     }
   })
 }
+
+data Operator { arrives_at: Tenths, works_for: Tenths, is_writer: Bool }
+data Turn { is_writer: Bool, arrived: Duration, began: Duration, ended: Duration }
+
+// `delay` keeps any two operators from arriving together.
+fn Operator.take_turn(self, start: MonotonicTime, delay: Duration) -> Turn {
+  _ = tasks.sleep(100ms * @arrives_at + delay)
+  arrived = Clock.monotonic() - start
+  _file = if @is_writer { open_to_edit() } else { open_to_read() }
+  began = Clock.monotonic() - start
+  _ = tasks.sleep(300ms * @works_for)
+  Turn { is_writer: @is_writer, arrived, began, ended: Clock.monotonic() - start }
+}
+
+test "a command waits for each earlier one, unless both only read, and for nothing else" (
+  operators: [Operator; 8],
+) {
+  create("sky", "old".bytes)
+  start = Clock.monotonic()
+  turns = tasks.map_index(operators.size, at => operators[at].take_turn(start, 10ms * at))
+  for turn in turns {
+    var due = turn.arrived
+    for other in turns {
+      if other.arrived < turn.arrived and (other.is_writer or turn.is_writer) {
+        due = max(due, other.ended)
+      }
+    }
+
+    // A wait is a series of tries, so it ends a little late.
+    expect due <= turn.began <= due + 100ms
+  }
+}
