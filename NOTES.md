@@ -30,6 +30,8 @@
 13. A change that's meant for one catalog never gets into another, and never undoes a saved change
     there. If the folder is moved, deleted or replaced while a command runs or waits, that command
     works on one catalog throughout, or else fails with a message and changes nothing.
+14. A read sees every successful change that was already waiting when the read began, however many are
+    in line. Reads still get their turn while changes keep coming, and a killed command holds nobody up.
 
 ## Other rules
 - A star's number is from 0 to 2^63 - 1, and can't be corrected. It's free again once it's removed.
@@ -64,8 +66,10 @@
   removes stars. `list` and `check` hold every star in memory.
 - A change is saved once its log fits. If its pages can't be written yet, the command warns and
   succeeds. Later changes, even removals, fail until the pages can be written.
-- A change waits for the commands that are under way, however long they take. Searches and other reads
-  that begin meanwhile wait for that change, so one slow or suspended `check` can hold up both.
+- Commands take turns in the order that they came, and reads share a turn. They wait with no limit, and
+  say so after 10 s. So once a change is waiting, a slow or suspended command ahead of it, even a `check`
+  or one that's only waiting itself, holds up all that come later.
+- `load` joins the line only once it has read all of its input. Until then, reads don't wait for it.
 - A command's catalog is the one that DIR names when it starts, before `load` reads its input. If that
   has gone by the time of its turn, or of its commit, it exits with 2. Past that point it finishes in the
   catalog that it began in, wherever that now is. Copying over a catalog's own files isn't noticed.

@@ -88,8 +88,10 @@ Operators have to share one machine. NOTES.md says what access separate accounts
   stars, the older `skycat` reports it as damaged.
 - **The redo log** (page_file). A change saves its new pages in `DIR/redo`, then writes them into
   `DIR/pages`, and then removes the log. After a crash, readers use the log and the next writer redoes
-  it, so never delete it or copy a catalog without it, and restore a backup as a whole folder. Writers
-  take turns, and readers share a lock, but queue behind a writer who's waiting.
+  it, so never delete it or copy a catalog without it, and restore a backup as a whole folder.
+- **Turns** (line, page_file). Commands wait in the order that they came, each holding a lock on one byte
+  of `DIR/pages` as its place. A read waits for the changes ahead of it, and a change for everything
+  ahead of it. Then it takes the folder's lock, which readers share.
 - **The folder** (home). A command opens DIR once, and reaches every file through what it opened. When
   its turn comes, and again before it commits, it checks that DIR is still that catalog.
 - **Stamps** (page_file, pager). Each page has the number of the change that wrote it, and so does the
@@ -149,7 +151,7 @@ A catalog is *sound* if:
   split, even on an edge or at a pole. Quarters stay inside their triangle, and no point is strictly
   inside a face or a quarter other than the chosen one.
 
-**Files** (home, page_file, pager, star, main)
+**Files** (home, line, page_file, pager, star, main)
 
 For the log and the lock, what's proved is the order of the steps. That those steps keep a change whole
 through a crash, and keep operators apart, is only tested.
@@ -165,7 +167,7 @@ through a crash, and keep operators apart, is only tested.
 - A reader takes the folder's lock before it looks at the log, and a writer takes that same lock for
   itself alone. Every commit comes after a writer's lock. That the lock is held until the work is done
   is only tested.
-- Whatever the files hold, nothing reads past the end of a list, and no sum overflows, in home,
+- Whatever the files hold, nothing reads past the end of a list, and no sum overflows, in home, line,
   page_file, pager, tree, catalog, search, guide, criteria, crowding, outline or audit. That leaves out
   simple tallies, such as the count of pages read.
 
@@ -198,8 +200,8 @@ through a crash, and keep operators apart, is only tested.
   added or removed. Generated requests are compared with a plain list.
 - That `load --replace` leaves the pages as they were for a faulty line, and that a line which corrects
   nothing splits and rejoins nothing. Generated lists are compared with a plain list, as are the messages.
-- That a change waits only for the reads that began before it. That's tested with one change at a time,
-  and can fail when one waits behind another (bug 2 in REVIEWS.md).
+- That a command waits for each earlier one, unless both only read, and for no later one. That's tried
+  with generated lines of eight, and with commands that are killed or that stall in line.
 - That fair requests succeed, that a page splits when it's over the catalog's capacity and rejoins at
   half, and that every free page can be used again. Generated changes are compared with a plain list,
   and audited as `check` does.

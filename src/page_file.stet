@@ -9,6 +9,7 @@ import bytes { Bytes }
 import crc
 import io
 import ./home { FolderProblem, Home, pages_name }
+import ./line
 
 pub const page_size = 4096
 
@@ -37,7 +38,8 @@ Change is Bytes { is_saved = true }
 // The log couldn't be saved for certain. The change is there completely or not at all.
 pub data Unconfirmed { cause: io.Error }
 
-// It holds the folder's lock until it's dropped. Readers share that, and a writer has it alone.
+// It holds its turn in the line, and the folder's lock, until it's dropped. Readers share those,
+// and a writer has them alone. The line only sets the order. The lock is what a backup takes too.
 pub type PageFile { home: Home, logged: Change?, _lock: io.Lock }
 
 const log_name = "redo"
@@ -61,9 +63,10 @@ pub fn PageFile.open_to_read(take home: Home) -> PageFile {
     }
   }
 
-  claim never uses files except [files.read, io.Folder.lock, io.File.lock, io.File.unlock]
+  claim never uses files except [files.read, io.Folder.lock, Disk.lock]
 
-  lock = lock_to_read(home)
+  line.wait_for_turn(home.pages, :shared)
+  lock = home.folder.lock(shared: true)
   logged = read_log(home)
   PageFile { home, logged, _lock: lock }
 }
@@ -95,8 +98,7 @@ pub fn PageFile.open_to_edit(take home: Home) -> PageFile {
   claim never uses files except [
     files.read,
     io.Folder.lock,
-    io.File.lock,
-    io.File.unlock,
+    Disk.lock,
     io.Folder.sync,
     io.File.resize,
     io.File.write_at,
@@ -104,7 +106,8 @@ pub fn PageFile.open_to_edit(take home: Home) -> PageFile {
     io.Folder.remove,
   ]
 
-  lock = lock_to_edit(home)
+  line.wait_for_turn(home.pages, :exclusive)
+  lock = home.folder.lock()
   if read_log(home) is some(change) {
     // Whoever saved the log may have been stopped before it was durable.
     sync_log(home.folder)
@@ -116,22 +119,6 @@ pub fn PageFile.open_to_edit(take home: Home) -> PageFile {
   }
 
   PageFile { home, logged: none, _lock: lock }
-}
-
-// Readers who keep overlapping would never let a writer have the folder's lock. So while a command
-// waits for that, it holds a lock on the pages as a turnstile, and a writer's stops later readers.
-fn lock_to_edit(home: Home) -> io.Lock {
-  home.pages.lock()
-  lock = home.folder.lock()
-  home.pages.unlock()
-  lock
-}
-
-fn lock_to_read(home: Home) -> io.Lock {
-  home.pages.lock(shared: true)
-  lock = home.folder.lock(shared: true)
-  home.pages.unlock()
-  lock
 }
 
 pub fn PageFile.has(self, number: PageNumber) -> Bool { number * page_size < @home.pages.size() }

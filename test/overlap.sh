@@ -1,5 +1,5 @@
 #!/bin/sh
-# Restores a catalog, with the built program at work in it.
+# Restores a catalog with the built program at work in it, and lines commands up.
 set -eu
 
 skycat() { "$PROGRAM" "$@"; }
@@ -31,3 +31,24 @@ test "$status" -eq 2
 grep -q 'moved, deleted or replaced' errors
 test "$(skycat show sky 7)" = "$star_7 unsteady"
 skycat list old | diff stars -
+
+# A guide waits for a mark that's behind a load, a read and a change that's then killed.
+"$PROGRAM" load sky stars --replace &
+loader=$!
+await_writer "$loader"
+kill -STOP "$loader"
+skycat show sky 1 > /dev/null &
+"$PROGRAM" remove sky 8 &
+killed=$!
+sleep 1
+skycat mark sky 8 &
+sleep 1
+skycat guide sky $(sed -n 8p stars | cut -d ' ' -f 2,3) 0 0 > offered &
+guide=$!
+sleep 1
+kill -KILL "$killed"
+kill -CONT "$loader"
+wait "$guide"
+wait
+test ! -s offered
+skycat show sky 8 | grep -q unsteady
