@@ -72,6 +72,24 @@ still undo it until another change has succeeded. 101 means that output couldn't
 
 Operators have to share one machine. NOTES.md says what access separate accounts need.
 
+## Backups
+**A plain copy, such as `cp -r sky backup`, is unsafe while anyone is working.** It can catch a change
+halfway, and then it's damaged even though searches of it may work. Take a backup like this instead:
+
+    mkdir backup &&
+      (cd sky && flock -s . cp -R . "$OLDPWD/backup") &&
+      sync backup/* backup . && skycat check backup
+
+`flock`, from util-linux, waits for a change that's under way, and holds off others until the copy is
+made. So the copy is sound, and has every change that was saved before it began. Searches go on
+meanwhile, unless a change is waiting. The `cd` keeps the lock and the copy on one folder, even if `sky`
+is replaced. Use a new folder each time, and keep it only if `check` says `sound`.
+
+To restore it, put the whole folder in the catalog's place, with `mv sky old && mv backup sky`. Both have
+to be on one disk, so copy the backup there first if it isn't. A command that was running or waiting
+either finishes in `old`, or exits with 2 and changes nothing. **Never copy a backup's files over a
+catalog's own,** which nothing can notice.
+
 ## How it works
 - **Triangles** (sky, triangle, region). The sky starts as an octahedron's eight faces, and a triangle
   splits into four at the midpoints of its sides. Positions become integer points, so every test of a
@@ -88,7 +106,7 @@ Operators have to share one machine. NOTES.md says what access separate accounts
   stars, the older `skycat` reports it as damaged.
 - **The redo log** (page_file). A change saves its new pages in `DIR/redo`, then writes them into
   `DIR/pages`, and then removes the log. After a crash, readers use the log and the next writer redoes
-  it, so never delete it or copy a catalog without it, and restore a backup as a whole folder.
+  it, so never delete it or copy a catalog without it.
 - **Turns** (line, page_file). Commands wait in the order that they came, each holding a lock on one byte
   of `DIR/pages` as its place. A read waits for the changes ahead of it, and a change for everything
   ahead of it. Then it takes the folder's lock, which readers share.
@@ -192,6 +210,7 @@ through a crash, and keep operators apart, is only tested.
   that a refused one saves nothing, and that commands which overlap act as if they took turns.
 - That a command keeps to one catalog, or fails and changes nothing, when its folder is moved, deleted,
   replaced or relinked before each of its file operations.
+- That the backup above is sound and up to date. A script runs those very lines while stars are added.
 - That marks follow their stars through whole commands, that a new star has none, that marking splits
   and rejoins nothing, and that a refused `mark` or `unmark` names the first number that's at fault.
 - That older catalogs open with nothing marked, and that each star in a full page of one can be marked.
