@@ -9,7 +9,6 @@ must only panic explicitly
 
 import io
 import system { Lock }
-import tasks
 
 // Places start again from 0 whenever the line is empty.
 const places = 1 << 60
@@ -36,7 +35,8 @@ pub fn wait_for_turn(file: io.File, mode: Lock) {
       has_told = true
     }
 
-    if tasks.sleep(min(max(waited / 100, 1ms), 16ms)) != :woke { fail file.error(:canceled) }
+    // `tasks.sleep` would make every command slower to start.
+    if Timer.sleep(min(max(waited / 100, 1ms), 16ms)) != :woke { fail file.error(:canceled) }
   }
 }
 
