@@ -157,3 +157,20 @@ test "a guide counts its neighbors' pages, and reads few of 600" {
   expect pages_read(Guide { ..ring, outer: 180, faint_limit: 9 }) <= 10
   expect pages_read(Guide { ..ring, inner: 175, outer: 180 }) <= 20
 }
+
+// The ticket's two clusters, 0.55 degrees apart, with a two-hundredth of its stars.
+test "a guide doesn't read a second cluster again for each page of the first" {
+  var rng = random.new(1)
+  stars = List.filled_by(2000, number => Star {
+    ..invent_star(edit rng, number),
+    ra: Degrees.units(rng.below(400_000)) + if number % 2 == 1 { 201.7 } else { 201.49 },
+    dec: Degrees.units(rng.below(300_000)) + if number % 2 == 1 { -47.515 } else { -46.985 },
+  })
+
+  create_catalog(4, stars)
+  (target, request) =
+    (Position { ra: 201.49, dec: -46.97 }, Guide { inner: 0, outer: 0.2, clear: 0.5 })
+  found = answer(target, request)
+  expect found.stars == full_scan(stars, target, request)
+  expect found.effort.pages_read <= stars.size
+}
