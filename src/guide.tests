@@ -1,3 +1,4 @@
+import math { tau }
 import random
 import system { FakeDisk }
 import ./catalog
@@ -173,4 +174,59 @@ test "a guide doesn't read a second cluster again for each page of the first" {
   found = answer(target, request)
   expect found.stars == full_scan(stars, target, request)
   expect found.effort.pages_read <= stars.size
+}
+
+// Returns the position that's about this many degrees from `center`, on this bearing in radians.
+fn offset(center: Position, degrees: F64, bearing: F64) -> Position {
+  east = degrees * bearing.sin() / F64(center.dec).to_radians().cos()
+  Position {
+    ra: (center.ra + rounded(east) + 360) % 360,
+    dec: center.dec + rounded(degrees * bearing.cos()),
+  }
+}
+
+fn rounded(degrees: F64) -> Degrees {
+  Degrees.units((degrees * 1e7).round().to_int() else panic("it's an angle"))
+}
+
+// The other stars are in a cluster, or all around, just beyond the clear angle or across its rim.
+type Others = cluster | all_around
+type Gap = Int where -1 <= it <= 4
+
+// With `are_tied`, no star of the target's cluster crowds another, so each needs its whole circle.
+test "in crowded sky, a guide reads only a few pages for each one in its ring" (
+  seed: u16,
+  others: Others,
+  gap: Gap,
+  are_tied: Bool,
+) {
+  set_time_limit(120s)
+  var rng = random.new(seed)
+  target = Position { ra: Degrees(rng.below(360)), dec: Degrees(rng.below(101) - 50) }
+  clear = Degrees.units(1_000_000 * (1 + rng.below(10)))
+  (width, bearing) = (F64(clear) / 100.0, tau * rng.float())
+  stars = List.filled_by(600, number => {
+    is_near = number % 2 == 0
+    center = if is_near {
+      target
+    } else {
+      direction = if others == :cluster { bearing } else { tau * rng.float() }
+      offset(target, F64(clear) + width * F64(2 + gap), direction)
+    }
+
+    Position { ra, dec } = offset(center, width * rng.float(), tau * rng.float())
+    magnitude = if not are_tied { rng.below(15) } else if is_near { 10 } else { 5 }
+    Star { number, ra, dec, magnitude: Thousandths(magnitude) }
+  })
+
+  create_catalog(4, stars)
+  ring = Guide { inner: 0, outer: rounded(10.0 * width), count: stars.size }
+  request = Guide { ..ring, clear, margin: if are_tied { 0 } else { 2 } }
+  found = answer(target, request)
+  expect found.stars == full_scan(stars, target, request)
+
+  // That allows for a walk from the top of the tree, and a little of the rim. But if nothing near
+  // crowds a star, it does need every page that its rim runs through.
+  needs_whole_rim = are_tied and others == :all_around
+  expect needs_whole_rim or found.effort.pages_read <= 30 * answer(target, ring).effort.pages_read
 }
