@@ -47,6 +47,9 @@
   the whole catalog if it holds few stars.
 - `guide` may read the triangles within its inner rim, and those whose stars are all marked or too
   bright. Its `--explain` counts a page each time that it's read, and only the ring's skipped triangles.
+- To clear a star that nothing near it crowds, `guide` reads each page on the rim of `--clear` that has a
+  bright enough star. So it can still be slow to clear a whole cluster of equal stars, with `--margin 0`,
+  if brighter ones line that rim, or are heaped within an arcsecond of it.
 - A position angle that's exactly halfway between two tenths of a degree may be rounded either way.
 - Marking or unmarking a star never splits or rejoins a triangle.
 - `load` skips blank lines and those that begin with `#`. It replaces a star only with `--replace`. Lines

@@ -100,7 +100,8 @@ catalog's own,** which nothing can notice.
 - **Search** (search, shortlist). It visits triangles in order of their brightest stars, and skips
   those that are outside the circle or too faint to matter.
 - **Guide stars** (guide, criteria, crowding). A guide is the same search with more criteria. Before a
-  leaf's stars go on the shortlist, one more walk from the top looks for all of their neighbors.
+  leaf's stars go on the shortlist, one more walk from the top looks for all of their neighbors. It
+  takes the nearest triangles first, and tries each one's brightest star before it reads its page.
 - **Marks** (star). A mark is saved as part of its star, in both trees. A catalog from before marks opens
   with none, and its pages take the new layout as they're next written. After any change to its
   stars, the older `skycat` reports it as damaged.
@@ -121,6 +122,9 @@ catalog's own,** which nothing can notice.
 |-|-|-|-|-|-|
 | 1 million stars | 6 s | 210 MB | 175 MB | 7 pages, under 10 ms | 13 pages, under 10 ms |
 | 10 million stars | 70 s | 2.2 GB | 2.1 GB | 23 pages, under 10 ms | 77 pages, under 10 ms |
+
+In the middle of a cluster of a million stars, a ring from 0 to 0.3 took 0.4 s with `--clear 0.1`. Beside a
+second cluster, with 400,000 stars in the two, a ring from 0 to 0.2 took 0.1 s with `--clear 0.5`.
 
 Moving every star with `load --replace` took 0.1 s for 20,000 stars, 11 s for a million and 3 minutes for
 ten million, in about as much memory as the load. A million lines that changed nothing took 14 s.
@@ -214,7 +218,8 @@ through a crash, and keep operators apart, is only tested.
 - That marks follow their stars through whole commands, that a new star has none, that marking splits
   and rejoins nothing, and that a refused `mark` or `unmark` names the first number that's at fault.
 - That older catalogs open with nothing marked, and that each star in a full page of one can be marked.
-- Position angles, which are compared with spherical trigonometry, and how many pages a guide reads.
+- Position angles, which are compared with spherical trigonometry, and how many pages a guide reads, in
+  scattered sky and in clusters.
 - That a refused load or removal leaves the pages as they were, and names the first number that can't be
   added or removed. Generated requests are compared with a plain list.
 - That `load --replace` leaves the pages as they were for a faulty line, and that a line which corrects

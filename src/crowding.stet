@@ -1,16 +1,19 @@
 // Finding which stars have a neighbor that would pull a guider's aim.
 //
 // A search asks about a leaf's stars together, since they share most of their neighbors' pages.
+// The walk starts where they are and works outward. In crowded sky that settles nearly all of them
+// at once, and only those that are left need the pages along the rim of what has to be clear.
 must only panic explicitly
 
-import ./forest
+import ./forest { Forest }
 import ./layout { is_sound, stars_in }
 import ./page { Link }
 import ./pager { Pager, reads_are_true }
-import ./region { Region, is_in, quarter_covers_all }
+import ./region { Address, Region, is_in, known_address, quarter_covers_all }
 import ./sky { Circle, Degrees, Point, known_circle }
 import ./star { Star, Thousandths }
 import ./tree { check_can_branch }
+import ./triangle { face_of }
 
 pub type ClearAngle = Degrees where 0 <= it <= 1, "has to be from 0 to 1"
 pub type Margin = Thousandths where 0 <= it < 100, "has to be at least 0 and below 100"
@@ -32,9 +35,18 @@ data Candidate { star: Star, zone: Circle, margin: Margin }
 
 fn Candidate.minds(self, other: Star) -> Bool { other.magnitude < @star.magnitude + @margin }
 
-// `point` is where the other star is.
-fn Candidate.is_crowded_by(self, other: Star, point: Point) -> Bool {
-  @minds(other) and other.number != @star.number and @zone.contains(point)
+data Neighbor { star: Star, point: Point }
+
+fn Neighbor.of(star: Star) -> Neighbor { Neighbor { star, point: star.position().point() } }
+
+fn Candidate.is_crowded_by(self, other: Neighbor) -> Bool {
+  @minds(other.star) and other.star.number != @star.number and @zone.contains(other.point)
+}
+
+fn Candidate.is_crowded_among(self, others: [Neighbor]) -> Bool {
+  claim result == any other in others { @is_crowded_by(other) }
+
+  others.any(other => @is_crowded_by(other))
 }
 
 spec fn Candidate.is_crowded_in(self, stars: [Star]) -> Bool {
@@ -43,8 +55,16 @@ spec fn Candidate.is_crowded_in(self, stars: [Star]) -> Bool {
   }
 }
 
+fn Candidate.is_clear_of(self, region: Region) -> Bool {
+  claim every star: Star {
+    if result and region.covers(star) { not is_in(@zone, star) }
+  }
+
+  region is :triangle(triangle) and triangle.is_clear_of(@zone)
+}
+
 fn Candidate.may_be_crowded_from(self, link: Link, region: Region) -> Bool {
-  @minds(link.brightest) and not (region is :triangle(triangle) and triangle.misses(@zone))
+  @minds(link.brightest) and not @is_clear_of(region)
 }
 
 // Returns those of the stars that no other in the catalog crowds.
@@ -64,6 +84,7 @@ pub fn uncrowded(
     }
   }
 
+  origin = Address.of(stars.first() else return [])
   Clearance { angle, margin } = clearance
   var left = stars.map(star => Candidate { star, zone: Circle(star.position(), angle), margin })
   spec all = left
@@ -72,27 +93,45 @@ pub fn uncrowded(
     candidate.margin == margin and known_circle(candidate.star.position(), angle) == candidate.zone
   }
 
-  for face, tree in pager.header.faces {
+  first = face_of(origin.point)
+  for step in 0..8 {
     invariant every candidate: Candidate { left.count_of(candidate) <= all.count_of(candidate) }
     invariant if reads_are_true() and pager.is_sound() {
       every candidate in all {
-        left.has(candidate) == not candidate.is_crowded_in(pager.forest().stars_before(face))
+        left.has(candidate) == every done in 0..8 {
+          if is_visited(done, first, step, 8) {
+            not candidate.is_crowded_in(pager.forest().stars_at(done))
+          }
+        }
       }
     }
 
+    face = (first + step) % 8
     spec sky = pager.forest()
     proof if pager.is_sound() {
       forest.root_is_tree(sky, face)
       prove every star in sky.stars_at(face) { Region.face(face).covers(star) }
     }
 
-    prove sky.stars_before(face + 1)
-      == sky.stars_before(face) + stars_in(pager.pages, tree, Region.face(face))
-    drop_crowded(pager, tree, Region.face(face), edit left, edit pages_read)
+    drop_crowded(
+      pager,
+      pager.header.faces[face],
+      Region.face(face),
+      origin,
+      edit left,
+      edit pages_read,
+    )
   }
 
   prove every candidate in all {
     candidate.is_crowded_in(pager.stars()) == clearance.is_broken(candidate.star, pager.stars())
+  }
+
+  prove every candidate in all {
+    candidate.is_crowded_in(pager.stars())
+      == any face in 0..8 { candidate.is_crowded_in(pager.forest().stars_at(face)) }
+  } by {
+    is_crowded_under_a_face(candidate, pager.forest(), 8)
   }
 
   prove every candidate in left { all.has(candidate) }
@@ -105,11 +144,21 @@ pub fn uncrowded(
   stars.filter(star => left.any(candidate => candidate.star == star))
 }
 
-// Drops each candidate that a star in this tree crowds.
+proof fn is_crowded_under_a_face(candidate: Candidate, sky: Forest, end: Int) {
+  require 0 <= end <= 8
+  decreases end
+  claim candidate.is_crowded_in(sky.stars_before(end))
+    == any face in 0..end { candidate.is_crowded_in(sky.stars_at(face)) }
+
+  if end > 0 { is_crowded_under_a_face(candidate, sky, end - 1) }
+}
+
+// Drops each candidate that a star in this tree crowds. The quarter nearest `origin` goes first.
 fn drop_crowded(
   pager: Pager,
   tree: Link?,
   region: Region,
+  origin: Address,
   edit left: List<Candidate>,
   edit pages_read: Size,
 ) {
@@ -124,44 +173,82 @@ fn drop_crowded(
 
   link = tree else return
   if not left.any(candidate => candidate.may_be_crowded_from(link, region)) { return }
+
+  // Where much of the tree is near enough to matter, its brightest star often settles it unread.
+  drop_crowded_by(link.brightest, edit left)
+  prove if was_sound { held.has(link.brightest) }
+  if left.is_empty() { return }
+
   pages_read += 1
+  spec unsettled = left
   match pager.read(link) {
-    :leaf(stars) => drop_crowded_by(stars, edit left)
+    :leaf(stars) => drop_crowded_in_leaf(stars, region, edit left)
     :branch(links) => {
       check_can_branch(link.page, region)
-      for quarter, below in links {
+      first = region.quarter_of(origin)
+      for step in 0..4 {
         invariant every candidate: Candidate {
-          left.count_of(candidate) <= (old left).count_of(candidate)
+          left.count_of(candidate) <= unsettled.count_of(candidate)
         }
 
         invariant if was_sound and reads_are_true() {
-          every candidate in old left {
-            left.has(candidate) == every done in 0..quarter {
-              not candidate.is_crowded_in(stars_in(pager.pages, links[done], region.quarter(done)))
+          every candidate in unsettled {
+            left.has(candidate) == every done in 0..4 {
+              if is_visited(done, first, step, 4) {
+                not candidate.is_crowded_in(
+                  stars_in(pager.pages, links[done], region.quarter(done))
+                )
+              }
             }
           }
         }
 
+        quarter = (first + step) % 4
+        below = links[quarter]
         proof if was_sound and reads_are_true() {
           quarter_covers_all(region, quarter, stars_in(pager.pages, below, region.quarter(quarter)))
         }
 
-        drop_crowded(pager, below, region.quarter(quarter), edit left, edit pages_read)
+        drop_crowded(pager, below, region.quarter(quarter), origin, edit left, edit pages_read)
       }
     }
   }
+
+  prove if was_sound and reads_are_true() {
+    every candidate in unsettled { left.has(candidate) == not candidate.is_crowded_in(held) }
+  }
 }
 
-fn drop_crowded_by(stars: [Star], edit left: List<Candidate>) {
+// A loop that starts at `first`, and goes around all `count` parts, has done this one by `step`.
+spec fn is_visited(part: Int, first: Int, step: Int, count: Int) -> Bool {
+  first <= part < first + step or part + count < first + step
+}
+
+fn drop_crowded_by(star: Star, edit left: List<Candidate>) {
   claim every candidate: Candidate { left.count_of(candidate) <= (old left).count_of(candidate) }
-  claim every candidate in old left { left.has(candidate) == not candidate.is_crowded_in(stars) }
+  claim every candidate in old left { left.has(candidate) == not candidate.is_crowded_in([star]) }
 
-  for at, other in stars {
-    invariant every candidate in old left {
-      left.has(candidate) == not candidate.is_crowded_in(stars[..at])
-    }
+  other = Neighbor.of(star)
+  left.retain(candidate => not candidate.is_crowded_by(other))
+}
 
-    point = other.position().point()
-    left.retain(candidate => not candidate.is_crowded_by(other, point))
+fn drop_crowded_in_leaf(stars: [Star], region: Region, edit left: List<Candidate>) {
+  claim every candidate: Candidate { left.count_of(candidate) <= (old left).count_of(candidate) }
+  claim if every star in stars { region.covers(star) } {
+    every candidate in old left { left.has(candidate) == not candidate.is_crowded_in(stars) }
   }
+
+  others = stars.map(Neighbor.of)
+  prove every at, star in stars { others[at].star == star }
+  prove every other in others {
+    stars.has(other.star) and known_address(other.star)?.point == other.point
+  }
+
+  prove every candidate: Candidate {
+    candidate.is_crowded_in(stars) == any other in others { candidate.is_crowded_by(other) }
+  }
+
+  left = left.filter(
+    candidate => candidate.is_clear_of(region) or not candidate.is_crowded_among(others)
+  )
 }

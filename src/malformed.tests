@@ -4,13 +4,13 @@ import system { FakeDisk }
 import ./audit
 import ./catalog
 import ./crowding { Clearance }
+import ./home { Home }
 import ./page { Header, Link, Node }
 import ./page_file { Damage, PageFile }
 import ./pager { Pager }
 import ./search
 import ./sky { Circle }
 import ./star { Star, parse_star }
-import ./home { Home }
 
 with Fs, Disk, FileInfo, FileControl = FakeDisk.new()
 
@@ -47,6 +47,12 @@ fn add_line(line: Str) {
   catalog.change("sky", (edit stars) => stars.add(parse_star(line)))
 }
 
+fn uncrowded(star: Star) -> List<Star> {
+  var pages_read: Size = 0
+  clearance = Clearance { angle: 1, margin: 2 }
+  crowding.uncrowded(catalog.open("sky").pager, clearance, [star], edit pages_read)
+}
+
 test "a face that's deeper than any can be is damage" {
   create_with((edit pages) => {
     pages.header.faces[0] = add_chain(edit pages, 53)
@@ -62,14 +68,9 @@ test "a face that's deeper than any can be is damage" {
     2
   )
 
-  var pages_read: Size = 0
-  clearance = Clearance { angle: 1, margin: 2 }
-  expect crowding.uncrowded(
-    catalog.open("sky").pager,
-    clearance,
-    [parse_star("1 0 0 9")],
-    edit pages_read,
-  ) fails Damage.page(2)
+  // The header's brightest star is enough to crowd a fainter one, but not to clear itself.
+  expect uncrowded(parse_star("1 0 0 9")) == []
+  expect uncrowded(corner_star()) fails Damage.page(2)
 }
 
 test "an index that's deeper than any can be is damage" {

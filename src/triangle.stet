@@ -124,7 +124,7 @@ fn Plane.is_above(self, center: Point, reach: Chord) -> Bool {
   claim every point: Point {
     if result and center.squared_distance(point) <= reach * reach { @height(point) < 0 }
   } by {
-    stays_below(self, center, reach, point)
+    stays_below(@x, @y, @z, center, reach, point)
   }
 
   height = @height(center)
@@ -151,24 +151,78 @@ pub fn Triangle.misses(self, circle: Circle) -> Bool {
     or @b.plus(@c).is_above(center, reach)
 }
 
-// A point can't rise faster than it moves.
-proof fn stays_below(plane: Plane, center: Point, reach: Chord, point: Point) {
-  claim if plane.height(center) < 0
-      and plane.height(center) * plane.height(center) > reach * reach * plane.squared_length()
-      and center.squared_distance(point) <= reach * reach {
-    plane.height(point) < 0
+// `misses` tries six directions, so however small a triangle is, it can be well outside the circle
+// and still pass. This costs more, and rules out all but those that nearly touch a small circle.
+pub fn Triangle.is_clear_of(self, circle: Circle) -> Bool {
+  claim if result {
+    every point: Point { not (@covers(point) and circle.contains(point)) }
   }
 
-  (x, y, z) = (center.x - point.x, center.y - point.y, center.z - point.z)
-  cauchy_schwarz(plane.x, plane.y, plane.z, x, y, z)
-  rise = plane.height(point) - plane.height(center)
-  product_grows(
-    plane.squared_length(),
-    center.squared_distance(point),
-    plane.squared_length(),
-    reach * reach,
-  )
-  product_grows(-plane.height(center), -plane.height(center), rise, rise)
+  :around(center, reach) = circle else return false
+  @misses(circle)
+    or is_past_corner(@a, @b, center, reach)
+    or is_past_corner(@a, @c, center, reach)
+    or is_past_corner(@b, @c, center, reach)
+}
+
+// More would overflow a blend's squared length.
+const blend_parts = 256
+type Parts = Int where 0 <= it <= blend_parts
+
+// Returns true only if no point within `reach` of the center is on or above both sides. Any blend
+// of two sides touches the triangle at their corner, and this tries the one that faces the center.
+fn is_past_corner(a: Plane, b: Plane, center: Point, reach: Chord) -> Bool {
+  claim every point: Point {
+    if result and center.squared_distance(point) <= reach * reach {
+      a.height(point) < 0 or b.height(point) < 0
+    }
+  }
+
+  of_a = facing_blend(a, b, center) else return false
+  of_b = blend_parts - of_a
+  (x, y, z) = (of_a * a.x + of_b * b.x, of_a * a.y + of_b * b.y, of_a * a.z + of_b * b.z)
+  length = (x * x + y * y + z * z).isqrt() + 1
+  height = of_a * a.height(center) + of_b * b.height(center)
+  is_past = height < -i128(reach) * length
+  prove every point: Point {
+    if is_past and center.squared_distance(point) <= reach * reach {
+      a.height(point) < 0 or b.height(point) < 0
+    }
+  } by {
+    prove height == x * center.x + y * center.y + z * center.z
+    prove x * point.x + y * point.y + z * point.z == of_a * a.height(point) + of_b * b.height(point)
+    product_grows(reach * length, reach * length, -height - 1, -height - 1)
+    product_grows(reach * reach, x * x + y * y + z * z, reach * reach, length * length)
+    stays_below(x, y, z, center, reach, point)
+  }
+
+  is_past
+}
+
+// Returns how much of `a` is in the blend that faces the point, or none if a side is nearer to the
+// point than their corner is.
+fn facing_blend(a: Plane, b: Plane, point: Point) -> Parts? {
+  overlap = a.x * b.x + a.y * b.y + a.z * b.z
+  of_a = b.height(point) * overlap - a.height(point) * b.squared_length()
+  of_b = a.height(point) * overlap - b.height(point) * a.squared_length()
+  if of_a <= 0 or of_b <= 0 { return none }
+  Int(blend_parts * of_a / (of_a + of_b))
+}
+
+// A point can't rise faster than it moves. `a`, `b` and `c` are a plane's coefficients.
+proof fn stays_below(a: Int, b: Int, c: Int, center: Point, reach: Chord, point: Point) {
+  spec height = a * center.x + b * center.y + c * center.z
+  spec squared_length = a * a + b * b + c * c
+  claim if height < 0
+      and height * height > reach * reach * squared_length
+      and center.squared_distance(point) <= reach * reach {
+    a * point.x + b * point.y + c * point.z < 0
+  }
+
+  cauchy_schwarz(a, b, c, center.x - point.x, center.y - point.y, center.z - point.z)
+  rise = a * point.x + b * point.y + c * point.z - height
+  product_grows(squared_length, center.squared_distance(point), squared_length, reach * reach)
+  product_grows(-height, -height, rise, rise)
 }
 
 proof fn cauchy_schwarz(a: Int, b: Int, c: Int, x: Int, y: Int, z: Int) {
