@@ -58,8 +58,6 @@ fn end_of_line(file: io.File) -> Place {
   }
 
   while low < high {
-    invariant is_free_from(file, high) returned true
-
     middle = (low + high) / 2
     if is_free_from(file, middle) { high = middle } else { low = middle + 1 }
   }

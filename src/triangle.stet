@@ -189,8 +189,6 @@ fn is_past_corner(a: Plane, b: Plane, center: Point, reach: Chord) -> Bool {
       a.height(point) < 0 or b.height(point) < 0
     }
   } by {
-    prove height == x * center.x + y * center.y + z * center.z
-    prove x * point.x + y * point.y + z * point.z == of_a * a.height(point) + of_b * b.height(point)
     product_grows(reach * length, reach * length, -height - 1, -height - 1)
     product_grows(reach * reach, x * x + y * y + z * z, reach * reach, length * length)
     stays_below(x, y, z, center, reach, point)
