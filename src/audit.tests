@@ -1,8 +1,8 @@
 import system { FakeDisk }
 import ./catalog
+import ./home { Home }
 import ./page_file { PageFile }
 import ./star { parse_star }
-import ./home { Home }
 
 with Fs, Disk, FileInfo, FileControl = FakeDisk.new()
 

@@ -1,6 +1,6 @@
 import system { FakeDisk }
-import ./star { parse_star }
 import ./home { Home }
+import ./star { parse_star }
 
 with Fs, Disk, FileInfo, FileControl = FakeDisk.new()
 

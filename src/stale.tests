@@ -3,13 +3,13 @@ import random
 import system { FakeDisk }
 import ./audit
 import ./catalog
+import ./home { Home }
 import ./invent { invent_star }
 import ./page_file { Damage, PageFile, page_size }
 import ./pager
 import ./search
 import ./sky { Circle, Position }
 import ./star { Star }
-import ./home { Home }
 
 with Fs, Disk, FileInfo, FileControl = FakeDisk.new()
 
