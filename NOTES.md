@@ -1,9 +1,7 @@
 # Notes
 
 ## Open questions about the spec
-- Should `load --replace` take the mark off a star whose line doesn't say `unsteady`? Its ticket says
-  that the line takes the old star's place, and doesn't mention marks. Rule 11 says that a mark stays,
-  and a list of measurements knows nothing of our marks, so it stays.
+None.
 
 ## Rules that must always hold
 1. A search gives me exactly what a full scan would: the brightest stars in my circle, with a tie
@@ -23,7 +21,8 @@
    catalog is true.
 10. `guide` gives exactly what a full scan by its rules would, so it never offers a marked or crowded
     star, whichever triangle the neighbor is in.
-11. A mark stays with its star, and no other, until I unmark or remove that star.
+11. A mark stays with its star, and no other, until I unmark or remove that star. `load --replace`
+    never takes a mark off, even if the star's line doesn't say `unsteady`.
 12. After `load --replace` succeeds, each star in the file is in the catalog once, with its line's
     position and magnitude, and no search finds it at a place that it has left. Stars that the file
     doesn't name are as they were. A refused one changes nothing.
@@ -32,6 +31,7 @@
     works on one catalog throughout, or else fails with a message and changes nothing.
 14. A read sees every successful change that was already waiting when the read began, however many are
     in line. Reads still get their turn while changes keep coming, and a killed command holds nobody up.
+15. A backup that's taken as README.md says is sound, and has every change that was saved before it began.
 
 ## Other rules
 - A star's number is from 0 to 2^63 - 1, and can't be corrected. It's free again once it's removed.
@@ -79,6 +79,7 @@
 - DIR may be a symbolic link, but `DIR/pages` and `DIR/redo` may not.
 - Operators share one machine, since the lock may not reach across machines. If they have separate
   accounts, each has to be able to write the folder and its pages, and to read a log that another leaves.
+  A log gets its mode from its operator's umask.
 - With a capacity of 1, half a page is no stars, so a branch goes only once it's empty.
 - Freed pages are used again, but the file never shrinks.
 - Damage is reported, and never repaired.

@@ -1,4 +1,6 @@
 # Reviews
+Bugs 1 to 4 below have been mended, and README.md has a safe backup. The owner has settled that the other
+gaps stay as limits.
 
 ## 2027-01-07, of 1eed87b
 Two bugs, both where commands overlap. I found no wrong answer from a command that runs alone.
