@@ -184,7 +184,7 @@ through a crash, and keep operators apart, is only tested.
 - A commit succeeds only once its log is saved. Neither a commit nor a redo writes to `DIR/pages` until
   the log is safely on the disk. The log is removed only after each page that it names has been written
   and synced. That the right bytes are written there is only tested.
-- A log is saved only in the folder that the command opened, and only after a check that the catalog
+- A commit saves its log in the folder that the command opened, and only after a check that the catalog
   hasn't moved. That the check notices a move is only tested.
 - A reader takes the folder's lock before it looks at the log, and a writer takes that same lock for
   itself alone. Every commit comes after a writer's lock. That the lock is held until the work is done
