@@ -198,6 +198,29 @@ test "stars that share a position are all in one of the deepest triangles" with 
   })
 }
 
+test "a catalog is filled, searched at a pole, thinned and checked" with scenarios {
+  with_stars(["5 0 -90 9 unsteady", "4 10 -5 7", "6 90 0 6"], () => {
+    expect output_of("add sky 3 200 -90 9") == ""
+    expect output_of("triangles sky").lines() == [
+      "N0 leaf 1 6 90.0000000 0.0000000 6.000",
+      "S0 branch 3 4 10.0000000 -5.0000000 7.000",
+      "S00 leaf 1 4 10.0000000 -5.0000000 7.000",
+      "S02 leaf 2 3 200.0000000 -90.0000000 9.000",
+    ]
+
+    // Stars 3 and 5 are both at the pole, and as bright as each other.
+    expect output_of("unmark sky 5") == ""
+    expect output_of("guide sky 123 -90 0 85").lines() == [
+      "4 10.0000000 -5.0000000 7.000 85.0000000 -",
+      "3 200.0000000 -90.0000000 9.000 0.0000000 -",
+      "5 0.0000000 -90.0000000 9.000 0.0000000 -",
+    ]
+
+    expect output_of("remove sky 3 4") == ""
+    expect output_of("check sky") == "sound: 2 stars, 10 pages, 4 free\n"
+  })
+}
+
 test "a file of stars is loaded, and a list can be loaded elsewhere" with scenarios {
   with_catalog(() => {
     write_file("more", "# number ra dec magnitude\r\n\r\n4\t0 90 3.5\r\n 3 359.9999999 0 12\n")
