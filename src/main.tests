@@ -1,36 +1,13 @@
 // These tests run the real main on a simulated machine.
 import server/scenarios {
-  CommandResult, check_all_or_nothing, check_concurrent, main_host, read_file_bytes, run_command,
+  CommandResult, check_all_or_nothing, check_concurrent, read_file_bytes, run_command,
   set_disk_fault, write_file,
 }
 import ./samples { Sample, SmallCapacity, Spot }
-
-fn with_tool(scene: fn()) { scenarios.run(main, autostart: false, scene) }
-
-// Runs a command that has to succeed, and returns what it printed.
-fn output_of(arguments: Str) -> Text {
-  result = run_command(arguments)
-  expect result.exit_code == 0 and result.stderr == ""
-  result.stdout
+import ./tests/helpers/commands {
+  failure, guide_numbers, interrupt_a_split, load_revised, marked, output_of, saved_pages, star_1,
+  star_2, unended, with_catalog, with_stars, with_tool,
 }
-
-fn failure(exit_code: Int, message: Str) -> CommandResult {
-  CommandResult { exit_code, stderr: "skycat: {message}\n" }
-}
-
-// Runs a test on a catalog whose first page is full, with stars 1 and 2.
-fn with_catalog(scene: fn()) {
-  with_tool(() => {
-    for command in ["create sky --capacity 2", "add sky 2 10 -20.5 7", "add sky 1 80 -5 -1.46"] {
-      expect output_of(command) == ""
-    }
-
-    scene()
-  })
-}
-
-const star_1 = "1 80.0000000 -5.0000000 -1.460\n"
-const star_2 = "2 10.0000000 -20.5000000 7.000\n"
 
 test "stars are added, shown and listed" with scenarios {
   with_catalog(() => {
@@ -53,15 +30,6 @@ test "a search prints the brightest stars in its circle, and their distances" wi
   })
 }
 
-// Runs a test on a new catalog of these stars, with two in a page.
-fn with_stars(lines: [Str], scene: fn()) {
-  with_tool(() => {
-    expect output_of("create sky --capacity 2") == ""
-    expect run_command("load sky -", input: lines.join("\n") + "\n") == CommandResult {}
-    scene()
-  })
-}
-
 fn with_field(scene: fn()) {
   with_stars(
     [
@@ -70,10 +38,6 @@ fn with_field(scene: fn()) {
     ],
     scene,
   )
-}
-
-fn guide_numbers(arguments: Str) -> Text {
-  output_of("guide sky {arguments}").lines().map(line => line.cut(' ').0).join(" ")
 }
 
 test "a guide prints the brightest steady stars in its ring, with both rims" with scenarios {
@@ -261,8 +225,6 @@ test "a mark stays through a correction, and goes with a removal" with scenarios
   })
 }
 
-fn marked(line: Str) -> Text { "{line.trim()} unsteady\n" }
-
 test "stars are marked and unmarked, even if they already were" with scenarios {
   with_catalog(() => {
     expect output_of("mark sky 2") + output_of("list sky") == star_1 + marked(star_2)
@@ -308,13 +270,6 @@ test "a comment that ends with just a CR doesn't hide the stars after it" with s
     expect run_command("load sky -", input: "# new stars\r3 0 0 0\r4 1 1 1\r")
       == failure(1, "line 1: a line has to end with LF or CR LF, and not CR alone")
   })
-}
-
-fn unended(line_number: Int) -> CommandResult {
-  failure(
-    1,
-    "line {line_number}: the last line has no line ending, so the file may have been cut short",
-  )
 }
 
 test "a file that was cut short adds nothing, and the whole one loads" with scenarios {
@@ -389,8 +344,6 @@ test "a bad or unended line is reported before a number that can't be added" wit
     }
   })
 }
-
-fn load_revised(input: Str) -> CommandResult { run_command("load sky - --replace", input: input) }
 
 test "a revised list replaces the stars that it names, and adds the others" with scenarios {
   with_tool(() => {
@@ -718,10 +671,6 @@ test "damage is reported" with scenarios {
   })
 }
 
-fn saved_pages() -> List<u8> {
-  read_file_bytes("sky/pages") else panic("the catalog was created")
-}
-
 // Puts a page back as it was, as if the disk had lost the writes to it since then.
 fn restore_page(page: Int, earlier: [u8]) {
   (start, end) = (page * page_file.page_size, (page + 1) * page_file.page_size)
@@ -860,14 +809,6 @@ const revision = "1 80 60 9\n2 10 -20.5 3\n3 45 -80 5\n"
 test "whatever fails, all of a revised list is loaded or none of it" with scenarios {
   set_time_limit(120s)
   with_catalog(() => check_all_or_nothing("load sky - --replace", input: revision, reads: reads))
-}
-
-// Leaves a split in the redo log, with only some of its pages written in place.
-fn interrupt_a_split() {
-  main_host().edit_disk(disk => disk.max_file_size = 3 * page_file.page_size)
-  result = run_command("add sky 5 45 -82 4")
-  expect result.exit_code == 0 and result.stderr.contains("only in the redo log")
-  main_host().edit_disk(disk => disk.max_file_size = 1 << 30)
 }
 
 test "whatever fails, a change that's only in the log outlasts the next one" with scenarios {

@@ -1,16 +1,12 @@
 // Commands wait in line under the real main, on a simulated machine.
 import io
 import sim
-import server/scenarios { CommandResult, HostProcess, main_host, run_command, start_command, wait }
-import ./main
+import server/scenarios { HostProcess, main_host, start_command, wait }
+import ./tests/helpers/commands { after_commands }
 
 // Runs a test on a catalog with star 7. `scene` gets the lock of a backup that's under way.
 fn during_a_backup(scene: fn(take io.Lock)) {
-  scenarios.run(main.main, autostart: false, () => {
-    for command in ["create sky", "add sky 7 10 20 1"] {
-      expect run_command(command) == CommandResult {}
-    }
-
+  after_commands(["create sky", "add sky 7 10 20 1"], () => {
     scene(main_host().run_function(() => io.lock("sky/", shared: true)))
   })
 }
@@ -21,7 +17,8 @@ fn queue(arguments: Str) -> HostProcess {
   process
 }
 
-fn output_of(process: HostProcess) -> Text {
+// Waits for a command that has to succeed, and returns what it printed.
+fn await_output(process: HostProcess) -> Text {
   expect process.wait_for_exit(1s) == 0
   process.stdout()
 }
@@ -40,10 +37,10 @@ test "a command that's killed in line holds nobody up, and the rest keep their o
     _ = take backup
 
     if killed != 1 {
-      expect output_of(line[1]) == if killed == 0 { steady } else { unsteady }
+      expect await_output(line[1]) == if killed == 0 { steady } else { unsteady }
     }
 
-    expect output_of(last) == if killed == 2 { unsteady } else { steady }
+    expect await_output(last) == if killed == 2 { unsteady } else { steady }
   })
 }
 
@@ -71,8 +68,8 @@ test "wherever a command stalls as others come and go, a read sees the change th
     wait(100ms)
     later_reader = queue(show)
     _ = take backup
-    expect output_of(reader) == unsteady and output_of(later_reader) == unsteady
-    _ = output_of(process)
+    expect await_output(reader) == unsteady and await_output(later_reader) == unsteady
+    _ = await_output(process)
   })
 }
 
@@ -82,7 +79,7 @@ test "a long wait is mentioned once" with scenarios {
     reader = queue(show)
     wait(30s)
     _ = take backup
-    expect output_of(reader) == unsteady
+    expect await_output(reader) == unsteady
     expect reader.stderr()
       == "waiting for the lock on sky/pages: an earlier command hasn't finished\n"
   })

@@ -3,19 +3,19 @@ import file_details
 import io
 import sim
 import server/scenarios { CommandResult, main_host, run_command, start_command, wait, write_file }
-import ./main
-import ./page_file
+import ./tests/helpers/commands { after_commands, leave_in_log, output_of, with_tool }
 
 // Runs a test on two catalogs, `sky` and `backup`, that have had as many changes.
 fn with_backup(scene: fn()) {
-  scenarios.run(main.main, autostart: false, () => {
-    for (name, magnitude) in [("sky", 1), ("backup", 2)] {
-      expect run_command("create {name} --capacity 1") == CommandResult {}
-      expect run_command("add {name} 7 10 20 {magnitude}") == CommandResult {}
-    }
-
-    scene()
-  })
+  after_commands(
+    [
+      "create sky --capacity 1",
+      "add sky 7 10 20 1",
+      "create backup --capacity 1",
+      "add backup 7 10 20 2",
+    ],
+    scene,
+  )
 }
 
 fn restore() {
@@ -43,10 +43,8 @@ test "a load that began before a restore doesn't get into the restored catalog" 
 
 // Makes a catalog whose last change is only in its log, so losing that or reading another shows.
 fn create_logged(name: Str, magnitude: Int) {
-  expect run_command("create {name}") == CommandResult {}
-  main_host().edit_disk(disk => disk.max_file_size = page_file.page_size)
-  expect run_command("add {name} 7 10 20 {magnitude}").stderr.contains("only in the redo log")
-  main_host().edit_disk(disk => disk.max_file_size = 1 << 30)
+  expect output_of("create {name}") == ""
+  leave_in_log("add {name} 7 10 20 {magnitude}", pages_that_fit: 1)
 }
 
 // What becomes of the catalog that's called `sky`. If it survives, it's called `old`.
@@ -82,7 +80,7 @@ test "whenever its folder goes, a command keeps to one catalog, or fails and cha
   command = each("mark DIR 7", "load DIR revised --replace", "list DIR")
   upheaval = each(Upheaval.all)
   operation = each(2..=last_operation)  // Before its first, a command has no catalog yet.
-  scenarios.run(main.main, autostart: false, () => {
+  with_tool(() => {
     write_file("revised", "7 10 20 5\n")
     create_logged(if upheaval == :relinked { "old" } else { "sky" }, 1)
     if upheaval == :relinked {
