@@ -1,19 +1,14 @@
 import system { FakeDisk }
 import ./catalog
-import ./home { Home }
-import ./page_file { PageFile }
 import ./star { parse_star }
+import ./tests/helpers/catalogs { create_catalog, open_to_edit }
 
 with Fs, Disk, FileInfo, FileControl = FakeDisk.new()
 
 // Audits a catalog of three stars in face 0, after a change that bypasses the catalog's rules.
 fn check_after<E>(meddle: fn(edit Pager) fails E) -> Summary {
-  pager.create("sky", 2)
-  catalog.change("sky", (edit stars) => {
-    for line in ["1 5 5 9", "2 85 5 8", "3 45 85 7"] { stars.add(parse_star(line)) }
-  })
-
-  var pages = Pager(PageFile.open_to_edit(Home.open_to_edit("sky")))
+  create_catalog(2, ["1 5 5 9", "2 85 5 8", "3 45 85 7"].map(line => parse_star(line)))
+  var pages = Pager(open_to_edit())
   meddle(edit pages)
   pages.commit()
   check(catalog.open("sky").pager)

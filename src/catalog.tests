@@ -3,8 +3,8 @@ import system { FakeDisk }
 import ./audit
 import ./invent { invent_star }
 import ./page { Link }
-import ./samples { Label, Sample, SmallCapacity }
 import ./star { parse_star }
+import ./tests/helpers/samples { Label, Sample, SmallCapacity }
 
 with Fs, Disk, FileInfo, FileControl = FakeDisk.new()
 

@@ -3,16 +3,12 @@ import random
 import system { FakeDisk }
 import ./catalog
 import ./invent { invent_star }
-import ./samples { Sample, SmallCapacity, Spot }
 import ./sky { Degrees }
 import ./star { Star, Thousandths, parse_star }
+import ./tests/helpers/catalogs { create_catalog }
+import ./tests/helpers/samples { Sample, SmallCapacity, SmallLimit, Spot }
 
 with Fs, Disk, FileInfo, FileControl = FakeDisk.new()
-
-fn create_catalog(capacity: Int, stars: [Star]) {
-  pager.create("sky", capacity)
-  catalog.change("sky", (edit made) => for star in stars { made.add(star) })
-}
 
 fn answer(target: Position, request: Guide) -> Answer {
   request.find(catalog.open("sky").pager, target)
@@ -70,7 +66,7 @@ test "a guide matches a full scan, on edges and at the poles" (
   capacity: SmallCapacity,
   samples: List<Sample>,
   spot: Spot,
-  count: SmallCapacity,
+  count: SmallLimit,
   limits: Limits,
   margin: WholeMargin?,
 ) {
@@ -159,7 +155,7 @@ test "a guide counts its neighbors' pages, and reads few of 600" {
   expect pages_read(Guide { ..ring, inner: 175, outer: 180 }) <= 20
 }
 
-// The ticket's two clusters, 0.55 degrees apart, with a two-hundredth of its stars.
+// These are test/crowded.sh's two clusters, 0.55 degrees apart, with a two-hundredth of the stars.
 test "a guide doesn't read a second cluster again for each page of the first" {
   var rng = random.new(1)
   stars = List.filled_by(2000, number => Star {

@@ -3,11 +3,11 @@ import server/scenarios {
   CommandResult, check_all_or_nothing, check_concurrent, read_file_bytes, run_command,
   set_disk_fault, write_file,
 }
-import ./samples { Sample, SmallCapacity, Spot }
 import ./tests/helpers/commands {
   failure, guide_numbers, interrupt_a_split, load_revised, marked, output_of, saved_pages, star_1,
   star_2, unended, with_catalog, with_stars, with_tool,
 }
+import ./tests/helpers/samples { Sample, SmallCapacity, SmallNumber, Spot }
 
 test "stars are added, shown and listed" with scenarios {
   with_catalog(() => {
@@ -431,12 +431,14 @@ test "load's help has --replace" with scenarios {
   with_tool(() => { expect output_of("load --help").contains("--replace") })
 }
 
-type Few = Int where 1 <= it <= 5
-type Request = load(lines: List<Few?>) | remove(first: Few, rest: List<Few>)  // none is a comment
+type Request =
+  | load(lines: List<SmallNumber?>)  // none is a comment
+  | remove(first: SmallNumber, rest: List<SmallNumber>)
+
 type Requests = List<Request> where it.size <= 6
 
 // These two go by the request and the catalog as it was, which is all that the operator can see.
-fn load_result(held: [Int], lines: [Few?]) -> CommandResult {
+fn load_result(held: [Int], lines: [SmallNumber?]) -> CommandResult {
   for at, line in lines {
     number = line else continue
     if held.has(number) {
@@ -451,7 +453,8 @@ fn load_result(held: [Int], lines: [Few?]) -> CommandResult {
   CommandResult {}
 }
 
-fn remove_result(held: [Int], numbers: [Few]) -> CommandResult {
+// `remove`, `mark` and `unmark` all judge their numbers in this way.
+fn numbers_result(held: [Int], numbers: [SmallNumber]) -> CommandResult {
   for at, number in numbers {
     if not held.has(number) { return failure(1, "there's no star {number}") }
     if numbers[..at].has(number) { return failure(1, "star {number} is given twice") }
@@ -484,7 +487,7 @@ test "a refused load or removal changes nothing, and what it says is true" (requ
           for number in numbers { wanted.swap_remove(number) }
           (
             run_command("remove sky {numbers.map(number => "{number}").join(" ")}"),
-            remove_result(held, numbers),
+            numbers_result(held, numbers),
           )
         }
       }
@@ -551,11 +554,11 @@ test "revised lists agree with a plain list, and no star is found where it was" 
 }
 
 type Edit =
-  | add(Few)
-  | remove(Few)
-  | move(Few, Spot)
-  | revise(Few, Spot)
-  | mark(first: Few, rest: List<Few>, is_unsteady: Bool)
+  | add(SmallNumber)
+  | remove(SmallNumber)
+  | move(SmallNumber, Spot)
+  | revise(SmallNumber, Spot)
+  | mark(first: SmallNumber, rest: List<SmallNumber>, is_unsteady: Bool)
 
 type Edits = List<Edit> where it.size <= 12
 
@@ -581,7 +584,7 @@ test "a mark stays with its star and no other, until it's unmarked or removed" (
         }
         :mark(first, rest, is_unsteady) => {
           numbers = [first] + rest.first_items(2)
-          expected = remove_result(listed_numbers(), numbers)
+          expected = numbers_result(listed_numbers(), numbers)
           command = if is_unsteady { "mark" } else { "unmark" }
           expect run_command("{command} sky {numbers.map(number => "{number}").join(" ")}")
             == expected

@@ -4,13 +4,13 @@ import system { FakeDisk }
 import ./audit
 import ./catalog
 import ./crowding { Clearance }
-import ./home { Home }
 import ./page { Header, Link, Node }
-import ./page_file { Damage, PageFile }
+import ./page_file { Damage }
 import ./pager { Pager }
 import ./search
 import ./sky { Circle }
 import ./star { Star, parse_star }
+import ./tests/helpers/catalogs { open_to_edit }
 
 with Fs, Disk, FileInfo, FileControl = FakeDisk.new()
 
@@ -19,7 +19,7 @@ fn corner_star() -> Star { parse_star("0 0 0 5") }
 
 fn create_with<E>(meddle: fn(edit Pager) fails E) {
   pager.create("sky", 1)
-  var pages = Pager(PageFile.open_to_edit(Home.open_to_edit("sky")))
+  var pages = Pager(open_to_edit())
   meddle(edit pages)
   pages.commit()
 }
@@ -99,7 +99,6 @@ test "a count of pages that can't go higher is damage" {
 
 test "a stamp that can't go higher is damage" {
   pager.create("sky", 1)
-  PageFile.open_to_edit(Home.open_to_edit("sky"))
-    .commit(1 << 56, Map.of_pairs([(0, bytes.encode(Header(1)))]))
+  open_to_edit().commit(1 << 56, Map.of_pairs([(0, bytes.encode(Header(1)))]))
   expect catalog.open("sky") fails Damage.page(0)
 }

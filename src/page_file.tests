@@ -1,11 +1,9 @@
 import file_details
 import system { FakeDisk }
 import tasks
+import ./tests/helpers/catalogs { open_to_edit, open_to_read }
 
 with Fs, Disk, FileInfo, FileControl = FakeDisk.new()
-
-fn open_to_read() -> PageFile { PageFile.open_to_read(Home.open_to_read("sky")) }
-fn open_to_edit() -> PageFile { PageFile.open_to_edit(Home.open_to_edit("sky")) }
 
 fn commit_texts(texts: [Str]) {
   var pages = Map<PageNumber, List<u8>>()

@@ -1,10 +1,10 @@
 import system { FakeDisk }
-import ./home { Home }
 import ./star { parse_star }
+import ./tests/helpers/catalogs { open_to_edit }
 
 with Fs, Disk, FileInfo, FileControl = FakeDisk.new()
 
-fn open() -> Pager { Pager(PageFile.open_to_edit(Home.open_to_edit("sky"))) }
+fn open() -> Pager { Pager(open_to_edit()) }
 
 // Writes a new leaf with one star.
 fn add_leaf(edit pager: Pager, line: Str) -> Link {

@@ -2,16 +2,12 @@ import random
 import system { FakeDisk }
 import ./catalog
 import ./invent { invent_star }
-import ./samples { Sample, SmallCapacity, Spot }
 import ./sky { Degrees, Position, Radius }
 import ./star { parse_star }
+import ./tests/helpers/catalogs { create_catalog }
+import ./tests/helpers/samples { Sample, SmallCapacity, SmallLimit, Spot }
 
 with Fs, Disk, FileInfo, FileControl = FakeDisk.new()
-
-fn create_catalog(capacity: Int, stars: [Star]) {
-  pager.create("sky", capacity)
-  catalog.change("sky", (edit made) => for star in stars { made.add(star) })
-}
 
 fn search(center: Position, radius: Radius, limit: Limit) -> Answer {
   brightest_in(catalog.open("sky").pager, Circle(center, radius), limit)
@@ -31,7 +27,7 @@ test "a search matches a full scan, on edges and at the poles" (
   capacity: SmallCapacity,
   samples: List<Sample>,
   centers: List<Spot>,
-  limit: SmallCapacity,
+  limit: SmallLimit,
 ) {
   stars = Map.of(samples, sample => (sample.label.number(), sample.star())).values()
   create_catalog(capacity, stars)

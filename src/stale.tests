@@ -3,13 +3,13 @@ import random
 import system { FakeDisk }
 import ./audit
 import ./catalog
-import ./home { Home }
 import ./invent { invent_star }
-import ./page_file { Damage, PageFile, page_size }
+import ./page_file { Damage, page_size }
 import ./pager
 import ./search
 import ./sky { Circle, Position }
 import ./star { Star }
+import ./tests/helpers/catalogs { open_to_edit }
 
 with Fs, Disk, FileInfo, FileControl = FakeDisk.new()
 
@@ -117,7 +117,7 @@ fn record_versions(count: Int) -> List<Version> {
     change_a_star(edit rng, edit model)
     Fs.syncs_before_failure = none
     log = copy Fs.files["sky/redo"]
-    _ = PageFile.open_to_edit(Home.open_to_edit("sky"))
+    _ = open_to_edit()
     stars = model.values().sorted_by(star => star.number)
     versions.push(Version { pages: Fs.files["sky/pages"], log, stars })
   }
@@ -127,14 +127,14 @@ fn record_versions(count: Int) -> List<Version> {
 
 fn expect_log_is_redone(version: Version) {
   expect catalog.open("sky").list() == version.stars
-  _ = PageFile.open_to_edit(Home.open_to_edit("sky"))
+  _ = open_to_edit()
   expect Fs.files["sky/pages"] == version.pages and not Fs.files.has("sky/redo")
 }
 
 fn expect_log_is_refused() {
   before = copy Fs.files["sky/pages"]
   expect catalog.open("sky") fails Damage.log
-  expect PageFile.open_to_edit(Home.open_to_edit("sky")) fails Damage.log
+  expect open_to_edit() fails Damage.log
   expect Fs.files["sky/pages"] == before
 }
 

@@ -1,8 +1,12 @@
 // Generated stars and positions that often collide, and lie where the triangles meet.
-import ./sky { Degrees, Position }
-import ./star { Star, Thousandths }
+import /src/sky { Degrees, Position }
+import /src/star { Star, Thousandths }
 
-pub type SmallCapacity = Int where 1 <= it <= 5
+pub type SmallCapacity = Int where 1 <= it <= 5  // the most stars in a page
+pub type SmallLimit = Int where 1 <= it <= 5     // the most stars in an answer
+
+// With so few star numbers, generated requests often name the same one.
+pub type SmallNumber = Int where 1 <= it <= 5
 
 type Steps = Int where -2 <= it <= 2
 type Meridian = Int where 0 <= it < 8
@@ -26,8 +30,8 @@ pub fn Spot.position(self) -> Position {
 
 // A high number has the same last 28 digits as all the others, so it takes many splits to part
 // them.
-type Few = Int where 0 <= it < 24
-pub type Label = low(Few) | high(Few)
+type LabelIndex = Int where 0 <= it < 24
+pub type Label = low(LabelIndex) | high(LabelIndex)
 
 pub fn Label.number(self) -> Int {
   match self {

@@ -1,0 +1,16 @@
+// Helpers for tests that call the modules directly, on a fake disk. The catalog is called `sky`.
+import /src/catalog
+import /src/home { Home }
+import /src/page_file { PageFile }
+import /src/pager
+import /src/star { Star }
+
+pub fn create_catalog(capacity: Int, stars: [Star]) {
+  pager.create("sky", capacity)
+  catalog.change("sky", (edit made) => for star in stars { made.add(star) })
+}
+
+pub fn open_to_read() -> PageFile { PageFile.open_to_read(Home.open_to_read("sky")) }
+
+// This redoes any change that's still in the log.
+pub fn open_to_edit() -> PageFile { PageFile.open_to_edit(Home.open_to_edit("sky")) }
