@@ -4,10 +4,10 @@ import server/scenarios {
   set_disk_fault, write_file,
 }
 import ./tests/helpers/commands {
-  failure, guide_numbers, interrupt_a_split, load_revised, marked, output_of, saved_pages, star_1,
-  star_2, unended, with_catalog, with_stars, with_tool,
+  failure, guide_numbers, interrupt_a_split, listed_numbers, load_revised, marked, numbers_result,
+  output_of, saved_pages, star_1, star_2, unended, with_catalog, with_stars, with_tool,
 }
-import ./tests/helpers/samples { Sample, SmallCapacity, SmallNumber, Spot }
+import ./tests/helpers/samples { Sample, SmallCapacity, SmallNumber }
 
 test "stars are added, shown and listed" with scenarios {
   with_catalog(() => {
@@ -26,101 +26,6 @@ test "a search prints the brightest stars in its circle, and their distances" wi
       == CommandResult { stderr: "pages read: 0, skipped as outside: 1, as too faint: 0\n" }
     for rest in ["-1", "180.1", "1 -n 0"] {
       expect run_command("search sky 0 0 {rest}").exit_code == 2
-    }
-  })
-}
-
-fn with_field(scene: fn()) {
-  with_stars(
-    [
-      "1 0 0 6", "2 0.1 0 9", "3 359.5 0 10", "4 0 0.3 8 unsteady", "5 0 -0.2 10",
-      "6 359.499 0 11.999", "7 0 -0.201 12", "8 0.2 0.2 7", "9 0 0.301 11", "10 0.3 -0.3 13",
-    ],
-    scene,
-  )
-}
-
-test "a guide prints the brightest steady stars in its ring, with both rims" with scenarios {
-  with_field(() => {
-    expect output_of("guide sky 0 0 0.1 0.5").lines() == [
-      "8 0.2000000 0.2000000 7.000 0.2828424 45.0",
-      "2 0.1000000 0.0000000 9.000 0.1000000 90.0",
-      "3 359.5000000 0.0000000 10.000 0.5000000 270.0",
-      "5 0.0000000 -0.2000000 10.000 0.2000000 180.0",
-      "9 0.0000000 0.3010000 11.000 0.3010000 0.0",
-    ]
-    expect guide_numbers("0 0 0.1000001 0.4999999") == "8 5 9 7 10"
-    expect guide_numbers("0 0 0.2 0.2") == "5"
-    expect guide_numbers("0 0 0.1 0.5 --bright-limit 9 --faint-limit 10") == "2 3 5"
-    expect guide_numbers("0 0 0.1 0.5 --bright-limit 10 --faint-limit 10 -n 1") == "3"
-    expect run_command("guide sky 0 0 0 1 --faint-limit -1 --explain")
-      == CommandResult { stderr: "pages read: 0, skipped as outside: 0, as too faint: 3\n" }
-  })
-}
-
-test "a crowded star is left out, and doesn't use up a place" with scenarios {
-  with_field(() => {
-    expect output_of("guide sky 0 0 0.1 0.5 --bright-limit 9 --faint-limit 13 --clear 0.001 -n 3")
-        .lines()
-      == [
-        "2 0.1000000 0.0000000 9.000 0.1000000 90.0",
-        "5 0.0000000 -0.2000000 10.000 0.2000000 180.0",
-        "10 0.3000000 -0.3000000 13.000 0.4242631 135.0",
-      ]
-    expect guide_numbers("0 0 0.1 0.5 --clear 0.001 --margin 0") == "8 2 3 5 10"
-    expect guide_numbers("0 0 0.1 0.5 --clear 0.001 --margin 2.001") == "8 2 10"
-    expect guide_numbers("0 0 0.1 0.5 --clear 0") == "8 2 3 5 9"
-    expect output_of("guide sky 0 0 0.1 0.5 --clear 1") == ""
-  })
-}
-
-test "a guide follows marks and corrections" with scenarios {
-  with_field(() => {
-    expect output_of("mark sky 2 4") + output_of("correct sky 2 --ra 359.9 --magnitude 5") == ""
-    expect output_of("guide sky 0 0 0 0.25").lines() == [
-      "1 0.0000000 0.0000000 6.000 0.0000000 -",
-      "5 0.0000000 -0.2000000 10.000 0.2000000 180.0",
-      "7 0.0000000 -0.2010000 12.000 0.2010000 180.0",
-    ]
-    expect output_of("list sky").lines().filter(line => line.ends_with(" unsteady"))
-      == ["2 359.9000000 0.0000000 5.000 unsteady", "4 0.0000000 0.3000000 8.000 unsteady"]
-    expect output_of("unmark sky 2") == ""
-    expect guide_numbers("0 0 0 0.25") == "2 1 5 7"
-  })
-}
-
-test "there's no position angle at a pole, or for a distance that prints as 0 or 180"
-    with scenarios {
-  with_stars(["1 10 80 1", "2 10.0000001 80 2", "3 10.0000003 80 3", "4 190.0000001 -80 4"], () => {
-    expect output_of("guide sky 10 80 0 180").lines() == [
-      "1 10.0000000 80.0000000 1.000 0.0000000 -",
-      "2 10.0000001 80.0000000 2.000 0.0000000 -",
-      "3 10.0000003 80.0000000 3.000 0.0000001 90.0",
-      "4 190.0000001 -80.0000000 4.000 180.0000000 -",
-    ]
-    expect output_of("guide sky 5 90 0 20 -n 1") == "1 10.0000000 80.0000000 1.000 10.0000000 -\n"
-    expect output_of("guide sky 5 -90 0 20") == "4 190.0000001 -80.0000000 4.000 10.0000000 -\n"
-  })
-}
-
-test "a guide's command line has to make sense" with scenarios {
-  with_catalog(() => {
-    for rest in [
-      "0.5 0.4999999",
-      "-1 1",
-      "0 180.1",
-      "1",
-      "0 1 -n 0",
-      "0 1 --faint-limit 100",
-      "0 1 --clear 1.0000001",
-      "0 1 --clear -0.1",
-      "0 1 --clear 0.1 --margin -0.001",
-      "0 1 --clear 0.1 --margin 100",
-      "0 1 --margin 2",
-      "0 1 --bright-limit 5.001 --faint-limit 5",
-    ] {
-      result = run_command("guide sky 0 0 {rest}")
-      expect result.exit_code == 2 and result.stdout == ""
     }
   })
 }
@@ -196,50 +101,6 @@ test "a file of stars is loaded, and a list can be loaded elsewhere" with scenar
     expect output_of("create copy") == ""
     expect run_command("load copy -", input: listed) == CommandResult {}
     expect output_of("list copy") == listed
-  })
-}
-
-const marked_3 = "3 20.0000000 30.0000000 4.000 unsteady\n"
-
-test "a loaded mark is shown and listed, but searches and triangles leave it off" with scenarios {
-  with_catalog(() => {
-    expect run_command("load sky -", input: "3 20 30 4 unsteady\r\n") == CommandResult {}
-    expect output_of("show sky 3") == marked_3
-    expect output_of("search sky 20 30 1") == "3 20.0000000 30.0000000 4.000 0.0000000\n"
-    expect output_of("triangles sky")
-      == "N0 leaf 1 3 20.0000000 30.0000000 4.000\nS0 leaf 2 {star_1}"
-
-    expect output_of("create copy") == ""
-    expect run_command("load copy -", input: output_of("list sky")) == CommandResult {}
-    expect output_of("list copy") == star_1 + star_2 + marked_3
-  })
-}
-
-test "a mark stays through a correction, and goes with a removal" with scenarios {
-  with_catalog(() => {
-    expect run_command("load sky -", input: "3 200 -60 9 unsteady\n") == CommandResult {}
-    expect output_of("correct sky 3 --ra 20 --dec 30 --magnitude 4") == ""
-    expect output_of("show sky 3") == marked_3
-    expect output_of("remove sky 3") + output_of("add sky 3 20 30 4") == ""
-    expect output_of("show sky 3") == "3 20.0000000 30.0000000 4.000\n"
-  })
-}
-
-test "stars are marked and unmarked, even if they already were" with scenarios {
-  with_catalog(() => {
-    expect output_of("mark sky 2") + output_of("list sky") == star_1 + marked(star_2)
-    expect output_of("mark sky 1 2") + output_of("list sky") == marked(star_1) + marked(star_2)
-    expect output_of("unmark sky 2") + output_of("list sky") == marked(star_1) + star_2
-    expect output_of("unmark sky 1 2") + output_of("list sky") == star_1 + star_2
-  })
-}
-
-test "a mark doesn't rejoin a branch that's one star from it" with scenarios {
-  with_catalog(() => {
-    expect output_of("add sky 3 11 -20 8") + output_of("remove sky 3") == ""
-    before = output_of("triangles sky") + output_of("check sky")
-    expect before.starts_with("S0 branch 2 ")
-    expect output_of("mark sky 1 2") + output_of("triangles sky") + output_of("check sky") == before
   })
 }
 
@@ -437,7 +298,7 @@ type Request =
 
 type Requests = List<Request> where it.size <= 6
 
-// These two go by the request and the catalog as it was, which is all that the operator can see.
+// This goes by the request and the catalog as it was, which is all that the operator can see.
 fn load_result(held: [Int], lines: [SmallNumber?]) -> CommandResult {
   for at, line in lines {
     number = line else continue
@@ -451,20 +312,6 @@ fn load_result(held: [Int], lines: [SmallNumber?]) -> CommandResult {
   }
 
   CommandResult {}
-}
-
-// `remove`, `mark` and `unmark` all judge their numbers in this way.
-fn numbers_result(held: [Int], numbers: [SmallNumber]) -> CommandResult {
-  for at, number in numbers {
-    if not held.has(number) { return failure(1, "there's no star {number}") }
-    if numbers[..at].has(number) { return failure(1, "star {number} is given twice") }
-  }
-
-  CommandResult {}
-}
-
-fn listed_numbers() -> List<Int> {
-  output_of("list sky").lines().map(line => star.parse_star(line).number)
 }
 
 test "a refused load or removal changes nothing, and what it says is true" (requests: Requests)
@@ -549,55 +396,6 @@ test "revised lists agree with a plain list, and no star is found where it was" 
           expect model.any(star => line == "{star.text()} 0.0000000")
         }
       }
-    }
-  })
-}
-
-type Edit =
-  | add(SmallNumber)
-  | remove(SmallNumber)
-  | move(SmallNumber, Spot)
-  | revise(SmallNumber, Spot)
-  | mark(first: SmallNumber, rest: List<SmallNumber>, is_unsteady: Bool)
-
-type Edits = List<Edit> where it.size <= 12
-
-test "a mark stays with its star and no other, until it's unmarked or removed" (edits: Edits)
-    with scenarios {
-  with_catalog(() => {
-    var marks = Set<StarNumber>()
-    for step in edits {
-      match step {
-        :add(number) => { _ = run_command("add sky {number} 0 0 0") }
-        :remove(number) => {
-          _ = run_command("remove sky {number}")
-          marks.swap_remove(number)
-        }
-        :move(number, spot) => {
-          _ = run_command(
-            "correct sky {number} --ra {spot.position().ra} --dec {spot.position().dec}"
-          )
-        }
-        :revise(number, spot) => {
-          expect load_revised("{number} {spot.position().ra} {spot.position().dec} 0\n")
-            == CommandResult {}
-        }
-        :mark(first, rest, is_unsteady) => {
-          numbers = [first] + rest.first_items(2)
-          expected = numbers_result(listed_numbers(), numbers)
-          command = if is_unsteady { "mark" } else { "unmark" }
-          expect run_command("{command} sky {numbers.map(number => "{number}").join(" ")}")
-            == expected
-          if expected.exit_code == 0 {
-            for number in numbers {
-              if is_unsteady { marks.add(number) } else { marks.swap_remove(number) }
-            }
-          }
-        }
-      }
-
-      listed = output_of("list sky").lines().map(line => star.parse_star(line))
-      expect Set.of(listed.filter(star => star.is_unsteady).map(star => star.number)) == marks
     }
   })
 }

@@ -2,6 +2,7 @@
 import server/scenarios { CommandResult, main_host, read_file_bytes, run_command }
 import /src/main
 import /src/page_file { page_size }
+import /src/star { parse_star }
 
 pub fn with_tool(scene: fn()) { scenarios.run(main.main, autostart: false, scene) }
 
@@ -74,3 +75,17 @@ pub fn leave_in_log(arguments: Str, pages_that_fit: Int) {
 
 // Leaves a split of `with_catalog`'s page in the log, with only some of its pages written in place.
 pub fn interrupt_a_split() { leave_in_log("add sky 5 45 -82 4", pages_that_fit: 3) }
+
+pub fn listed_numbers() -> List<Int> {
+  output_of("list sky").lines().map(line => parse_star(line).number)
+}
+
+// The model of what `remove`, `mark` and `unmark` say, when the catalog has the `held` numbers.
+pub fn numbers_result(held: [Int], numbers: [Int]) -> CommandResult {
+  for at, number in numbers {
+    if not held.has(number) { return failure(1, "there's no star {number}") }
+    if numbers[..at].has(number) { return failure(1, "star {number} is given twice") }
+  }
+
+  CommandResult {}
+}
