@@ -1,11 +1,9 @@
 // These tests run the real main on a simulated machine.
 import server/scenarios {
-  CommandResult, check_all_or_nothing, check_concurrent, read_file_bytes, run_command,
-  set_disk_fault, write_file,
+  CommandResult, check_all_or_nothing, check_concurrent, run_command, set_disk_fault, write_file,
 }
 import ./tests/helpers/commands {
-  failure, guide_numbers, interrupt_a_split, load_revised, marked, output_of, saved_pages, star_1,
-  star_2, with_catalog, with_stars, with_tool,
+  failure, interrupt_a_split, output_of, star_1, star_2, with_catalog, with_stars, with_tool,
 }
 
 test "stars are added, shown and listed" with scenarios {
@@ -125,99 +123,6 @@ test "a folder's name may end with /." with scenarios {
   })
 }
 
-test "damage is reported" with scenarios {
-  with_catalog(() => {
-    var pages = saved_pages()
-    pages[page_file.page_size + 20] ^= 1
-    write_file("sky/pages", pages)
-    expect run_command("list sky") == failure(3, "page 1 is damaged")
-    for command in ["check sky", "search sky 0 0 180", "remove sky 1"] {
-      expect run_command(command) == failure(3, "page 1 is damaged")
-    }
-
-    expect load_revised("3 0 0 0\n1 0 0 0\n") == failure(3, "page 1 is damaged")
-    expect saved_pages() == pages
-
-    write_file("sky/redo", "")
-    expect run_command("show sky 1") == failure(3, "the redo log is damaged")
-  })
-}
-
-// Puts a page back as it was, as if the disk had lost the writes to it since then.
-fn restore_page(page: Int, earlier: [u8]) {
-  (start, end) = (page * page_file.page_size, (page + 1) * page_file.page_size)
-  var pages = saved_pages()
-  pages[start..end].copy_from(earlier[start..end])
-  write_file("sky/pages", pages)
-}
-
-test "an out-of-date page is reported, though its count and brightest star are right"
-    with scenarios {
-  with_tool(() => {
-    expect output_of("create sky") == ""
-    write_file("stars", "1 10 10 5\n2 10.1 10 9\n3 10.2 10 10\n")
-    expect output_of("load sky stars") == ""
-    earlier = saved_pages()
-    expect output_of("correct sky 3 --magnitude 6") == ""
-    restore_page(1, earlier)
-    for command in ["search sky 10 10 1 -n 2", "list sky", "add sky 4 10 10 1", "check sky"] {
-      expect run_command(command) == failure(3, "page 1 is damaged")
-    }
-  })
-}
-
-test "a neighbor's page that's out of date is reported, and its star isn't offered" with scenarios {
-  with_stars(["1 10 0.001 9", "2 10 -0.001 12", "3 80 -80 1"], () => {
-    earlier = saved_pages()
-    expect guide_numbers("10 0.1 0 0.0995 --clear 0.01") == "1"
-    expect output_of("correct sky 2 --magnitude 10") == ""
-    expect guide_numbers("10 0.1 0 0.0995 --clear 0.01") == ""
-
-    restore_page(3, earlier)
-    expect guide_numbers("10 0.1 0 0.0995") == "1"
-    expect run_command("guide sky 10 0.1 0 0.0995 --clear 0.01") == failure(3, "page 3 is damaged")
-  })
-}
-
-// The first release saved this, with a capacity of 2, after stars 1 to 4 were loaded and 4 removed.
-const unstamped_pages: [u8] = embed "golden/unstamped.pages"
-
-test "a catalog from before there were stamps is read, changed and protected" with scenarios {
-  with_catalog(() => {
-    write_file("sky/pages", unstamped_pages)
-    expect output_of("check sky") == "sound: 3 stars, 11 pages, 2 free\n"
-    expect output_of("add sky 4 200 -10 6") + output_of("correct sky 1 --magnitude 8.5") == ""
-    expect output_of("check sky") == "sound: 4 stars, 11 pages, 0 free\n"
-    expect output_of("search sky 5 5 1") == "1 5.0000000 5.0000000 8.500 0.0000000\n"
-
-    restore_page(1, unstamped_pages)
-    expect run_command("search sky 5 5 1") == failure(3, "page 1 is damaged")
-  })
-}
-
-// The last release without marks saved this. It has one full page of the longest stars there are.
-const unmarked_pages: [u8] = embed "golden/unmarked.pages"
-
-fn longest_line(at: Int) -> Text {
-  "{Int.max_value() - 143 + at} 359.9999999 -89.9999999 -99.999\n"
-}
-
-test "a full page from before there were marks is read, corrected and marked" with scenarios {
-  with_catalog(() => {
-    write_file("sky/pages", unmarked_pages)
-    listed = List.filled_by(144, longest_line).join("")
-    expect output_of("list sky") == listed
-    expect output_of("correct sky {Int.max_value()} --magnitude -99.999") == ""
-    expect output_of("list sky") == listed
-
-    numbers = listed.lines().map(line => line.cut(' ').0).join(" ")
-    write_file("sky/pages", unmarked_pages)
-    expect output_of("mark sky {numbers}") == ""
-    expect output_of("list sky") == listed.lines().map(line => marked(line)).join("")
-    expect output_of("check sky") == "sound: 144 stars, 3 pages, 0 free\n"
-  })
-}
-
 test "a change on a full disk isn't confirmed" with scenarios {
   with_catalog(() => {
     set_disk_fault(:full)
@@ -287,50 +192,6 @@ test "whatever fails, a change that's only in the log outlasts the next one" wit
   with_catalog(() => {
     interrupt_a_split()
     check_all_or_nothing("remove sky 1", reads: reads)
-  })
-}
-
-fn expect_log_is_refused() {
-  before = saved_pages()
-  (listed, added) = (run_command("list sky"), run_command("add sky 9 0 0 0"))
-  is_untouched = saved_pages() == before
-  expect is_untouched
-  expect listed == failure(3, "the redo log is damaged") and added == listed
-}
-
-test "a leftover log doesn't overwrite a backup that's put back" with scenarios {
-  with_catalog(() => {
-    backup = saved_pages()
-    expect output_of("correct sky 2 --dec 20") == ""
-    interrupt_a_split()
-    write_file("sky/pages", backup)
-    expect_log_is_refused()
-  })
-}
-
-test "a leftover log doesn't cut short a catalog that was rebuilt" with scenarios {
-  with_catalog(() => {
-    interrupt_a_split()
-    write_file("stars", output_of("invent 20"))
-    for command in ["create new --capacity 2", "load new stars", "remove new 1"] {
-      expect output_of(command) == ""
-    }
-
-    write_file("sky/pages", read_file_bytes("new/pages") else panic("it was created"))
-    expect_log_is_refused()
-  })
-}
-
-test "an old log doesn't undo later changes, even if the header is damaged" with scenarios {
-  with_catalog(() => {
-    interrupt_a_split()
-    old_log = read_file_bytes("sky/redo") else panic("the split was interrupted")
-    expect output_of("correct sky 5 --magnitude 3") == ""
-    var pages = saved_pages()
-    pages[20] ^= 1
-    write_file("sky/pages", pages)
-    write_file("sky/redo", old_log)
-    expect_log_is_refused()
   })
 }
 

@@ -1,5 +1,5 @@
 // Helpers for tests that run the real main on a simulated machine. The catalog is called `sky`.
-import server/scenarios { CommandResult, main_host, read_file_bytes, run_command }
+import server/scenarios { CommandResult, main_host, read_file_bytes, run_command, write_file }
 import /src/main
 import /src/page_file { page_size }
 import /src/star { parse_star }
@@ -88,4 +88,12 @@ pub fn numbers_result(held: [Int], numbers: [Int]) -> CommandResult {
   }
 
   CommandResult {}
+}
+
+// Puts a page back as it was, as if the disk had lost the writes to it since then.
+pub fn restore_page(page: Int, earlier: [u8]) {
+  (start, end) = (page * page_size, (page + 1) * page_size)
+  var pages = saved_pages()
+  pages[start..end].copy_from(earlier[start..end])
+  write_file("sky/pages", pages)
 }

@@ -1,15 +1,15 @@
 // A disk may lose a write, and leave a page as it was, with a good checksum.
 import random
 import system { FakeDisk }
-import ./audit
-import ./catalog
-import ./invent { invent_star }
-import ./page_file { Damage, page_size }
-import ./pager
-import ./search
-import ./sky { Circle, Position }
-import ./star { Star }
-import ./tests/helpers/catalogs { open_to_edit }
+import /src/audit
+import /src/catalog
+import /src/invent { invent_star }
+import /src/page_file { Damage, page_size }
+import /src/pager
+import /src/search
+import /src/sky { Circle, Position }
+import /src/star { Star }
+import ./helpers/catalogs { open_to_edit }
 
 with Fs, Disk, FileInfo, FileControl = FakeDisk.new()
 

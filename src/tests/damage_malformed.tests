@@ -1,16 +1,16 @@
 // Pages that have good checksums and stamps, but that no sound catalog has.
 import bytes
 import system { FakeDisk }
-import ./audit
-import ./catalog
-import ./crowding { Clearance }
-import ./page { Header, Link, Node }
-import ./page_file { Damage }
-import ./pager { Pager }
-import ./search
-import ./sky { Circle }
-import ./star { Star, parse_star }
-import ./tests/helpers/catalogs { open_to_edit }
+import /src/audit
+import /src/catalog
+import /src/crowding { Clearance }
+import /src/page { Header, Link, Node }
+import /src/page_file { Damage }
+import /src/pager { Pager }
+import /src/search
+import /src/sky { Circle }
+import /src/star { Star, parse_star }
+import ./helpers/catalogs { open_to_edit }
 
 with Fs, Disk, FileInfo, FileControl = FakeDisk.new()
 
