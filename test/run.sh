@@ -1,5 +1,5 @@
 #!/bin/sh
-# Runs the built program, $PROGRAM, on a real disk, with operators who overlap and who are killed.
+# Runs the built program, $PROGRAM, on a real disk, with operators who overlap.
 set -eu
 
 "$PROGRAM" --help | grep -q usage
@@ -15,19 +15,6 @@ done
 for _ in $(seq 20); do "$PROGRAM" check shared > /dev/null; done
 for operator in $operators; do wait "$operator"; done
 "$PROGRAM" list shared | diff stars -
-
-# A load that's killed as soon as its log appears is already whole, and the next change finishes it.
-"$PROGRAM" create killed
-"$PROGRAM" invent 100000 > stars
-"$PROGRAM" load killed stars &
-loader=$!
-while [ ! -e killed/redo ] && [ "$(wc -c < killed/pages)" -eq 4096 ] && kill -0 "$loader"; do :; done
-kill -KILL "$loader" 2> /dev/null || true
-wait "$loader" || true
-"$PROGRAM" list killed | diff stars -
-"$PROGRAM" remove killed 1
-test ! -e killed/redo
-"$PROGRAM" check killed | grep -q '^sound: 99,999 stars'
 
 # A reader whose output is stuck in a pipe doesn't hold up a writer.
 "$PROGRAM" create wide --capacity 4

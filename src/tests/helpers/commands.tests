@@ -25,6 +25,12 @@ pub fn with_catalog(scene: fn()) {
 pub const star_1 = "1 80.0000000 -5.0000000 -1.460\n"
 pub const star_2 = "2 10.0000000 -20.5000000 7.000\n"
 
+// A revised list that moves star 1 to another face, brightens star 2 and adds a third.
+pub const revision = "1 80 60 9\n2 10 -20.5 3\n3 45 -80 5\n"
+
+// What a test of crashes or of overlap runs to see the state of the catalog.
+pub const reads: List<Text> = ["list sky", "show sky 3", "search sky 0 -90 90 -n 2", "check sky"]
+
 // Runs a test on a new catalog of these stars, with two in a page.
 pub fn with_stars(lines: [Str], scene: fn()) {
   after_commands(["create sky --capacity 2"], () => {
