@@ -1,7 +1,7 @@
 // These tests run the real main on a simulated machine.
 import server/scenarios { CommandResult, check_concurrent, run_command, write_file }
 import ./tests/helpers/commands {
-  failure, interrupt_a_split, output_of, reads, revision, star_1, star_2, with_catalog, with_stars,
+  interrupt_a_split, output_of, reads, revision, star_1, star_2, with_catalog, with_stars,
   with_tool,
 }
 
@@ -83,42 +83,6 @@ test "a catalog is filled, searched at a pole, thinned and checked" with scenari
 
     expect output_of("remove sky 3 4") == ""
     expect output_of("check sky") == "sound: 2 stars, 10 pages, 4 free\n"
-  })
-}
-
-test "a folder's name may end with /." with scenarios {
-  with_tool(() => {
-    expect output_of("create sky/. --capacity 2") == ""
-    stars = [
-      "1 201.49 -46.97 9",
-      "2 201.5 -46.98 4",
-      "3 201.48 -46.96 12",
-      "4 201.7 -47.5 3",
-      "5 201.71 -47.51 10",
-      "6 201.51 -46.95 7 unsteady",
-    ]
-    expect run_command("load sky/. -", input: stars.join("\n") + "\n") == CommandResult {}
-    expect output_of("guide sky 201.49 -46.97 0 0.2 --clear 0.5")
-      == "2 201.5000000 -46.9800000 4.000 0.0121060 145.7\n"
-    expect output_of("guide sky/. 201.49 -46.97 0 0.2 --clear 0.6") == ""
-    expect run_command("load ./sky/./. - --replace", input: "6 201.51 -46.95 7.5\n")
-      == CommandResult {}
-    expect output_of("show sky/. 6") == "6 201.5100000 -46.9500000 7.500 unsteady\n"
-    expect run_command("create sky/.") == failure(1, "that folder already has a catalog")
-    expect run_command("mark nowhere/. 1") == failure(2, "that folder has no catalog")
-
-    for change in [
-      "add sky/. 7 0 0 0",
-      "correct sky/. 7 --ra 1",
-      "unmark sky/. 6",
-      "remove sky/. 1",
-    ] {
-      expect output_of(change) == ""
-    }
-
-    for read in ["list DIR", "search DIR 0 0 180", "triangles DIR", "check DIR"] {
-      expect output_of(read.replace("DIR", "sky/.")) == output_of(read.replace("DIR", "sky"))
-    }
   })
 }
 

@@ -46,6 +46,22 @@ test "a crowded star is left out, and doesn't use up a place" with scenarios {
   })
 }
 
+test "a second cluster crowds the first only once the clear angle reaches it" with scenarios {
+  stars = [
+    "1 201.49 -46.97 9",
+    "2 201.5 -46.98 4",
+    "3 201.48 -46.96 12",
+    "4 201.7 -47.5 3",
+    "5 201.71 -47.51 10",
+    "6 201.51 -46.95 7 unsteady",
+  ]
+  with_stars(stars, () => {
+    expect output_of("guide sky 201.49 -46.97 0 0.2 --clear 0.5")
+      == "2 201.5000000 -46.9800000 4.000 0.0121060 145.7\n"
+    expect output_of("guide sky 201.49 -46.97 0 0.2 --clear 0.6") == ""
+  })
+}
+
 test "a guide follows marks and corrections" with scenarios {
   with_field(() => {
     expect output_of("mark sky 2 4") + output_of("correct sky 2 --ra 359.9 --magnitude 5") == ""

@@ -1,9 +1,42 @@
-// A catalog's folder is moved, deleted or replaced under the real main, on a simulated machine.
+// How a catalog's folder may be named, and what happens if it's moved, deleted or replaced while in
+// use. src/page_file.tests moves one just before a commit, test/folder.sh restores one under the
+// built program, and test/backup.sh takes backups.
 import file_details
 import io
 import sim
 import server/scenarios { CommandResult, main_host, run_command, start_command, wait, write_file }
-import ./tests/helpers/commands { after_commands, leave_in_log, output_of, with_tool }
+import ./helpers/commands { after_commands, failure, leave_in_log, output_of, with_tool }
+
+test "a folder's name may end with /." with scenarios {
+  after_commands(["create sky/. --capacity 2"], () => {
+    expect run_command("load sky/. -", input: "1 10 20 9\n2 11 20 4\n6 12 20 7 unsteady\n")
+      == CommandResult {}
+    expect run_command("load ./sky/./. - --replace", input: "6 201.51 -46.95 7.5\n")
+      == CommandResult {}
+    expect output_of("show sky/. 6") == "6 201.5100000 -46.9500000 7.500 unsteady\n"
+    expect run_command("create sky/.") == failure(1, "that folder already has a catalog")
+    expect run_command("mark nowhere/. 1") == failure(2, "that folder has no catalog")
+
+    for change in [
+      "add sky/. 7 0 0 0",
+      "correct sky/. 7 --ra 1",
+      "unmark sky/. 6",
+      "remove sky/. 1",
+    ] {
+      expect output_of(change) == ""
+    }
+
+    for read in [
+      "list DIR",
+      "search DIR 0 0 180",
+      "guide DIR 0 0 0 180 --clear 0.6",
+      "triangles DIR",
+      "check DIR",
+    ] {
+      expect output_of(read.replace("DIR", "sky/.")) == output_of(read.replace("DIR", "sky"))
+    }
+  })
+}
 
 // Runs a test on two catalogs, `sky` and `backup`, that have had as many changes.
 fn with_backup(scene: fn()) {
