@@ -1,9 +1,7 @@
-// These tests run the real main on a simulated machine.
-import server/scenarios { CommandResult, check_concurrent, run_command, write_file }
-import ./tests/helpers/commands {
-  interrupt_a_split, output_of, reads, revision, star_1, star_2, with_catalog, with_stars,
-  with_tool,
-}
+// The everyday commands, under the real main on a simulated machine. tests/ has a file for each
+// larger subject, such as guides, loads or crashes.
+import server/scenarios { CommandResult, run_command }
+import ./tests/helpers/commands { output_of, star_1, star_2, with_catalog, with_stars, with_tool }
 
 test "stars are added, shown and listed" with scenarios {
   with_catalog(() => {
@@ -92,63 +90,5 @@ test "a seed always invents the same stars" with scenarios {
     expect output_of("invent 3 --seed 7") == output_of("invent 3 --seed 7")
     expect output_of("invent 3 --seed 7") != output_of("invent 3 --seed 8")
     expect output_of("invent 0") == ""
-  })
-}
-
-test "a command that redoes the log doesn't disturb another" with scenarios {
-  set_time_limit(120s)
-  (first, second) = each(
-    (Concurrent.search, Concurrent.add),
-    (Concurrent.add, Concurrent.list),
-    (Concurrent.add, Concurrent.remove),
-  )
-  with_catalog(() => {
-    interrupt_a_split()
-    check_concurrent(first.arguments, second.arguments, reads: reads)
-  })
-}
-
-table Concurrent | arguments: Str {
-  add            | "add sky 3 45 -80 5"
-  add_another    | "add sky 4 45 -81 5"
-  move           | "correct sky 1 --dec 60"
-  dim            | "correct sky 1 --magnitude 9"
-  remove         | "remove sky 1"
-  mark           | "mark sky 1 2"
-  unmark         | "unmark sky 1"
-  search         | "search sky 0 0 180"
-  list           | "list sky"
-}
-
-test "two commands at once act as if one ran after the other" (
-  first: Concurrent,
-  second: Concurrent,
-) with scenarios {
-  set_time_limit(120s)
-  with_catalog(() => check_concurrent(first.arguments, second.arguments, reads: reads))
-}
-
-test "a mark isn't lost to another change at the same time, or put on half of its stars"
-    with scenarios {
-  set_time_limit(120s)
-  other = each(Concurrent.move, Concurrent.unmark, Concurrent.list)
-  with_catalog(() => check_concurrent(Concurrent.mark.arguments, other.arguments, reads: reads))
-}
-
-test "a revised list loses no other change at the same time, and is never seen half loaded"
-    with scenarios {
-  set_time_limit(120s)
-  revise = "load sky revised --replace"
-  (first, second) = each(
-    (revise, Concurrent.mark.arguments),
-    (revise, Concurrent.add.arguments),
-    (revise, Concurrent.search.arguments),
-    (Concurrent.search.arguments, revise),
-    (revise, "load sky other --replace"),
-  )
-  with_catalog(() => {
-    write_file("revised", revision)
-    write_file("other", "2 200 10 8 unsteady\n3 45 -81 6\n4 0 0 1\n")
-    check_concurrent(first, second, reads: reads)
   })
 }

@@ -1,17 +1,8 @@
 import file_details
 import system { FakeDisk }
-import tasks
-import ./tests/helpers/catalogs { open_to_edit, open_to_read }
+import ./tests/helpers/catalogs { commit_texts, open_to_edit, open_to_read, read_text }
 
 with Fs, Disk, FileInfo, FileControl = FakeDisk.new()
-
-fn commit_texts(texts: [Str]) {
-  var pages = Map<PageNumber, List<u8>>()
-  for number, text in texts { pages[number] = copy text.bytes }
-  open_to_edit().commit(1, pages)
-}
-
-fn read_text(number: PageNumber) -> Text { open_to_read().read(number).contents.utf8_lossy() }
 
 fn read_stamp(number: PageNumber) -> Stamp { open_to_read().read(number).stamp }
 
@@ -208,102 +199,4 @@ test "a change fails if other pages are moved into its folder" {
 
   expect writer.commit(1, Map.of_pairs([(0, copy "wrong".bytes)])) fails FolderProblem.moved
   expect read_text(0) == "restored"
-}
-
-test "a writer isn't kept out by readers who keep overlapping" {
-  create("sky", "old".bytes)
-  start = Clock.monotonic()
-  _ = tasks.map_index(3, operator => {
-    _ = tasks.sleep(300ms * operator)
-    if operator == 2 {
-      commit_texts(["new"])
-      expect Clock.monotonic() - start < 2s
-      return
-    }
-
-    for _ in 0..8 {
-      _reader = open_to_read()
-      _ = tasks.sleep(1s)
-    }
-  })
-}
-
-type Tenths = Int where 0 <= it <= 10
-data Reader { arrives_at: Tenths, reads_for: Tenths }
-
-test "a writer waits only for the reads that began before it, and no reader is turned away" (
-  readers: [Reader; 4],
-  writer_arrives_at: Tenths,
-) {
-  create("sky", "old".bytes)
-  start = Clock.monotonic()
-  _ = tasks.map_index(readers.size + 1, operator => {
-    reader = readers.get(operator) else {
-      _ = tasks.sleep(100ms * writer_arrives_at)
-      commit_texts(["new"])
-
-      // A wait is a series of tries, so it ends a little late.
-      longest_read = readers.map(other => other.reads_for).max() else panic("there are four")
-      expect Clock.monotonic() - start <= 100ms * (writer_arrives_at + longest_read + 1)
-      return
-    }
-
-    _ = tasks.sleep(100ms * reader.arrives_at)
-    for _ in 0..5 {
-      file = open_to_read()
-      seen = file.read(0)
-      _ = tasks.sleep(100ms * reader.reads_for)
-      expect file.read(0) == seen
-    }
-  })
-
-  expect read_text(0) == "new"
-}
-
-test "a read waits for a change that's in line behind another read" {
-  create("sky", "old".bytes)
-  _ = tasks.map_index(4, operator => {
-    _ = tasks.sleep(1s * operator)
-    match operator {
-      0 => {
-        _slow_writer = open_to_edit()
-        _ = tasks.sleep(5s)
-      }
-      1 => { _ = read_text(0) }
-      2 => commit_texts(["marked"])
-      else => { expect read_text(0) == "marked" }
-    }
-  })
-}
-
-data Operator { arrives_at: Tenths, works_for: Tenths, is_writer: Bool }
-data Turn { is_writer: Bool, arrived: Duration, began: Duration, ended: Duration }
-
-// `delay` keeps any two operators from arriving together.
-fn Operator.take_turn(self, start: MonotonicTime, delay: Duration) -> Turn {
-  _ = tasks.sleep(100ms * @arrives_at + delay)
-  arrived = Clock.monotonic() - start
-  _file = if @is_writer { open_to_edit() } else { open_to_read() }
-  began = Clock.monotonic() - start
-  _ = tasks.sleep(300ms * @works_for)
-  Turn { is_writer: @is_writer, arrived, began, ended: Clock.monotonic() - start }
-}
-
-test "a command waits for each earlier one, unless both only read, and for nothing else" (
-  operators: [Operator; 8],
-) {
-  create("sky", "old".bytes)
-  start = Clock.monotonic()
-  turns = tasks.map_index(operators.size, at => operators[at].take_turn(start, 10ms * at))
-  for turn in turns {
-    var due = turn.arrived
-    for other in turns {
-      if other.arrived < turn.arrived and (other.is_writer or turn.is_writer) {
-        due = max(due, other.ended)
-      }
-    }
-
-    // A wait is a series of tries, so it ends a little late.
-    expect due <= turn.began <= due + 100ms
-  }
 }

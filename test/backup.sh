@@ -1,8 +1,7 @@
 #!/bin/sh
 # Takes backups just as README.md says to, while the built program changes the catalog.
 set -eu
-
-skycat() { "$PROGRAM" "$@"; }
+. "$(dirname "$0")/helpers.sh"
 
 # The first indented lines under the heading are the recipe.
 recipe=$(awk '/^## / { found = /^## Backups/ } found && /^    / { print; begun = 1; next } begun { exit }' \

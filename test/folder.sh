@@ -1,11 +1,7 @@
 #!/bin/sh
 # Restores a catalog with the built program at work in it.
 set -eu
-
-skycat() { "$PROGRAM" "$@"; }
-
-# Waits until a change has the lock on `sky`, or process $1 has ended.
-await_writer() { while flock -n -s sky true && kill -0 "$1" 2> /dev/null; do sleep 0.01; done; }
+. "$(dirname "$0")/helpers.sh"
 
 skycat create sky
 skycat invent 200000 > stars

@@ -1,7 +1,7 @@
 // Helpers for tests that call the modules directly, on a fake disk. The catalog is called `sky`.
 import /src/catalog
 import /src/home { Home }
-import /src/page_file { PageFile }
+import /src/page_file { PageFile, PageNumber }
 import /src/pager
 import /src/star { Star }
 
@@ -14,3 +14,11 @@ pub fn open_to_read() -> PageFile { PageFile.open_to_read(Home.open_to_read("sky
 
 // This redoes any change that's still in the log.
 pub fn open_to_edit() -> PageFile { PageFile.open_to_edit(Home.open_to_edit("sky")) }
+
+pub fn commit_texts(texts: [Str]) {
+  var pages = Map<PageNumber, List<u8>>()
+  for number, text in texts { pages[number] = copy text.bytes }
+  open_to_edit().commit(1, pages)
+}
+
+pub fn read_text(number: PageNumber) -> Text { open_to_read().read(number).contents.utf8_lossy() }

@@ -1,0 +1,5 @@
+#!/bin/sh
+# The built program, $PROGRAM, starts and describes itself.
+set -eu
+
+"$PROGRAM" --help | grep -q usage
