@@ -4,6 +4,7 @@ must only panic explicitly
 import cli
 import ./criteria { Criteria }
 import ./crowding { ClearAngle, Clearance, Margin }
+import ./full_scan { is_full_scan }
 import ./pager { Pager, reads_are_true }
 import ./region { is_in }
 import ./search { Answer }
@@ -45,18 +46,13 @@ pub fn Guide.find(self, pager: Pager, target: Position) -> Answer {
     result.stars.size <= @count and every star in result.stars { not star.is_unsteady }
   }
 
-  // The answer is a full scan's. Its stars are usable, and each outshines the next, so none is
-  // repeated. A usable star is left out only if the answer is full of brighter ones.
   claim if succeeds and reads_are_true() and pager.is_sound() {
-    (every star in result.stars {
-      pager.stars().has(star) and @may_offer(star, target, pager.stars())
-    })
-      and (every i in 1..result.stars.size { result.stars[i - 1].outshines(result.stars[i]) })
-      and every star in pager.stars() {
-        if @may_offer(star, target, pager.stars()) and not result.stars.has(star) {
-          result.stars.size == @count and every other in result.stars { other.outshines(star) }
-        }
-      }
+    is_full_scan(
+      result.stars,
+      pager.stars(),
+      @count,
+      star => @may_offer(star, target, pager.stars()),
+    )
   }
 
   criteria = Criteria {

@@ -9,6 +9,7 @@ part search_proof
 import ./criteria { Criteria }
 import ./crowding
 import ./forest { Forest, are_unique }
+import ./full_scan { is_full_scan }
 import ./layout { is_sound, stars_in }
 import ./model { Pages }
 import ./page { Link, Node }
@@ -62,16 +63,8 @@ pub fn brightest_in(pager: Pager, circle: Circle, limit: Limit) -> Answer {
     every i in 1..result.stars.size { not result.stars[i].outshines(result.stars[i - 1]) }
   }
 
-  // The answer is a full scan's. Its stars are in the catalog, and each outshines the next, so none
-  // is repeated. A star in the circle is left out only if the answer is full of brighter ones.
   claim if succeeds and reads_are_true() and pager.is_sound() {
-    (every star in result.stars { pager.stars().has(star) })
-      and (every i in 1..result.stars.size { result.stars[i - 1].outshines(result.stars[i]) })
-      and every star in pager.stars() {
-        if is_in(circle, star) and not result.stars.has(star) {
-          result.stars.size == limit and every other in result.stars { other.outshines(star) }
-        }
-      }
+    is_full_scan(result.stars, pager.stars(), limit, star => is_in(circle, star))
   }
 
   // Even in a catalog that isn't sound, a star in the circle that's properly filed is left out only
@@ -108,21 +101,8 @@ pub fn brightest(pager: Pager, criteria: Criteria, limit: Limit) -> Answer {
     every i in 1..result.stars.size { not result.stars[i].outshines(result.stars[i - 1]) }
   }
 
-  // The answer is a full scan's. Its stars are in the catalog, and each outshines the next, so none
-  // is repeated. One that meets the criteria is left out only if the answer is full of brighter
-  // ones.
   claim if succeeds and reads_are_true() and pager.is_sound() {
-    (every star in result.stars { pager.stars().has(star) })
-      and (every i in 1..result.stars.size { result.stars[i - 1].outshines(result.stars[i]) })
-      and every star in pager.stars() {
-        if criteria.accepts(star, pager.stars()) and not result.stars.has(star) {
-          result.stars.size == limit and every other in result.stars { other.outshines(star) }
-        }
-      }
-  }
-
-  claim if succeeds and reads_are_true() and pager.is_sound() {
-    every star in result.stars { criteria.accepts(star, pager.stars()) }
+    is_full_scan(result.stars, pager.stars(), limit, star => criteria.accepts(star, pager.stars()))
   }
 
   // This is `brightest_in`'s claim about a catalog that isn't sound. There, nothing can be said of
