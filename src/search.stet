@@ -4,7 +4,7 @@
 // early, and the triangles that are left can be skipped unread.
 must only panic explicitly
 
-part search_proof
+part search_proof, search_trail
 
 import ./criteria { Criteria }
 import ./crowding
@@ -15,7 +15,7 @@ import ./model { Pages }
 import ./page { Link, Node }
 import ./page_file { PageNumber }
 import ./pager { Pager, reads_are_true }
-import ./region { Region, is_in }
+import ./region { Region, is_in, known_address }
 import ./shortlist { Limit, Shortlist }
 import ./sky { Circle, Point }
 import ./star { Star }
@@ -68,23 +68,10 @@ pub fn brightest_in(pager: Pager, circle: Circle, limit: Limit) -> Answer {
   }
 
   // Even in a catalog that isn't sound, a star in the circle that's properly filed is left out only
-  // if the answer is full of brighter ones. `nodes` stands for whatever the pages hold, and `trail`
-  // for the way down to the star.
-  claim every nodes: Map<PageNumber, Node> {
-    every trail: List<Visit> {
-      every star: Star {
-        if star.position().point() returns point {
-          if succeeds
-              and reads_agree(nodes)
-              and starts_at_a_face(pager.header.faces, trail)
-              and is_trail(nodes, trail, star, point)
-              and circle.contains(point) {
-            result.stars.has(star)
-              or (result.stars.size == limit
-                and every other in result.stars { not star.outshines(other) })
-          }
-        }
-      }
+  // if the answer is full of brighter ones.
+  claim every trail: Trail {
+    if succeeds and trail.is_true_of(pager) and circle.contains(trail.point) {
+      trail.is_answered_by(result.stars, limit)
     }
   }
 
@@ -105,24 +92,9 @@ pub fn brightest(pager: Pager, criteria: Criteria, limit: Limit) -> Answer {
     is_full_scan(result.stars, pager.stars(), limit, star => criteria.accepts(star, pager.stars()))
   }
 
-  // This is `brightest_in`'s claim about a catalog that isn't sound. There, nothing can be said of
-  // a star's neighbors.
-  claim every nodes: Map<PageNumber, Node> {
-    every trail: List<Visit> {
-      every star: Star {
-        if star.position().point() returns point {
-          if succeeds
-              and reads_agree(nodes)
-              and starts_at_a_face(pager.header.faces, trail)
-              and is_trail(nodes, trail, star, point)
-              and criteria.clearance is none
-              and criteria.admits(star, point) {
-            result.stars.has(star)
-              or (result.stars.size == limit
-                and every other in result.stars { not star.outshines(other) })
-          }
-        }
-      }
+  claim every trail: Trail {
+    if succeeds and trail.is_true_of(pager) and trail.is_wanted_by(criteria) {
+      trail.is_answered_by(result.stars, limit)
     }
   }
 
@@ -139,22 +111,7 @@ pub fn brightest(pager: Pager, criteria: Criteria, limit: Limit) -> Answer {
       every star in best.kept.items() { criteria.accepts(star, pager.stars()) }
     }
 
-    // Until the star has been dealt with, some part of its trail is waiting.
-    invariant every nodes: Map<PageNumber, Node> {
-      every trail: List<Visit> {
-        every star: Star {
-          if star.position().point() returns point {
-            if reads_agree(nodes)
-                and starts_at_a_face(pager.header.faces, trail)
-                and is_trail(nodes, trail, star, point)
-                and criteria.clearance is none
-                and criteria.admits(star, point) {
-              is_settled(best, star) or meets(waiting, trail)
-            }
-          }
-        }
-      }
-    }
+    invariant follows_every_trail(pager, criteria, best, waiting.items())
 
     spec (all_waiting, earlier) = (waiting.items(), best)
     visit = next_visit(edit waiting)
@@ -328,42 +285,7 @@ fn consider(edit best: Shortlist, stars: [Star]) {
   }
 }
 
-// Every page that has been read held what `nodes` says.
-spec fn reads_agree(nodes: Map<PageNumber, Node>) -> Bool {
-  every Pager.read(_, link) returned node { nodes.get(link.page) == node }
-}
-
-// The node has the star, or one of its quarters is on the trail.
-spec fn leads_on(visit: Visit, node: Node, trail: [Visit], star: Star) -> Bool {
-  match node {
-    :leaf(stars) => stars.has(star)
-    :branch(links) => visit.region.can_split() and any quarter in 0..4 {
-      links[quarter] is some(link)
-        and trail.has(Visit { link, region: visit.region.quarter(quarter) })
-    }
-  }
-}
-
-// The trail is a way down to the star, and each triangle and link on it allows for that star.
-spec fn is_trail(nodes: Map<PageNumber, Node>, trail: [Visit], star: Star, point: Point) -> Bool {
-  every visit in trail {
-    visit.may_hold(star, point)
-      and nodes.get(visit.link.page) is some(node)
-      and leads_on(visit, node, trail, star)
-  }
-}
-
-spec fn starts_at_a_face(faces: [Link?], trail: [Visit]) -> Bool {
-  any face in 0..min(faces.size, 8) {
-    faces[face] is some(link) and trail.has(Visit { link, region: Region.face(face) })
-  }
-}
-
 // The star is on the shortlist, or wouldn't improve it.
 spec fn is_settled(best: Shortlist, star: Star) -> Bool {
   best.kept.items().has(star) or not best.is_improved_by(star)
-}
-
-spec fn meets(waiting: Heap<Visit>, trail: [Visit]) -> Bool {
-  any visit in waiting.items() { trail.has(visit) }
 }
