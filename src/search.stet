@@ -2,6 +2,8 @@
 //
 // Triangles are visited in order of their brightest stars, so the answer fills up with bright stars
 // early, and the triangles that are left can be skipped unread.
+//
+// search_proof.stet has the proof for a sound catalog, and search_trail.stet the one for any other.
 must only panic explicitly
 
 part search_proof, search_trail
@@ -102,26 +104,14 @@ pub fn brightest(pager: Pager, criteria: Criteria, limit: Limit) -> Answer {
   spec sky = pager.forest()
   proof if pager.is_sound() { began(sky, criteria, best, waiting.items()) }
   while not waiting.is_empty() {
-    invariant if reads_are_true() and pager.is_sound() {
-      is_on_course(sky, criteria, best, waiting.items())
-    }
-
     invariant every star in best.kept.items() { criteria.admits(star, star.position().point()) }
-    invariant if reads_are_true() and pager.is_sound() {
-      every star in best.kept.items() { criteria.accepts(star, pager.stars()) }
-    }
-
+    invariant if is_trusted(pager) { is_on_course(sky, criteria, best, waiting.items()) }
     invariant follows_every_trail(pager, criteria, best, waiting.items())
 
     spec (all_waiting, earlier) = (waiting.items(), best)
     visit = next_visit(edit waiting)
     spec rest = waiting.items()
-    proof if reads_are_true() and pager.is_sound() {
-      reordered(sky, criteria, best, all_waiting, rest + [visit])
-      has_a_node(sky, criteria, best, rest, visit)
-      if visit.skip_reason(criteria, best) is not none { skipped(sky, criteria, best, rest, visit) }
-    }
-
+    proof if is_trusted(pager) { chose(sky, criteria, best, all_waiting, rest, visit) }
     match visit.skip_reason(criteria, best) {
       some(:outside) => effort.skipped_outside += 1
       some(:faint) => effort.skipped_faint += 1
@@ -129,27 +119,13 @@ pub fn brightest(pager: Pager, criteria: Criteria, limit: Limit) -> Answer {
         effort.pages_read += 1
         match pager.read(visit.link) {
           :leaf(stars) => {
-            usable = sift(pager, criteria, best, stars, edit effort)
-            consider(edit best, usable)
-            prove every star: Star {
-              best.kept.items().count_of(star)
-                <= earlier.kept.items().count_of(star) + stars.count_of(star)
-            }
-
-            prove if criteria.clearance is none {
-              every star in stars {
-                if criteria.admits(star, star.position().point()) { is_settled(best, star) }
-              }
-            }
-
-            proof if reads_are_true() and pager.is_sound() {
-              finished(sky, criteria, earlier, best, rest, visit)
-            }
+            consider_leaf(pager, criteria, stars, edit best, edit effort)
+            proof if is_trusted(pager) { finished(sky, criteria, earlier, best, rest, visit) }
           }
           :branch(links) => {
             check_can_branch(visit.link.page, visit.region)
             add_quarters(edit waiting, visit.region, links)
-            proof if reads_are_true() and pager.is_sound() {
+            proof if is_trusted(pager) {
               descended(sky, criteria, best, rest, visit, links, waiting.items())
             }
           }
@@ -159,7 +135,8 @@ pub fn brightest(pager: Pager, criteria: Criteria, limit: Limit) -> Answer {
   }
 
   stars = best.ranked()
-  proof if reads_are_true() and pager.is_sound() { ended(sky, criteria, best, stars) }
+  prove every star in stars { best.kept.items().has(star) }
+  proof if is_trusted(pager) { ended(sky, criteria, best, stars) }
   Answer { stars, effort }
 }
 
@@ -219,6 +196,34 @@ fn add_quarters(edit waiting: Heap<Visit>, region: Region, links: [Link?; 4]) {
       waiting.push(Visit { link, region: region.quarter(quarter) }, is_brighter)
     }
   }
+}
+
+// Puts those of a leaf's stars that deserve a place on the shortlist.
+fn consider_leaf(
+  pager: Pager,
+  criteria: Criteria,
+  stars: [Star],
+  edit best: Shortlist,
+  edit effort: Effort,
+) {
+  claim if succeeds and is_trusted(pager) {
+    has_considered(pager.stars(), criteria, old best, best, stars)
+  }
+
+  claim if succeeds {
+    every star in best.kept.items() {
+      (old best).kept.items().has(star) or criteria.admits(star, star.position().point())
+    }
+  }
+
+  claim if succeeds and criteria.clearance is none {
+    every star in stars {
+      if criteria.admits(star, star.position().point()) { is_settled(best, star) }
+    }
+  }
+
+  usable = sift(pager, criteria, best, stars, edit effort)
+  consider(edit best, usable)
 }
 
 // Returns those of a leaf's stars that meet the criteria, unless they're too faint to matter.

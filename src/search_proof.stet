@@ -1,6 +1,9 @@
 // Why a search of a sound catalog gives what a full scan would.
 part of search
 
+// This proof holds so long as the catalog is sound, and the disk gives back what was saved.
+spec fn is_trusted(pager: Pager) -> Bool { reads_are_true() and pager.is_sound() }
+
 spec fn Visit.stars(self, pages: Pages) -> [Star] { stars_in(pages, @link, @region) }
 
 spec fn Visit.is_sound(self, pages: Pages) -> Bool {
@@ -32,12 +35,13 @@ spec fn visits_to_quarters(links: [Link?; 4], region: Region, end: Int) -> [Visi
   }
 }
 
-// The stars that are kept or still to be read come from the catalog, none more than once. Any other
-// that meets the criteria wouldn't improve the answer.
+// The stars that are kept or still to be read come from the catalog, none more than once. Those
+// that are kept meet the criteria, and any other that does wouldn't improve the answer.
 spec fn accounts_for(all: [Star], criteria: Criteria, best: Shortlist, left: [Star]) -> Bool {
   (every star: Star {
     best.kept.items().count_of(star) + left.count_of(star) <= all.count_of(star)
   })
+    and (every star in best.kept.items() { criteria.accepts(star, all) })
     and every star in all {
       not criteria.accepts(star, all) or is_settled(best, star) or left.count_of(star) > 0
     }
@@ -93,6 +97,47 @@ proof fn reordered(sky: Forest, criteria: Criteria, best: Shortlist, was: [Visit
   same_unread(sky.pages, now, was)
 }
 
+// The next visit has a page to read, unless it's skipped, and then nothing is lost.
+proof fn chose(
+  sky: Forest,
+  criteria: Criteria,
+  best: Shortlist,
+  was: [Visit],
+  rest: [Visit],
+  visit: Visit,
+) {
+  require is_on_course(sky, criteria, best, was), is_permutation(rest + [visit], was)
+  claim is_on_course(sky, criteria, best, rest + [visit])
+  claim sky.pages.node_at(visit.link.page) is not none
+  claim if visit.skip_reason(criteria, best) is not none { is_on_course(sky, criteria, best, rest) }
+
+  reordered(sky, criteria, best, was, rest + [visit])
+  has_a_node(sky, criteria, best, rest, visit)
+  if visit.skip_reason(criteria, best) is not none { skipped(sky, criteria, best, rest, visit) }
+}
+
+// The shortlist has gained only those of `stars` that meet the criteria, and wants no more of them.
+spec fn has_considered(
+  all: [Star],
+  criteria: Criteria,
+  was: Shortlist,
+  now: Shortlist,
+  stars: [Star],
+) -> Bool {
+  (every star: Star {
+    now.kept.items().count_of(star) <= was.kept.items().count_of(star) + stars.count_of(star)
+  })
+    and (every star in now.kept.items() {
+      was.kept.items().has(star) or criteria.accepts(star, all)
+    })
+    and (every star: Star {
+      if is_settled(was, star) { is_settled(now, star) }
+    })
+    and every star in stars {
+      if criteria.accepts(star, all) { is_settled(now, star) }
+    }
+}
+
 // A visit is finished once its stars have been considered, or none of them could help.
 proof fn finished(
   sky: Forest,
@@ -103,19 +148,7 @@ proof fn finished(
   visit: Visit,
 ) {
   require is_on_course(sky, criteria, was, waiting + [visit])
-  require every star: Star {
-    now.kept.items().count_of(star)
-      <= was.kept.items().count_of(star) + visit.stars(sky.pages).count_of(star)
-  }
-
-  require every star: Star {
-    if is_settled(was, star) { is_settled(now, star) }
-  }
-
-  require every star in visit.stars(sky.pages) {
-    if criteria.accepts(star, sky.stars()) { is_settled(now, star) }
-  }
-
+  require has_considered(sky.stars(), criteria, was, now, visit.stars(sky.pages))
   claim is_on_course(sky, criteria, now, waiting)
 
   prove unread(sky.pages, waiting + [visit]) == unread(sky.pages, waiting) + visit.stars(sky.pages)
@@ -197,13 +230,7 @@ proof fn ended(sky: Forest, criteria: Criteria, best: Shortlist, ranked: [Star])
   require are_unique(sky.stars()), is_on_course(sky, criteria, best, [])
   require is_permutation(ranked, best.kept.items())
   require every i in 1..ranked.size { not ranked[i].outshines(ranked[i - 1]) }
-  claim every star in ranked { sky.stars().has(star) }
-  claim every i in 1..ranked.size { ranked[i - 1].outshines(ranked[i]) }
-  claim every star in sky.stars() {
-    if criteria.accepts(star, sky.stars()) and not ranked.has(star) {
-      ranked.size == best.limit and every other in ranked { other.outshines(star) }
-    }
-  }
+  claim is_full_scan(ranked, sky.stars(), best.limit, star => criteria.accepts(star, sky.stars()))
 
   prove every star in ranked { ranked.count_of(star) == 1 }
 }
