@@ -25,14 +25,16 @@ pub fn open(folder: Path) -> Catalog {
   Catalog { pager: Pager(PageFile.open_to_read(Home.open_to_read(folder))) }
 }
 
-pub fn change<E>(folder: Path, work: fn(edit Catalog) fails E) {
+// Changes whichever catalog `folder` names now.
+pub fn open_and_change<E>(folder: Path, work: fn(edit Catalog) fails E) {
   claim if succeeds { Pager.commit returned _ }
 
-  change_in(Home.open_to_edit(folder), work)
+  change_opened(Home.open_to_edit(folder), work)
 }
 
-// Commits all that `work` does, or nothing if it fails. Everyone else waits meanwhile.
-pub fn change_in<E>(take home: Home, work: fn(edit Catalog) fails E) {
+// Changes a catalog that was opened earlier. It commits all that `work` does, or nothing if that
+// fails. Everyone else waits meanwhile.
+pub fn change_opened<E>(take home: Home, work: fn(edit Catalog) fails E) {
   claim if succeeds { Pager.commit returned _ }
 
   var catalog = Catalog { pager: Pager(PageFile.open_to_edit(home)) }

@@ -9,7 +9,7 @@ import ./tests/helpers/samples { Label, Sample, SmallCapacity }
 with Fs, Disk, FileInfo, FileControl = FakeDisk.new()
 
 fn add_lines(lines: [Str]) {
-  change("sky", (edit catalog) => for line in lines { catalog.add(parse_star(line)) })
+  open_and_change("sky", (edit catalog) => for line in lines { catalog.add(parse_star(line)) })
 }
 
 fn first_face() -> Link {
@@ -30,7 +30,7 @@ test "a full page splits in place, and its branch remembers each quarter's brigh
 }
 
 fn remove_numbers(numbers: [Int]) {
-  change("sky", (edit catalog) => for number in numbers { catalog.remove(number) })
+  open_and_change("sky", (edit catalog) => for number in numbers { catalog.remove(number) })
 }
 
 test "a branch rejoins in place once it's half empty, and its pages are used again" {
@@ -54,7 +54,7 @@ test "a branch rejoins in place once it's half empty, and its pages are used aga
 test "far more stars than a page holds can share one position" {
   pager.create("sky", 2)
   stars = List.filled_by(100, number => parse_star("{number} 45 0 5"))
-  change("sky", (edit catalog) => for star in stars { catalog.add(star) })
+  open_and_change("sky", (edit catalog) => for star in stars { catalog.add(star) })
   expect open("sky").list() == stars
   expect audit.check(open("sky").pager).stars == 100
 
@@ -128,7 +128,10 @@ test "a catalog agrees with a plain list" (capacity: SmallCapacity, changes: Lis
   pager.create("sky", capacity)
   var model = List<Star>()
   for steps in changes {
-    change("sky", (edit catalog) => for step in steps { take_step(edit catalog, edit model, step) })
+    open_and_change(
+      "sky",
+      (edit catalog) => for step in steps { take_step(edit catalog, edit model, step) },
+    )
     expect open("sky").list() == model.sorted_by(star => star.number)
     expect audit.check(open("sky").pager).stars == model.size
   }
@@ -137,10 +140,10 @@ test "a catalog agrees with a plain list" (capacity: SmallCapacity, changes: Lis
 test "a sky that fills, shifts and empties always passes its audit" {
   pager.create("sky", 6)
   var rng = random.new(3), stars = List.filled_by(600, number => invent_star(edit rng, number))
-  change("sky", (edit catalog) => for star in stars { catalog.add(star) })
+  open_and_change("sky", (edit catalog) => for star in stars { catalog.add(star) })
   while not stars.is_empty() {
     rng.shuffle(edit stars)
-    change("sky", (edit catalog) => {
+    open_and_change("sky", (edit catalog) => {
       for gone in stars.split_off(stars.size * 2 / 3) { catalog.remove(gone.number) }
       for at in 0..stars.size by 4 {
         stars[at] = invent_star(edit rng, stars[at].number)

@@ -19,10 +19,10 @@ import ./sky { Circle, Declination, Position, Radius, RightAscension }
 import ./star { BadLine, Magnitude, Star, StarNumber, read_stars }
 import ./tree { LostStar }
 
-// Whatever a command changes goes through `catalog.change_in`, which locks others out.
-claim never uses page_file.PageFile.commit except [catalog.change_in]
+// Whatever a command changes goes through `catalog.change_opened`, which locks others out.
+claim never uses page_file.PageFile.commit except [catalog.change_opened]
 
-claim before page_file.PageFile.commit(_, _, _) inside catalog.change_in {
+claim before page_file.PageFile.commit(_, _, _) inside catalog.change_opened {
   page_file.PageFile.open_to_edit returned _ and page_file.PageFile.open_to_read never called
 }
 
@@ -103,7 +103,7 @@ fn load(folder: Path, file: Path?, options: Load) {
   }
 
   loaded = read_stars(io.reader_or_stdin(file))
-  catalog.change_in(home, (edit stars) => {
+  catalog.change_opened(home, (edit stars) => {
     if options.replace { stars.revise_all(loaded) } else { stars.add_all(loaded) }
   })
 }
@@ -173,17 +173,22 @@ fn run(command: Command) {
     :create(dir, options) => pager.create(dir.path(), options.capacity)
     :add(dir, number, ra, dec, magnitude) => {
       star = Star { number, ra, dec, magnitude }
-      catalog.change(dir.path(), (edit stars) => stars.add(star))
+      catalog.open_and_change(dir.path(), (edit stars) => stars.add(star))
     }
     :load(dir, file, options) => load(dir.path(), file.path(), options)
-    :correct(dir, number, correction) => catalog.change(dir.path(), (edit stars) => {
+    :correct(dir, number, correction) => catalog.open_and_change(dir.path(), (edit stars) => {
       stars.correct(correction.applied_to(stars.get(number)))
     })
-    :remove(dir, numbers) => catalog.change(dir.path(), (edit stars) => stars.remove_all(numbers))
-    :mark(dir, numbers) =>
-      catalog.change(dir.path(), (edit stars) => stars.mark_all(numbers, is_unsteady: true))
-    :unmark(dir, numbers) =>
-      catalog.change(dir.path(), (edit stars) => stars.mark_all(numbers, is_unsteady: false))
+    :remove(dir, numbers) =>
+      catalog.open_and_change(dir.path(), (edit stars) => stars.remove_all(numbers))
+    :mark(dir, numbers) => catalog.open_and_change(
+      dir.path(),
+      (edit stars) => stars.mark_all(numbers, is_unsteady: true),
+    )
+    :unmark(dir, numbers) => catalog.open_and_change(
+      dir.path(),
+      (edit stars) => stars.mark_all(numbers, is_unsteady: false),
+    )
     :search(dir, ra, dec, radius, options) =>
       print_search(dir.path(), Position { ra, dec }, radius, options)
     :guide(dir, ra, dec, options) => print_guide(dir.path(), Position { ra, dec }, options)

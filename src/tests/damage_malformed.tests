@@ -44,7 +44,7 @@ fn add_chain(edit pages: Pager, branches: Int) -> Link {
 }
 
 fn add_line(line: Str) {
-  catalog.change("sky", (edit stars) => stars.add(parse_star(line)))
+  catalog.open_and_change("sky", (edit stars) => stars.add(parse_star(line)))
 }
 
 fn uncrowded(star: Star) -> List<Star> {
@@ -63,10 +63,11 @@ test "a face that's deeper than any can be is damage" {
   expect search.brightest_in(catalog.open("sky").pager, circle, 1) fails Damage.page(2)
   expect catalog.open("sky").list() fails Damage.page(2)
   expect audit.check(catalog.open("sky").pager) fails Damage.page(2)
-  expect catalog.change("sky", (edit stars) => stars.remove(0)) fails Damage.page(2)
-  expect catalog.change("sky", (edit stars) => stars.mark(0, is_unsteady: true)) fails Damage.page(
-    2
-  )
+  expect catalog.open_and_change("sky", (edit stars) => stars.remove(0)) fails Damage.page(2)
+  expect catalog.open_and_change(
+    "sky",
+    (edit stars) => stars.mark(0, is_unsteady: true),
+  ) fails Damage.page(2)
 
   // The header's brightest star is enough to crowd a fainter one, but not to clear itself.
   expect uncrowded(parse_star("1 0 0 9")) == []

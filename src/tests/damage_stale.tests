@@ -17,13 +17,13 @@ with Fs, Disk, FileInfo, FileControl = FakeDisk.new()
 fn change_a_star(edit rng: random.Rng, edit model: Map<Int, Star>) {
   star = invent_star(edit rng, rng.below(12))
   if not model.has(star.number) {
-    catalog.change("sky", (edit stars) => stars.add(star))
+    catalog.open_and_change("sky", (edit stars) => stars.add(star))
     model[star.number] = star
   } else if rng.below(2) == 0 {
     model[star.number].magnitude = star.magnitude
-    catalog.change("sky", (edit stars) => stars.correct(model[star.number]))
+    catalog.open_and_change("sky", (edit stars) => stars.correct(model[star.number]))
   } else {
-    catalog.change("sky", (edit stars) => stars.remove(star.number))
+    catalog.open_and_change("sky", (edit stars) => stars.remove(star.number))
     model.swap_remove(star.number)
   }
 }
@@ -45,7 +45,7 @@ fn audit_catalog() -> audit.Summary { audit.check(catalog.open("sky").pager) }
 
 fn add_more_stars() {
   var rng = random.new(0)
-  catalog.change(
+  catalog.open_and_change(
     "sky",
     (edit stars) => for number in 100..103 { stars.add(invent_star(edit rng, number)) },
   )
@@ -97,12 +97,12 @@ test "a header is out of date, though it says that there are no stars" {
   star = invent_star(edit rng, 1)
   has_free_pages = each(false, true)
   if has_free_pages {
-    catalog.change("sky", (edit stars) => stars.add(star))
-    catalog.change("sky", (edit stars) => stars.remove(1))
+    catalog.open_and_change("sky", (edit stars) => stars.add(star))
+    catalog.open_and_change("sky", (edit stars) => stars.remove(1))
   }
 
   earlier = copy Fs.files["sky/pages"]
-  catalog.change("sky", (edit stars) => stars.add(star))
+  catalog.open_and_change("sky", (edit stars) => stars.add(star))
   try_stale_pages([earlier], [star])
 }
 

@@ -7,7 +7,7 @@ import /src/star { Star }
 
 pub fn create_catalog(capacity: Int, stars: [Star]) {
   pager.create("sky", capacity)
-  catalog.change("sky", (edit made) => for star in stars { made.add(star) })
+  catalog.open_and_change("sky", (edit made) => for star in stars { made.add(star) })
 }
 
 pub fn open_to_read() -> PageFile { PageFile.open_to_read(Home.open_to_read("sky")) }
