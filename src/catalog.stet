@@ -1,15 +1,14 @@
-// The changes that an operator can make. Each keeps the triangles and the index in step.
+// The changes that an operator can make.
 must only panic explicitly
 
 import ./forest { index_root }
 import ./home { Home }
-import ./page { Header }
 import ./page_file { PageFile }
 import ./pager { Pager, reads_are_true }
-import ./region { Address, Region, all_numbers }
+import ./region { Region }
 import ./star { Star, StarLine, StarNumber }
+import ./star_edit { StarEdit }
 import ./tree { LostStar }
-import ./triangle { face_of }
 
 pub type Catalog { pub readonly pager: Pager }
   // Every change leaves a sound catalog sound.
@@ -87,28 +86,14 @@ pub fn Catalog.add(edit self, star: Star) {
   }
 
   claim if fails Refusal and was_sound and reads_are_true() { (old self).has_number(star.number) }
+  claim if was_sound and reads_are_true() { never fails LostStar }
 
-  spec start = @pager.forest()
-  proof if was_sound { forest.root_is_tree(start, index_root) }
+  proof if was_sound { forest.root_is_tree(@pager.forest(), index_root) }
   if tree.find(@pager, star.number) is not none { fail Refusal.number_taken(star.number) }
 
-  address = Address.of(star)
-  face = face_of(address.point)
-  Header { faces, index, .. } = @pager.header
-  proof if was_sound { forest.root_is_tree(start, face) }
-  @pager.header.faces[face] = tree.add(edit @pager, faces[face], Region.face(face), star, address)
-
-  spec filed = @pager.forest()
-  proof if was_sound and reads_are_true() {
-    forest.root_replaced(start, filed, face, [], [star])
-    forest.root_is_tree(filed, index_root)
-  }
-
-  @pager.header.index = tree.add(edit @pager, index, all_numbers, star, address)
-  proof if was_sound and reads_are_true() {
-    forest.root_replaced(filed, @pager.forest(), index_root, [], [star])
-    forest.stays_unique(start.stars(), filed.stars(), star)
-  }
+  spec had = @pager.stars()
+  StarEdit { star, action: :add }.apply(edit @pager)
+  proof if was_sound and reads_are_true() { forest.stays_unique(had, @pager.stars(), star) }
 }
 
 pub fn Catalog.remove(edit self, number: StarNumber) {
@@ -125,30 +110,10 @@ pub fn Catalog.remove(edit self, number: StarNumber) {
   claim if fails Refusal and was_sound and reads_are_true() { not (old self).has_number(number) }
   claim if was_sound and reads_are_true() { never fails LostStar }
 
-  spec start = @pager.forest()
+  spec had = @pager.stars()
   star = @get(number)
-  address = Address.of(star)
-  face = face_of(address.point)
-  Header { faces, index, .. } = @pager.header
-  proof if was_sound {
-    forest.root_is_tree(start, face)
-    forest.is_under_its_face(start, face, star, 8)
-  }
-
-  @pager.header.faces[face] =
-    tree.remove(edit @pager, faces[face], Region.face(face), star, address)
-
-  spec unfiled = @pager.forest()
-  proof if was_sound and reads_are_true() {
-    forest.root_replaced(start, unfiled, face, [star], [])
-    forest.root_is_tree(unfiled, index_root)
-  }
-
-  @pager.header.index = tree.remove(edit @pager, index, all_numbers, star, address)
-  proof if was_sound and reads_are_true() {
-    forest.root_replaced(unfiled, @pager.forest(), index_root, [star], [])
-    forest.stays_unique(start.stars(), unfiled.stars(), star)
-  }
+  StarEdit { star, action: :remove }.apply(edit @pager)
+  proof if was_sound and reads_are_true() { forest.stays_unique(had, @pager.stars(), star) }
 }
 
 // Replaces the star that has this one's number.
@@ -184,30 +149,11 @@ pub fn Catalog.mark(edit self, number: StarNumber, is_unsteady: Bool) {
 
   claim if was_sound and reads_are_true() { never fails LostStar }
 
-  spec start = @pager.forest()
+  spec had = @pager.stars()
   star = @get(number)
-  marked = Star { ..star, is_unsteady }
-  address = Address.of(star)
-  face = face_of(address.point)
-  Header { faces, index, .. } = @pager.header
-  proof if was_sound {
-    forest.root_is_tree(start, face)
-    forest.is_under_its_face(start, face, star, 8)
-  }
-
-  @pager.header.faces[face] =
-    tree.update(edit @pager, faces[face], Region.face(face), star, marked, address)
-
-  spec filed = @pager.forest()
+  StarEdit { star, action: :mark(is_unsteady) }.apply(edit @pager)
   proof if was_sound and reads_are_true() {
-    forest.root_replaced(start, filed, face, [star], [marked])
-    forest.root_is_tree(filed, index_root)
-  }
-
-  @pager.header.index = tree.update(edit @pager, index, all_numbers, star, marked, address)
-  proof if was_sound and reads_are_true() {
-    forest.root_replaced(filed, @pager.forest(), index_root, [star], [marked])
-    forest.updated_stays_unique(start.stars(), filed.stars(), star, marked)
+    forest.updated_stays_unique(had, @pager.stars(), star, Star { ..star, is_unsteady })
   }
 }
 
