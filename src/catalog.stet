@@ -181,6 +181,16 @@ fn Catalog.revise(edit self, star: Star) {
   if star.is_unsteady and not held.is_unsteady { @mark(star.number, is_unsteady: true) }
 }
 
+// The changes below take several stars, and refuse a number that's given twice. They find it in one
+// of two ways:
+// - Adding or removing a star again is refused anyway, so `add_all` and `remove_all` only look back
+//   to explain a refusal. That spares a large load a set of all its numbers.
+// - Revising or marking a star again would succeed, so `revise_all` and `mark_all` ask
+//   `first_repeat` beforehand.
+//
+// The first number that's at fault decides the message. Only for `revise_all` is a repeat the one
+// fault there can be, so it alone refuses before it begins.
+
 // Stops at the first line whose star can't be added.
 pub fn Catalog.add_all(edit self, lines: [StarLine]) {
   spec was_sound = (old @pager).is_sound()
@@ -264,17 +274,13 @@ fn check_no_repeats(lines: [StarLine]) {
   claim if succeeds { not has_repeat(lines) }
   claim if fails RefusedLine(refused) { is_first_repeat(lines, refused) }
 
-  var seen = Set<StarNumber>()
-  for at, line in lines {
-    invariant every other: StarNumber { seen.has(other) == names(lines[..at], other) }
-    invariant not has_repeat(lines[..at])
+  numbers = lines.map(line => line.star.number)
+  prove every at, line in lines {
+    numbers[..at].has(numbers[at]) == names(lines[..at], line.star.number)
+  }
 
-    number = line.star.number
-    if seen.has(number) {
-      fail RefusedLine { line_number: line.line_number, refusal: :given_twice(number) }
-    }
-
-    seen.add(number)
+  if first_repeat(numbers) is some(at) {
+    fail RefusedLine { line_number: lines[at].line_number, refusal: :given_twice(numbers[at]) }
   }
 }
 
@@ -315,17 +321,33 @@ pub fn Catalog.mark_all(edit self, numbers: [StarNumber], is_unsteady: Bool) {
     (old self).may_refuse(numbers, refusal)
   }
 
-  var done = Set<StarNumber>()
+  repeat_at = first_repeat(numbers)
   for at, number in numbers {
-    invariant every other: StarNumber { done.has(other) == numbers[..at].has(other) }
+    invariant at <= (repeat_at else numbers.size)
     invariant if was_sound and reads_are_true() {
       @pager.is_sound() and @has_marked(old self, numbers[..at], is_unsteady)
     }
 
-    if done.has(number) { fail Refusal.given_twice(number) }
+    if repeat_at == at { fail Refusal.given_twice(number) }
     @mark(number, is_unsteady)
-    done.add(number)
   }
+}
+
+// Returns the position of the first number that's the same as an earlier one.
+fn first_repeat(numbers: [StarNumber]) -> Size? {
+  claim if result is some(at) { at < numbers.size and numbers[..at].has(numbers[at]) }
+  claim every at in 0..(result else numbers.size) { not numbers[..at].has(numbers[at]) }
+
+  var seen = Set<StarNumber>()
+  for at, number in numbers {
+    invariant every other: StarNumber { seen.has(other) == numbers[..at].has(other) }
+    invariant every done in 0..at { not numbers[..done].has(numbers[done]) }
+
+    if seen.has(number) { return at }
+    seen.add(number)
+  }
+
+  none
 }
 
 spec fn Catalog.may_refuse(self, numbers: [StarNumber], refusal: Refusal) -> Bool {
