@@ -69,6 +69,9 @@ pub fn add(edit pager: Pager, tree: Link?, region: Region, star: Star, address: 
       and is_permutation(stars_under(pager.pages, node, region), had + [star])
   }
 
+  // The new link follows from the old one and this star. `write_node` would go through the whole
+  // leaf for each star, which makes a load a third slower, and would panic at a damaged count. It's
+  // for changes that may have taken the brightest star away, or altered it.
   brightest = if star.outshines(link.brightest) { star } else { link.brightest }
   count = Size.of(link.count + 1) else fail Damage.page(link.page)
   grown = Link { page: link.page, stamp: pager.stamp, count, brightest }
