@@ -38,5 +38,6 @@ pub fn Criteria.is_too_faint(self, star: Star) -> Bool {
 }
 
 pub fn Criteria.misses(self, triangle: Triangle) -> Bool {
-  triangle.misses(@circle) or (@beyond is some(beyond) and triangle.misses(beyond))
+  triangle.misses_by_rough_test(@circle)
+    or (@beyond is some(beyond) and triangle.misses_by_rough_test(beyond))
 }

@@ -55,16 +55,16 @@ spec fn Candidate.is_crowded_in(self, stars: [Star]) -> Bool {
   }
 }
 
-fn Candidate.is_clear_of(self, region: Region) -> Bool {
+fn Candidate.zone_misses(self, region: Region) -> Bool {
   claim every star: Star {
     if result and region.covers(star) { not is_in(@zone, star) }
   }
 
-  region is :triangle(triangle) and triangle.is_clear_of(@zone)
+  region is :triangle(triangle) and triangle.misses_by_close_test(@zone)
 }
 
 fn Candidate.may_be_crowded_from(self, link: Link, region: Region) -> Bool {
-  @minds(link.brightest) and not @is_clear_of(region)
+  @minds(link.brightest) and not @zone_misses(region)
 }
 
 // Returns those of the stars that no other in the catalog crowds.
@@ -249,6 +249,6 @@ fn drop_crowded_in_leaf(stars: [Star], region: Region, edit left: List<Candidate
   }
 
   left = left.filter(
-    candidate => candidate.is_clear_of(region) or not candidate.is_crowded_among(others)
+    candidate => candidate.zone_misses(region) or not candidate.is_crowded_among(others)
   )
 }

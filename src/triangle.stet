@@ -135,7 +135,7 @@ fn Plane.squared_length(self) -> Int { @x * @x + @y * @y + @z * @z }
 
 // Returns true only if no point of the triangle is in the circle. It may return false for a
 // triangle that's just outside, and always does for a circle whose radius is 60 degrees or more.
-pub fn Triangle.misses(self, circle: Circle) -> Bool {
+pub fn Triangle.misses_by_rough_test(self, circle: Circle) -> Bool {
   claim if result {
     every point: Point { not (@covers(point) and circle.contains(point)) }
   }
@@ -151,15 +151,16 @@ pub fn Triangle.misses(self, circle: Circle) -> Bool {
     or @b.plus(@c).is_above(center, reach)
 }
 
-// `misses` tries six directions, so however small a triangle is, it can be well outside the circle
-// and still pass. This costs more, and rules out all but those that nearly touch a small circle.
-pub fn Triangle.is_clear_of(self, circle: Circle) -> Bool {
+// The rough test tries six directions, so however small a triangle is, it can be well outside the
+// circle and not be ruled out. This costs more, and rules out all but those that nearly touch a
+// small circle.
+pub fn Triangle.misses_by_close_test(self, circle: Circle) -> Bool {
   claim if result {
     every point: Point { not (@covers(point) and circle.contains(point)) }
   }
 
   :around(center, reach) = circle else return false
-  @misses(circle)
+  @misses_by_rough_test(circle)
     or is_past_corner(@a, @b, center, reach)
     or is_past_corner(@a, @c, center, reach)
     or is_past_corner(@b, @c, center, reach)

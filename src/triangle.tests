@@ -34,7 +34,7 @@ test "a point stays inside its triangle down to the deepest one" (position: Posi
 
 // Counts the triangles at this depth that a search of the circle would look into.
 fn count_reached(triangle: Triangle, circle: Circle, depth: Int) -> Int {
-  if triangle.misses(circle) { return 0 }
+  if triangle.misses_by_rough_test(circle) { return 0 }
   if triangle.depth == depth { return 1 }
 
   var count = 0
