@@ -131,7 +131,9 @@ fn Plane.is_above(self, center: Point, reach: Chord) -> Bool {
   height < 0 and height * height > i128(reach) * reach * @squared_length()
 }
 
-fn Plane.squared_length(self) -> Int { @x * @x + @y * @y + @z * @z }
+fn Plane.dot(self, other: Plane) -> Int { @x * other.x + @y * other.y + @z * other.z }
+
+fn Plane.squared_length(self) -> Int { @dot(self) }
 
 // Returns true only if no point of the triangle is in the circle. It may return false for a
 // triangle that's just outside, and always does for a circle whose radius is 60 degrees or more.
@@ -170,8 +172,7 @@ pub fn Triangle.misses_by_close_test(self, circle: Circle) -> Bool {
 const blend_parts = 256
 type Parts = Int where 0 <= it <= blend_parts
 
-// Returns true only if no point within `reach` of the center is on or above both sides. Any blend
-// of two sides touches the triangle at their corner, and this tries the one that faces the center.
+// Returns true only if no point within `reach` of the center is on or above both sides.
 fn is_past_corner(a: Plane, b: Plane, center: Point, reach: Chord) -> Bool {
   claim every point: Point {
     if result and center.squared_distance(point) <= reach * reach {
@@ -179,33 +180,62 @@ fn is_past_corner(a: Plane, b: Plane, center: Point, reach: Chord) -> Bool {
     }
   }
 
-  of_a = facing_blend(a, b, center) else return false
-  of_b = blend_parts - of_a
-  (x, y, z) = (of_a * a.x + of_b * b.x, of_a * a.y + of_b * b.y, of_a * a.z + of_b * b.z)
-  length = (x * x + y * y + z * z).isqrt() + 1
-  height = of_a * a.height(center) + of_b * b.height(center)
-  is_past = height < -i128(reach) * length
-  prove every point: Point {
-    if is_past and center.squared_distance(point) <= reach * reach {
-      a.height(point) < 0 or b.height(point) < 0
-    }
-  } by {
-    product_grows(reach * length, reach * length, -height - 1, -height - 1)
-    product_grows(reach * reach, x * x + y * y + z * z, reach * reach, length * length)
-    stays_below(x, y, z, center, reach, point)
-  }
-
-  is_past
+  Blend.facing(a, b, center) is some(blend) and blend.is_above(center, reach)
 }
 
-// Returns how much of `a` is in the blend that faces the point, or none if a side is nearer to the
-// point than their corner is.
-fn facing_blend(a: Plane, b: Plane, point: Point) -> Parts? {
-  overlap = a.x * b.x + a.y * b.y + a.z * b.z
+// A plane that's some parts of one side and the rest of another, so it touches the triangle at
+// their corner. It isn't a Plane, since coefficients this large would slow down every test of a
+// side.
+data Blend { a: Plane, b: Plane, of_a: Parts }
+
+fn Blend.of_b(self) -> Parts { blend_parts - @of_a }
+
+// Returns the blend that faces the point, or none if a side is nearer to the point than their
+// corner is.
+fn Blend.facing(a: Plane, b: Plane, point: Point) -> Blend? {
+  overlap = a.dot(b)
   of_a = b.height(point) * overlap - a.height(point) * b.squared_length()
   of_b = a.height(point) * overlap - b.height(point) * a.squared_length()
   if of_a <= 0 or of_b <= 0 { return none }
-  Int(blend_parts * of_a / (of_a + of_b))
+  Blend { a, b, of_a: Int(blend_parts * of_a / (of_a + of_b)) }
+}
+
+fn Blend.height(self, point: Point) -> i128 {
+  @of_a * @a.height(point) + @of_b() * @b.height(point)
+}
+
+fn Blend.squared_length(self) -> Int {
+  @of_a * @of_a * @a.squared_length()
+    + 2 * @of_a * @of_b() * @a.dot(@b)
+    + @of_b() * @of_b() * @b.squared_length()
+}
+
+// `Plane.is_above` squares the height, which would overflow here. So this takes the root of the
+// length instead, and rounds it up.
+fn Blend.is_above(self, center: Point, reach: Chord) -> Bool {
+  claim every point: Point {
+    if result and center.squared_distance(point) <= reach * reach { @height(point) < 0 }
+  } by {
+    blend_stays_below(self, center, reach, point)
+  }
+
+  @height(center) < -i128(reach) * (@squared_length().isqrt() + 1)
+}
+
+proof fn blend_stays_below(blend: Blend, center: Point, reach: Chord, point: Point) {
+  spec length = blend.squared_length().isqrt() + 1
+  claim if blend.height(center) < -reach * length
+      and center.squared_distance(point) <= reach * reach {
+    blend.height(point) < 0
+  }
+
+  (a, b, of_a, of_b) = (blend.a, blend.b, blend.of_a, blend.of_b())
+  (x, y, z) = (of_a * a.x + of_b * b.x, of_a * a.y + of_b * b.y, of_a * a.z + of_b * b.z)
+  prove blend.squared_length() == x * x + y * y + z * z
+  depth = -blend.height(center) - 1
+  product_grows(reach * length, reach * length, depth, depth)
+  product_grows(reach * reach, x * x + y * y + z * z, reach * reach, length * length)
+  stays_below(x, y, z, center, reach, point)
 }
 
 // A point can't rise faster than it moves. `a`, `b` and `c` are a plane's coefficients.
