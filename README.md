@@ -101,7 +101,8 @@ catalog's own,** which nothing can notice.
   those that are outside the circle or too faint to matter.
 - **Guide stars** (guide, criteria, crowding). A guide is the same search with more criteria. Before a
   leaf's stars go on the shortlist, one more walk from the top looks for all of their neighbors. It
-  takes the nearest triangles first, and tries each one's brightest star before it reads its page.
+  takes the quarter on their side first and the rest in order of number, and tries each one's brightest
+  star before it reads its page.
 - **Marks** (star). A mark is saved as part of its star, in both trees. A catalog from before marks opens
   with none, and its pages take the new layout as they're next written. After any change to its
   stars, the older `skycat` reports it as damaged.

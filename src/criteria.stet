@@ -21,7 +21,7 @@ pub spec fn Criteria.accepts(self, star: Star, all: [Star]) -> Bool {
   opaque
   known_address(star) is some(address)
     and @admits(star, address.point)
-    and not (@clearance is some(clearance) and clearance.is_broken(star, all))
+    and not (@clearance is some(clearance) and clearance.rules_out(star, all))
 }
 
 // Whether the star will do, apart from its neighbors. `point` is where it is.

@@ -1,8 +1,12 @@
 // Finding which stars have a neighbor that would pull a guider's aim.
 //
 // A search asks about a leaf's stars together, since they share most of their neighbors' pages.
-// The walk starts where they are and works outward. In crowded sky that settles nearly all of them
-// at once, and only those that are left need the pages along the rim of what has to be clear.
+// One walk from the top serves them all. Among the faces, and at each branch, it first takes the
+// one that's on the first star's side, and then the rest in order of number, going round to 0. So
+// it reaches the stars' own leaf before any other, but the rest don't come in order of distance.
+//
+// In crowded sky, the first pages settle nearly all of the stars, and only those that are left need
+// the pages along the rim of what has to be clear.
 must only panic explicitly
 
 import ./forest { Forest }
@@ -21,17 +25,24 @@ pub type Margin = Thousandths where 0 <= it < 100, "has to be at least 0 and bel
 // Any other star within `angle` of a guide star has to be at least `margin` fainter.
 pub data Clearance { angle: ClearAngle, margin: Margin }
 
-pub spec fn Clearance.is_broken(self, star: Star, all: [Star]) -> Bool {
+// The star is crowded, in a catalog that has `all` these stars.
+pub spec fn Clearance.rules_out(self, star: Star, all: [Star]) -> Bool {
   opaque
-  known_circle(star.position(), @angle) is some(zone) and any other in all {
-    other.number != star.number
-      and other.magnitude < star.magnitude + @margin
-      and is_in(zone, other)
-  }
+  known_circle(star.position(), @angle) is some(zone)
+    and Candidate { star, zone, margin: @margin }.is_crowded_in(all)
 }
 
 // `zone` is the circle around the star that has to be clear.
 data Candidate { star: Star, zone: Circle, margin: Margin }
+
+// This is the rule that the code below is proved to follow, so it uses none of that code.
+spec fn Candidate.is_crowded_in(self, stars: [Star]) -> Bool {
+  any other in stars {
+    other.number != @star.number
+      and other.magnitude < @star.magnitude + @margin
+      and is_in(@zone, other)
+  }
+}
 
 fn Candidate.minds(self, other: Star) -> Bool { other.magnitude < @star.magnitude + @margin }
 
@@ -39,20 +50,10 @@ data Neighbor { star: Star, point: Point }
 
 fn Neighbor.of(star: Star) -> Neighbor { Neighbor { star, point: star.position().point() } }
 
-fn Candidate.is_crowded_by(self, other: Neighbor) -> Bool {
-  @minds(other.star) and other.star.number != @star.number and @zone.contains(other.point)
-}
-
-fn Candidate.is_crowded_among(self, others: [Neighbor]) -> Bool {
-  claim result == any other in others { @is_crowded_by(other) }
-
-  others.any(other => @is_crowded_by(other))
-}
-
-spec fn Candidate.is_crowded_in(self, stars: [Star]) -> Bool {
-  any other in stars {
-    @minds(other) and other.number != @star.number and is_in(@zone, other)
-  }
+fn Neighbor.crowds(self, candidate: Candidate) -> Bool {
+  candidate.minds(@star)
+    and @star.number != candidate.star.number
+    and candidate.zone.contains(@point)
 }
 
 fn Candidate.zone_misses(self, region: Region) -> Bool {
@@ -80,7 +81,7 @@ pub fn uncrowded(
 
   claim if succeeds and reads_are_true() and pager.is_sound() {
     every star in stars {
-      result.has(star) == not clearance.is_broken(star, pager.stars())
+      result.has(star) == not clearance.rules_out(star, pager.stars())
     }
   }
 
@@ -113,18 +114,11 @@ pub fn uncrowded(
       prove every star in sky.stars_at(face) { Region.face(face).covers(star) }
     }
 
-    drop_crowded(
-      pager,
-      pager.header.faces[face],
-      Region.face(face),
-      origin,
-      edit left,
-      edit pages_read,
-    )
+    walk(pager, pager.header.faces[face], Region.face(face), origin, edit left, edit pages_read)
   }
 
   prove every candidate in all {
-    candidate.is_crowded_in(pager.stars()) == clearance.is_broken(candidate.star, pager.stars())
+    candidate.is_crowded_in(pager.stars()) == clearance.rules_out(candidate.star, pager.stars())
   }
 
   prove every candidate in all {
@@ -137,7 +131,7 @@ pub fn uncrowded(
   prove every candidate in left { all.has(candidate) }
   prove if reads_are_true() and pager.is_sound() {
     every candidate in all {
-      left.has(candidate) == not clearance.is_broken(candidate.star, pager.stars())
+      left.has(candidate) == not clearance.rules_out(candidate.star, pager.stars())
     }
   }
 
@@ -153,8 +147,8 @@ proof fn is_crowded_under_a_face(candidate: Candidate, sky: Forest, end: Int) {
   if end > 0 { is_crowded_under_a_face(candidate, sky, end - 1) }
 }
 
-// Drops each candidate that a star in this tree crowds. The quarter nearest `origin` goes first.
-fn drop_crowded(
+// Drops each candidate that a star in this tree crowds. The quarter on `origin`'s side goes first.
+fn walk(
   pager: Pager,
   tree: Link?,
   region: Region,
@@ -175,14 +169,15 @@ fn drop_crowded(
   if not left.any(candidate => candidate.may_be_crowded_from(link, region)) { return }
 
   // Where much of the tree is near enough to matter, its brightest star often settles it unread.
-  drop_crowded_by(link.brightest, edit left)
+  brightest = Neighbor.of(link.brightest)
+  left.retain(candidate => not brightest.crowds(candidate))
   prove if was_sound { held.has(link.brightest) }
   if left.is_empty() { return }
 
   pages_read += 1
   spec unsettled = left
   match pager.read(link) {
-    :leaf(stars) => drop_crowded_in_leaf(stars, region, edit left)
+    :leaf(stars) => drop_crowded(stars, region, edit left)
     :branch(links) => {
       check_can_branch(link.page, region)
       first = region.quarter_of(origin)
@@ -209,7 +204,7 @@ fn drop_crowded(
           quarter_covers_all(region, quarter, stars_in(pager.pages, below, region.quarter(quarter)))
         }
 
-        drop_crowded(pager, below, region.quarter(quarter), origin, edit left, edit pages_read)
+        walk(pager, below, region.quarter(quarter), origin, edit left, edit pages_read)
       }
     }
   }
@@ -224,15 +219,8 @@ spec fn is_visited(part: Int, first: Int, step: Int, count: Int) -> Bool {
   first <= part < first + step or part + count < first + step
 }
 
-fn drop_crowded_by(star: Star, edit left: List<Candidate>) {
-  claim every candidate: Candidate { left.count_of(candidate) <= (old left).count_of(candidate) }
-  claim every candidate in old left { left.has(candidate) == not candidate.is_crowded_in([star]) }
-
-  other = Neighbor.of(star)
-  left.retain(candidate => not candidate.is_crowded_by(other))
-}
-
-fn drop_crowded_in_leaf(stars: [Star], region: Region, edit left: List<Candidate>) {
+// Drops each candidate that one of a leaf's stars crowds.
+fn drop_crowded(stars: [Star], region: Region, edit left: List<Candidate>) {
   claim every candidate: Candidate { left.count_of(candidate) <= (old left).count_of(candidate) }
   claim if every star in stars { region.covers(star) } {
     every candidate in old left { left.has(candidate) == not candidate.is_crowded_in(stars) }
@@ -245,10 +233,10 @@ fn drop_crowded_in_leaf(stars: [Star], region: Region, edit left: List<Candidate
   }
 
   prove every candidate: Candidate {
-    candidate.is_crowded_in(stars) == any other in others { candidate.is_crowded_by(other) }
+    candidate.is_crowded_in(stars) == any other in others { other.crowds(candidate) }
   }
 
   left = left.filter(
-    candidate => candidate.zone_misses(region) or not candidate.is_crowded_among(others)
+    candidate => candidate.zone_misses(region) or not others.any(other => other.crowds(candidate))
   )
 }

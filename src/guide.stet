@@ -68,7 +68,7 @@ pub fn Guide.find(self, pager: Pager, target: Position) -> Answer {
   prove if pager.is_sound() {
     every star in all {
       @is_crowded(star, all)
-        == (criteria.clearance is some(clearance) and clearance.is_broken(star, all))
+        == (criteria.clearance is some(clearance) and clearance.rules_out(star, all))
     }
   }
 
