@@ -109,7 +109,7 @@ catalog's own,** which nothing can notice.
 - **The redo log** (page_file). A change saves its new pages in `DIR/redo`, then writes them into
   `DIR/pages`, and then removes the log. After a crash, readers use the log and the next writer redoes
   it, so never delete it or copy a catalog without it.
-- **Turns** (line, page_file). Commands wait in the order that they came, each holding a lock on one byte
+- **Turns** (queue, page_file). Commands wait in the order that they came, each holding a lock on one byte
   of `DIR/pages` as its place. A read waits for the changes ahead of it, and a change for everything
   ahead of it. Then it takes the folder's lock, which readers share.
 - **The folder** (home). A command opens DIR once, and reaches every file through what it opened. When
@@ -137,7 +137,7 @@ A catalog is *sound* if:
 - each branch has the right count and the right brightest star for each of its quarters
 - each page is either free or in exactly one place in one tree, and no leaf has more than 144 stars
 
-**Changes** (catalog, tree, pager; "sound" is defined in model, layout and forest)
+**Changes** (catalog, tree, pager; "sound" is defined in page_slots, layout and forest)
 - A new catalog's header, with no other pages, is sound. Each add, correction, removal or change of a
   mark that succeeds leaves a sound catalog sound, whatever it splits, rejoins, frees or uses again.
 - It adds, replaces or removes just the star that was named, and no other is lost, repeated or altered.
@@ -174,7 +174,7 @@ A catalog is *sound* if:
   split, even on an edge or at a pole. Quarters stay inside their triangle, and no point is strictly
   inside a face or a quarter other than the chosen one.
 
-**Files** (home, line, page_file, pager, star, main)
+**Files** (home, queue, page_file, pager, star, main)
 
 For the log and the lock, what's proved is the order of the steps. That those steps keep a change whole
 through a crash, and keep operators apart, is only tested.
@@ -190,7 +190,7 @@ through a crash, and keep operators apart, is only tested.
 - A reader takes the folder's lock before it looks at the log, and a writer takes that same lock for
   itself alone. Every commit comes after a writer's lock. That the lock is held until the work is done
   is only tested.
-- Whatever the files hold, nothing reads past the end of a list, and no sum overflows, in home, line,
+- Whatever the files hold, nothing reads past the end of a list, and no sum overflows, in home, queue,
   page_file, pager, tree, catalog, search, guide, criteria, crowding, outline or audit. That leaves out
   simple tallies, such as the count of pages read.
 

@@ -12,7 +12,7 @@ import ./triangle { Quarter, face_of }
 pub data Summary { stars: Size, pages: Size, free_pages: Size }
 
 // A branch on the way down to a node, and the quarter of it that the node is in.
-data Turn { region: Region, quarter: Quarter } where region.can_split()
+data Fork { region: Region, quarter: Quarter } where region.can_split()
 
 // Fails at the first fault. Reading a page checks its checksum, and its link's stamp, count and
 // brightest star, so those aren't checked again here.
@@ -32,7 +32,7 @@ pub fn check(pager: Pager) -> Summary {
 
   var free_pages = 0, next = pager.header.first_free, stamp = pager.header.first_free_stamp
   while next is some(page) {
-    mark_seen(pager, page, edit seen)
+    visit_once(pager, page, edit seen)
     free = pager.read_free(page, stamp)
     (next, stamp) = (free.next, free.next_stamp)
     free_pages += 1
@@ -45,7 +45,8 @@ pub fn check(pager: Pager) -> Summary {
   Summary { stars: count, pages: pager.header.page_count, free_pages }
 }
 
-fn mark_seen(pager: Pager, page: PageNumber, edit seen: Set<PageNumber>) {
+// A page that two links lead to, or that the header doesn't count, is damage.
+fn visit_once(pager: Pager, page: PageNumber, edit seen: Set<PageNumber>) {
   if page >= pager.header.page_count or seen.has(page) { fail Damage.page(page) }
   seen.add(page)
 }
@@ -55,15 +56,15 @@ fn check_tree(
   pager: Pager,
   tree: Link?,
   region: Region,
-  turns: [Turn],
+  forks: [Fork],
   edit seen: Set<PageNumber>,
 ) -> List<Star> {
   link = tree else return []
-  mark_seen(pager, link.page, edit seen)
+  visit_once(pager, link.page, edit seen)
   match take pager.read(link) {
     :leaf(stars) => {
       if stars.size > pager.header.capacity { fail Damage.page(link.page) }
-      for star in stars { check_place(star, turns) }
+      for star in stars { check_place(star, forks) }
       stars
     }
     :branch(links) => {
@@ -71,8 +72,8 @@ fn check_tree(
       check_can_branch(link.page, region)
       var stars = List<Star>()
       for quarter, below in links {
-        turn = Turn { region, quarter }
-        stars.append(check_tree(pager, below, region.quarter(quarter), turns + [turn], edit seen))
+        fork = Fork { region, quarter }
+        stars.append(check_tree(pager, below, region.quarter(quarter), forks + [fork], edit seen))
       }
 
       stars
@@ -80,9 +81,9 @@ fn check_tree(
   }
 }
 
-fn check_place(star: Star, turns: [Turn]) {
+fn check_place(star: Star, forks: [Fork]) {
   address = Address.of(star)
-  if turns.any(turn => turn.region.quarter_of(address) != turn.quarter) {
+  if forks.any(fork => fork.region.quarter_of(address) != fork.quarter) {
     fail LostStar { number: star.number }
   }
 }

@@ -1,9 +1,9 @@
 // What it means for a whole catalog to be sound. This is all for proofs.
 import ./layout { Job, is_sound, is_tree, pages_in, stars_in, trades }
 import ./lemmas { is_same_tree, is_untouched, spares }
-import ./model { Pages }
 import ./page { Header, Link }
 import ./page_file { PageNumber }
+import ./page_slots { Pages }
 import ./region { Region, all_numbers, known_address }
 import ./star { Star }
 import ./triangle { face_of }

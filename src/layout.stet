@@ -1,7 +1,7 @@
 // What it means for a tree to be laid out soundly in the pages. This is all for proofs.
-import ./model { Pages }
 import ./page { Link, Node, max_capacity }
 import ./page_file { PageNumber }
+import ./page_slots { Pages }
 import ./region { Region }
 import ./star { Star }
 

@@ -3,9 +3,9 @@ import ./layout {
   Job, is_sound, is_sound_under, is_tree, owns, pages_in, pages_under, stars_in, stars_under,
   sums_up, trades,
 }
-import ./model { Pages }
 import ./page { Link, Node, max_capacity }
 import ./page_file { PageNumber }
+import ./page_slots { Pages }
 import ./region { DigitCount, Region, digit_of }
 import ./star { Star, StarNumber }
 import ./triangle { Quarter }

@@ -9,7 +9,7 @@ import bytes { Bytes }
 import crc
 import io
 import ./home { FolderProblem, Home, pages_name }
-import ./line
+import ./queue
 
 pub const page_size = 4096
 
@@ -38,8 +38,8 @@ Change is Bytes { is_saved = true }
 // The log couldn't be saved for certain. The change is there completely or not at all.
 pub data Unconfirmed { cause: io.Error }
 
-// It holds its turn in the line, and the folder's lock, until it's dropped. Readers share those,
-// and a writer has them alone. The line only sets the order. The lock is what a backup takes too.
+// It holds its turn in the queue, and the folder's lock, until it's dropped. Readers share those,
+// and a writer has them alone. The queue only sets the order. The lock is what a backup takes too.
 pub type PageFile { home: Home, logged: Change?, _lock: io.Lock }
 
 const log_name = "redo"
@@ -65,7 +65,7 @@ pub fn PageFile.open_to_read(take home: Home) -> PageFile {
 
   claim never uses files except [files.read, io.Folder.lock, Disk.lock]
 
-  line.wait_for_turn(home.pages, :shared)
+  queue.wait_for_turn(home.pages, :shared)
   lock = home.folder.lock(shared: true)
   logged = read_log(home)
   PageFile { home, logged, _lock: lock }
@@ -106,7 +106,7 @@ pub fn PageFile.open_to_edit(take home: Home) -> PageFile {
     io.Folder.remove,
   ]
 
-  line.wait_for_turn(home.pages, :exclusive)
+  queue.wait_for_turn(home.pages, :exclusive)
   lock = home.folder.lock()
   if read_log(home) is some(change) {
     // Whoever saved the log may have been stopped before it was durable.

@@ -3,9 +3,9 @@ must only panic explicitly
 
 import bytes { Bytes }
 import ./forest { Forest }
-import ./model { Pages }
 import ./page { Capacity, FreePage, Header, Link, Node }
 import ./page_file { Contents, Damage, PageFile, PageNumber, Stamp }
+import ./page_slots { Pages }
 import ./star { Star }
 
 // Changes stay in memory until `commit`, so dropping a Pager undoes them.

@@ -13,9 +13,9 @@ import ./crowding
 import ./forest { Forest, are_unique }
 import ./full_scan { is_full_scan }
 import ./layout { is_sound, stars_in }
-import ./model { Pages }
 import ./page { Link, Node }
 import ./page_file { PageNumber }
+import ./page_slots { Pages }
 import ./pager { Pager, reads_are_true }
 import ./region { Region, is_in, known_address }
 import ./shortlist { Limit, Shortlist }

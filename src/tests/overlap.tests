@@ -92,17 +92,17 @@ const show = "show sky 7"
 const steady = "7 10.0000000 20.0000000 1.000\n"
 const unsteady = "7 10.0000000 20.0000000 1.000 unsteady\n"
 
-test "a command that's killed in line holds nobody up, and the rest keep their order"
+test "a command that's killed in the queue holds nobody up, and the rest keep their order"
     with scenarios {
   killed = each(0..5)
   during_a_backup(backup => {
-    line = ["mark sky 7", show, "unmark sky 7", "correct sky 7 --magnitude 1", show].map(queue)
-    line[killed].signal(:kill)
+    queued = ["mark sky 7", show, "unmark sky 7", "correct sky 7 --magnitude 1", show].map(queue)
+    queued[killed].signal(:kill)
     last = queue(show)
     _ = take backup
 
     if killed != 1 {
-      expect await_output(line[1]) == if killed == 0 { steady } else { unsteady }
+      expect await_output(queued[1]) == if killed == 0 { steady } else { unsteady }
     }
 
     expect await_output(last) == if killed == 2 { unsteady } else { steady }
@@ -203,7 +203,7 @@ test "a writer waits only for the reads that began before it, and no reader is t
   expect read_text(0) == "new"
 }
 
-test "a read waits for a change that's in line behind another read"
+test "a read waits for a change that's in the queue behind another read"
     with Fs, Disk, FileInfo, FileControl = FakeDisk.new() {
   page_file.create("sky", "old".bytes)
   _ = tasks.map_index(4, operator => {

@@ -1,6 +1,6 @@
-// The line in which commands wait for a catalog, in the order that they came.
+// The queue in which commands wait for a catalog, in the order that they came.
 //
-// A place in line is a lock on one byte of a file, beyond every byte that's locked already. A
+// A place in the queue is a lock on one byte of a file, beyond every byte that's locked already. A
 // reader's lock is shared, and a writer's is exclusive. A command's turn comes when it can extend
 // its lock back to byte 0. So a reader waits for just the writers ahead of it, and a writer for
 // everyone ahead of it. Nothing is written, and a lock goes with its process, even if that's
@@ -10,7 +10,7 @@ must only panic explicitly
 import io
 import system { Lock }
 
-// Places start again from 0 whenever the line is empty.
+// Places start again from 0 whenever the queue is empty.
 const places = 1 << 60
 type Place = Int where 0 <= it < places
 
@@ -42,13 +42,13 @@ pub fn wait_for_turn(file: io.File, mode: Lock) {
 
 fn join(file: io.File, mode: Lock) -> Place {
   loop {
-    place = end_of_line(file)
+    place = end_of_queue(file)
     if try_lock(file, place, place, mode) { return place }  // Another may have got there first.
   }
 }
 
 // Others come and go during this search, but its answer is beyond everyone who stays throughout.
-fn end_of_line(file: io.File) -> Place {
+fn end_of_queue(file: io.File) -> Place {
   claim if succeeds { is_free_from(file, result) returned true }
 
   var low: Place = 0, high: Place = 0
