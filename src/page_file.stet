@@ -67,7 +67,11 @@ pub fn PageFile.open_to_read(take home: Home) -> PageFile {
 
   queue.wait_for_turn(home.pages, :shared)
   lock = home.folder.lock(shared: true)
-  logged = read_log(home)
+  log = read_log(home.folder)
+
+  // This comes after the read. If the pages have gone, their log may have too, or it's another's.
+  home.check_not_moved()
+  logged = decode_log(log, home.pages)
   PageFile { home, logged, _lock: lock }
 }
 
@@ -80,8 +84,13 @@ pub fn PageFile.open_to_edit(take home: Home) -> PageFile {
     }
   }
 
+  // What it redoes is the log that it read.
+  claim before decode_log(log, _) {
+    any read_log(_) returned found { identical(found, log) }
+  }
+
   claim before write_in_place(_, written) {
-    any read_log(_) returned some(logged) { identical(logged, written) }
+    any decode_log(_, _) returned some(logged) { identical(logged, written) }
   }
 
   claim before io.File.write_at(_, _, _) {
@@ -108,7 +117,9 @@ pub fn PageFile.open_to_edit(take home: Home) -> PageFile {
 
   queue.wait_for_turn(home.pages, :exclusive)
   lock = home.folder.lock()
-  if read_log(home) is some(change) {
+  log = read_log(home.folder)
+  home.check_not_moved()  // As for a reader, this comes after the read.
+  if decode_log(log, home.pages) is some(change) {
     // Whoever saved the log may have been stopped before it was durable.
     sync_log(home.folder)
 
@@ -235,15 +246,17 @@ fn sync_log(folder: io.Folder) {
   folder.sync()
 }
 
+fn read_log(folder: io.Folder) -> List<u8>? {
+  folder.read(log_name) catch io.Error { reason: :missing, .. } { none }
+}
+
 // The log gets its name only once it's whole, so a bad one is damage, and never a torn write.
-fn read_log(home: Home) -> Change? {
-  found: List<u8>? = home.folder.read(log_name) catch io.Error { reason: :missing, .. } { none }
-  home.check_not_moved()  // If the pages have gone, their log may have too, or this is another's.
+fn decode_log(take found: List<u8>?, file: io.File) -> Change? {
   log = try found
   checksum = log.le32(0) else fail Damage.log
   if checksum != crc.crc32c(0, log[checksum_size..]) { fail Damage.log }
   change = bytes.try_decode<Change>(log[checksum_size..]) else fail Damage.log
-  if not (change.pages_fit() and change.belongs_with(home.pages)) { fail Damage.log }
+  if not (change.pages_fit() and change.belongs_with(file)) { fail Damage.log }
   change
 }
 
