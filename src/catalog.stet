@@ -21,14 +21,14 @@ pub data RefusedLine { line_number: Size, refusal: Refusal }
 
 // Writers wait until the result is dropped.
 pub fn open(folder: Path) -> Catalog {
-  Catalog { pager: Pager(PageFile.open_to_read(Home.open_to_read(folder))) }
+  Catalog { pager: Pager(PageFile.open_to_read(Home.open(folder, :to_read))) }
 }
 
 // Changes whichever catalog `folder` names now.
 pub fn open_and_change<E>(folder: Path, work: fn(edit Catalog) fails E) {
   claim if succeeds { Pager.commit returned _ }
 
-  change_opened(Home.open_to_edit(folder), work)
+  change_opened(Home.open(folder, :to_edit), work)
 }
 
 // Changes a catalog that was opened earlier. It commits all that `work` does, or nothing if that

@@ -13,20 +13,21 @@ pub type FolderProblem = no_catalog | has_catalog | moved
 // The path is private, so that nothing else can open a file by it.
 pub type Home { path: Path, pub readonly folder: io.Folder, pub readonly pages: io.File }
 
-pub fn Home.open_to_read(path: Path) -> Home {
-  {
-    folder = io.Folder.open_to_read(path)
-    pages = folder.open(pages_name)
-    Home { path, folder, pages }
-  } catch io.Error { reason: :missing | :not_folder, .. } {
-    fail FolderProblem.no_catalog
-  }
-}
+// Opening a catalog to read it needs no leave to write.
+pub type Access = to_read | to_edit
 
-pub fn Home.open_to_edit(path: Path) -> Home {
+pub fn Home.open(path: Path, access: Access) -> Home {
   {
-    folder = io.Folder.open_to_edit(path)
-    pages = folder.open_to_write(pages_name, create: false)
+    folder = match access {
+      :to_read => io.Folder.open_to_read(path)
+      :to_edit => io.Folder.open_to_edit(path)
+    }
+
+    pages = match access {
+      :to_read => folder.open(pages_name)
+      :to_edit => folder.open_to_write(pages_name, create: false)
+    }
+
     Home { path, folder, pages }
   } catch io.Error { reason: :missing | :not_folder, .. } {
     fail FolderProblem.no_catalog

@@ -97,7 +97,7 @@ fn Correction.applied_to(self, star: Star) -> Star {
 
 fn load(folder: Path, file: Path?, options: Load) {
   // The catalog is found first, since another may have its name by the time that the input ends.
-  home = Home.open_to_edit(folder) catch e {
+  home = Home.open(folder, :to_edit) catch e {
     _ = read_stars(io.reader_or_stdin(file))  // A fault in the input is reported before this one.
     fail e
   }

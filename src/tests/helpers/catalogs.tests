@@ -10,10 +10,10 @@ pub fn create_catalog(capacity: Int, stars: [Star]) {
   catalog.open_and_change("sky", (edit made) => for star in stars { made.add(star) })
 }
 
-pub fn open_to_read() -> PageFile { PageFile.open_to_read(Home.open_to_read("sky")) }
+pub fn open_to_read() -> PageFile { PageFile.open_to_read(Home.open("sky", :to_read)) }
 
 // This redoes any change that's still in the log.
-pub fn open_to_edit() -> PageFile { PageFile.open_to_edit(Home.open_to_edit("sky")) }
+pub fn open_to_edit() -> PageFile { PageFile.open_to_edit(Home.open("sky", :to_edit)) }
 
 pub fn commit_texts(texts: [Str]) {
   var pages = Map<PageNumber, List<u8>>()
