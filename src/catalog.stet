@@ -275,10 +275,6 @@ fn check_no_repeats(lines: [StarLine]) {
   claim if fails RefusedLine(refused) { is_first_repeat(lines, refused) }
 
   numbers = lines.map(line => line.star.number)
-  prove every at, line in lines {
-    numbers[..at].has(numbers[at]) == names(lines[..at], line.star.number)
-  }
-
   if first_repeat(numbers) is some(at) {
     fail RefusedLine { line_number: lines[at].line_number, refusal: :given_twice(numbers[at]) }
   }
@@ -340,9 +336,6 @@ fn first_repeat(numbers: [StarNumber]) -> Size? {
 
   var seen = Set<StarNumber>()
   for at, number in numbers {
-    invariant every other: StarNumber { seen.has(other) == numbers[..at].has(other) }
-    invariant every done in 0..at { not numbers[..done].has(numbers[done]) }
-
     if seen.has(number) { return at }
     seen.add(number)
   }

@@ -231,7 +231,6 @@ proof fn blend_stays_below(blend: Blend, center: Point, reach: Chord, point: Poi
 
   (a, b, of_a, of_b) = (blend.a, blend.b, blend.of_a, blend.of_b())
   (x, y, z) = (of_a * a.x + of_b * b.x, of_a * a.y + of_b * b.y, of_a * a.z + of_b * b.z)
-  prove blend.squared_length() == x * x + y * y + z * z
   depth = -blend.height(center) - 1
   product_grows(reach * length, reach * length, depth, depth)
   product_grows(reach * reach, x * x + y * y + z * z, reach * reach, length * length)
